@@ -1,0 +1,103 @@
+// A pond as its designer drew it, and the names of its cells.
+
+// How many frozen neighbors a cell needs before it freezes. Land has 0, and never freezes.
+pub type Threshold = u8 where it <= 4
+
+pub const land: Threshold = 0
+
+// Rows and columns count from 0, at the top left.
+pub data Cell { row: Int, column: Int }
+
+// Rows can differ in length. Everything outside them is land.
+pub data Pond { rows: List<List<Threshold>> }
+
+pub type DrawingError = unknown_symbol(Cell) | no_water
+
+DrawingError is Shown {
+  fn text(self) -> Text {
+    match self {
+      :unknown_symbol(cell) =>
+        "line {cell.row + 1}, column {cell.column + 1}: expected . ~ # 1 2 3 4 or a space"
+      :no_water => "the drawing has no water"
+    }
+  }
+}
+
+table threshold_of(symbol: u8) -> Threshold? {
+  '#' or ' ' => land
+  '1'        => 1
+  '.' or '2' => 2
+  '~' or '3' => 3
+  '4'        => 4
+  else       => none
+}
+
+pub table symbol_of(threshold: Threshold) -> Str {
+  0    => "#"
+  1    => "1"
+  2    => "."
+  3    => "~"
+  else => "4"
+}
+
+// Reads a drawing that has a character for each cell.
+pub fn Pond.parse(drawing: Str) -> Pond {
+  var rows = List<List<Threshold>>()
+  for row, line in drawing.trim_prefix("\u{feff}").trim_end().lines() {
+    var thresholds = List<Threshold>()
+    for column, symbol in line.bytes {
+      threshold = threshold_of(symbol) else fail DrawingError.unknown_symbol(Cell { row, column })
+      thresholds.push(threshold)
+    }
+
+    rows.push(thresholds)
+  }
+
+  pond = Pond { rows }
+  if pond.water_count() == 0 { fail DrawingError.no_water }
+  pond
+}
+
+pub fn Pond.threshold(self, row: Int, column: Int) -> Threshold {
+  if 0 <= row < @rows.size and 0 <= column < @rows[row].size { @rows[row][column] } else { land }
+}
+
+pub fn Pond.is_water(self, cell: Cell) -> Bool { @threshold(cell.row, cell.column) != land }
+
+pub fn Pond.water_count(self) -> Int { @rows.sum(row => row.count(threshold => threshold != land)) }
+
+// Returns the cells that are water, in reading order.
+pub fn Pond.water(self) -> List<Cell> {
+  var cells = List<Cell>()
+  for row, thresholds in @rows {
+    for column, threshold in thresholds {
+      if threshold != land { cells.push(Cell { row, column }) }
+    }
+  }
+
+  cells
+}
+
+// Columns are named as in a spreadsheet: A to Z, and then AA.
+pub fn column_name(column: Int) -> Text {
+  require column >= 0
+
+  letter = "{Char(u8(Int('A') + column % 26))}"
+  if column < 26 { letter } else { column_name(column / 26 - 1) + letter }
+}
+
+pub fn Cell.name(self) -> Text { "{column_name(@column)}{@row + 1}" }
+
+// Reads a name such as B3 or b3.
+pub fn Cell.from_name(name: Str) -> Cell? {
+  letter_count = try name.bytes.find_where(byte => not byte.is_letter())
+  var column_number = 0
+  for letter in name.bytes[..letter_count] {
+    shifted = try column_number.checked_mul(26)
+    column_number = try shifted.checked_add(Int(letter.lower_ascii() - 'a') + 1)
+  }
+
+  row_number = try name.bytes[letter_count..].parse_digits(10)
+  if column_number == 0 or row_number == 0 { return none }
+  Cell { row: row_number - 1, column: column_number - 1 }
+}
