@@ -1,0 +1,57 @@
+// The rules of the game, a cell and a round at a time, and what follows from them. Nothing here
+// runs: these are the terms in which the other modules' claims are stated.
+import ./pond { Cell, Pond }
+
+// Seeds are ice in round 0. In each later round, a water cell freezes if enough of the four cells
+// beside it were ice in the round before. Ice never melts, and land is never ice.
+pub spec fn is_ice(pond: Pond, seeds: [Cell], round: Int, row: Int, column: Int) -> Bool {
+  decreases max(round, 0)
+
+  if threshold_at(pond, row, column) == 0 { return false }
+  if round <= 0 { return is_among(seeds, row, column) }
+  ice_beside = Int(is_ice(pond, seeds, round - 1, row - 1, column))
+    + Int(is_ice(pond, seeds, round - 1, row + 1, column))
+    + Int(is_ice(pond, seeds, round - 1, row, column - 1))
+    + Int(is_ice(pond, seeds, round - 1, row, column + 1))
+  is_ice(pond, seeds, round - 1, row, column) or ice_beside >= threshold_at(pond, row, column)
+}
+
+pub spec fn threshold_at(pond: Pond, row: Int, column: Int) -> Int {
+  is_drawn = 0 <= row < pond.rows.size and 0 <= column < pond.rows[row].size
+  if is_drawn { pond.rows[row][column] } else { 0 }
+}
+
+pub spec fn is_among(cells: [Cell], row: Int, column: Int) -> Bool {
+  any cell in cells { cell.row == row and cell.column == column }
+}
+
+// Adding seeds never leaves less ice, in any round.
+pub proof fn more_seeds_keep_ice(
+  pond: Pond,
+  seeds: [Cell],
+  more: [Cell],
+  round: Int,
+  row: Int,
+  column: Int,
+) {
+  require every seed in seeds { more.has(seed) }
+  claim if is_ice(pond, seeds, round, row, column) { is_ice(pond, more, round, row, column) }
+  decreases max(round, 0)
+
+  if round > 0 {
+    more_seeds_keep_ice(pond, seeds, more, round - 1, row, column)
+    more_seeds_keep_ice(pond, seeds, more, round - 1, row - 1, column)
+    more_seeds_keep_ice(pond, seeds, more, round - 1, row + 1, column)
+    more_seeds_keep_ice(pond, seeds, more, round - 1, row, column - 1)
+    more_seeds_keep_ice(pond, seeds, more, round - 1, row, column + 1)
+  }
+}
+
+// Ice never melts.
+pub proof fn ice_stays(pond: Pond, seeds: [Cell], early: Int, late: Int, row: Int, column: Int) {
+  require 0 <= early <= late
+  claim if is_ice(pond, seeds, early, row, column) { is_ice(pond, seeds, late, row, column) }
+  decreases late
+
+  if early < late { ice_stays(pond, seeds, early, late - 1, row, column) }
+}

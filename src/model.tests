@@ -1,0 +1,70 @@
+// Slow and obvious versions of the rules, and ponds to try them on. Nothing here calls the code
+// that it's compared with.
+import random
+import ./pond { Cell, Pond, Threshold }
+
+// The thresholds that a generated pond's cells are drawn from.
+pub table Mix | thresholds: List<Threshold> {
+  still       | [2]
+  currents    | [3]
+  mixed       | [2, 2, 2, 3]
+  islands     | [0, 2, 2, 2, 2, 2, 3, 3]
+  anything    | [0, 1, 2, 2, 3, 3, 4]
+}
+
+pub fn random_pond(mix: Mix, height: Size, width: Size, seed: Int) -> Pond {
+  var rng = random.new(seed)
+  thresholds = mix.thresholds
+  Pond {
+    rows: List.filled_by(
+      height,
+      _ => List.filled_by(width, _ => thresholds[rng.below(thresholds.size)]),
+    ),
+  }
+}
+
+pub fn threshold(pond: Pond, cell: Cell) -> Int {
+  row = pond.rows.get(cell.row) else return 0
+  row.get(cell.column) else 0
+}
+
+pub fn water(pond: Pond) -> List<Cell> {
+  var cells = List<Cell>()
+  for row in 0..pond.rows.size {
+    for column in 0..pond.rows[row].size { cells.push(Cell { row, column }) }
+  }
+
+  cells.filter(cell => threshold(pond, cell) > 0)
+}
+
+pub fn neighbors(cell: Cell) -> List<Cell> {
+  [(-1, 0), (1, 0), (0, -1), (0, 1)].map(((down, right)) => Cell {
+    row: cell.row + down,
+    column: cell.column + right,
+  })
+}
+
+// Plays every cell in every round, and returns the round in which each frozen cell froze.
+pub fn times(pond: Pond, seeds: [Cell]) -> Map<Cell, Int> {
+  cells = water(pond)
+  var frozen = Map.of(cells.filter(cell => seeds.has(cell)), cell => (cell, 0)), round = 0
+  loop {
+    round += 1
+    fresh = cells.filter(
+      cell => not frozen.has(cell)
+        and neighbors(cell).count(other => frozen.has(other)) >= threshold(pond, cell)
+    )
+    if fresh.is_empty() { return frozen }
+    for cell in fresh { frozen[cell] = round }
+  }
+}
+
+pub fn freezes_all(pond: Pond, seeds: [Cell]) -> Bool {
+  times(pond, seeds).size == water(pond).size
+}
+
+// Returns about one water cell in `one_in`.
+pub fn random_seeds(pond: Pond, one_in: Int, seed: Int) -> List<Cell> {
+  var rng = random.stream(seed, 1)
+  water(pond).filter(_ => rng.below(one_in) == 0)
+}
