@@ -23,6 +23,23 @@ pub spec fn Times.shows_ice(self, round: Int, row: Int, column: Int) -> Bool {
   @time_at(row, column) is some(time) and time <= round
 }
 
+// Whether every water cell has a time.
+pub fn Times.covers(self, pond: Pond) -> Bool {
+  claim result == every row in 0..pond.rows.size {
+    every column in 0..pond.rows[row].size {
+      pond.rows[row][column] == 0 or @time_at(row, column) is not none
+    }
+  }
+
+  for row, thresholds in pond.rows {
+    for column, threshold in thresholds {
+      if threshold != land and @of(Cell { row, column }) is none { return false }
+    }
+  }
+
+  true
+}
+
 // Seeds that aren't on water are ignored.
 pub fn grow(pond: Pond, seeds: [Cell]) -> Times {
   // In every round, the map shows as ice exactly the cells that the rules say are ice. So a cell's
