@@ -1,6 +1,4 @@
-import ./model { Mix }
-
-type Side = Int where 1 <= it <= 9
+import ./model { Mix, Side }
 
 fn times_of(drawing: Str, seeds: [(Int, Int)]) -> List<List<Size?>> {
   grow(Pond.parse(drawing), seeds.map(((row, column)) => Cell { row, column })).rows

@@ -3,6 +3,8 @@
 import random
 import ./pond { Cell, Pond, Threshold }
 
+pub type Side = Int where 1 <= it <= 9
+
 // The thresholds that a generated pond's cells are drawn from.
 pub table Mix | thresholds: List<Threshold> {
   still       | [2]

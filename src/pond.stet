@@ -78,6 +78,16 @@ pub fn Pond.water(self) -> List<Cell> {
   cells
 }
 
+// Returns the cells above, to the left, to the right and below, whether or not they're water.
+pub fn Cell.neighbors(self) -> [Cell; 4] {
+  [
+    Cell { ..self, row: @row - 1 },
+    Cell { ..self, column: @column - 1 },
+    Cell { ..self, column: @column + 1 },
+    Cell { ..self, row: @row + 1 },
+  ]
+}
+
 // Columns are named as in a spreadsheet: A to Z, and then AA.
 pub fn column_name(column: Int) -> Text {
   require column >= 0
