@@ -70,3 +70,9 @@ fn Basin.new(pond: Pond, times: growth.Times, take cells: List<Cell>) -> Basin {
 }
 
 pub fn Basin.size(self) -> Size { @cells.size }
+
+// Returns the square of the straight distance between two spots.
+pub fn Basin.distance(self, a: Spot, b: Spot) -> Int {
+  (down, right) = (@cells[a].row - @cells[b].row, @cells[a].column - @cells[b].column)
+  down * down + right * right
+}

@@ -55,3 +55,40 @@ pub proof fn ice_stays(pond: Pond, seeds: [Cell], early: Int, late: Int, row: In
 
   if early < late { ice_stays(pond, seeds, early, late - 1, row, column) }
 }
+
+// A pocket is a set of water cells, each of which has too few neighbors outside it to freeze.
+pub spec fn is_pocket(pond: Pond, cells: [Cell]) -> Bool {
+  every cell in cells {
+    water_outside = Int(is_water_outside(pond, cells, cell.row - 1, cell.column))
+      + Int(is_water_outside(pond, cells, cell.row + 1, cell.column))
+      + Int(is_water_outside(pond, cells, cell.row, cell.column - 1))
+      + Int(is_water_outside(pond, cells, cell.row, cell.column + 1))
+    water_outside < threshold_at(pond, cell.row, cell.column)
+  }
+}
+
+pub spec fn is_water_outside(pond: Pond, cells: [Cell], row: Int, column: Int) -> Bool {
+  threshold_at(pond, row, column) != 0 and not is_among(cells, row, column)
+}
+
+// No cell of a pocket ever freezes, unless a seed is in it.
+pub proof fn pocket_stays_water(
+  pond: Pond,
+  pocket: [Cell],
+  seeds: [Cell],
+  round: Int,
+  row: Int,
+  column: Int,
+) {
+  require is_pocket(pond, pocket), every seed in seeds { not pocket.has(seed) }
+  claim if is_among(pocket, row, column) { not is_ice(pond, seeds, round, row, column) }
+  decreases max(round, 0)
+
+  if round > 0 {
+    pocket_stays_water(pond, pocket, seeds, round - 1, row, column)
+    pocket_stays_water(pond, pocket, seeds, round - 1, row - 1, column)
+    pocket_stays_water(pond, pocket, seeds, round - 1, row + 1, column)
+    pocket_stays_water(pond, pocket, seeds, round - 1, row, column - 1)
+    pocket_stays_water(pond, pocket, seeds, round - 1, row, column + 1)
+  }
+}
