@@ -18,7 +18,7 @@ pub type Basin {
   pub readonly needs: List<Threshold>,
 }
 
-pub data Parts { forced_seeds: List<Cell>, basins: List<Basin> }
+pub data Parts { forced_seeds: List<Cell>, basins: List<Basin>, spot_count: Int }
 
 pub fn split(pond: Pond) -> Parts {
   water = pond.water()
@@ -34,8 +34,11 @@ pub fn split(pond: Pond) -> Parts {
     }
   }
 
-  Parts { forced_seeds, basins }
+  Parts { forced_seeds, basins, spot_count: basins.sum(basin => basin.size()) }
 }
+
+// Divides some work among the basins by their sizes.
+pub fn Parts.share_of(self, work: Int, basin: Basin) -> Int { work / @spot_count * basin.size() }
 
 // Removes the cells that are connected to `start`, and returns them in reading order.
 fn flood(start: Cell, edit unclaimed: Set<Cell>) -> List<Cell> {

@@ -4,6 +4,7 @@ import cli
 import io
 import system
 import ./growth
+import ./hints
 import ./pond { Cell, Pond }
 import ./report
 
@@ -13,7 +14,8 @@ import ./report
 // cells, ~ is a current, which needs 3, a digit from 1 to 4 needs that many, and # or a space is
 // land. A FILE of - is standard input.
 type Command =
-  | play(file: cli.FileOrDash, seeds: List<Text>)  // show what seeds such as A1 C3 freeze
+  // show what seeds such as A1 C3 freeze, and the pockets that they miss
+  | play(file: cli.FileOrDash, seeds: List<Text>)
 
 Command is cli.Cli
 
@@ -34,9 +36,12 @@ fn read_seed(pond: Pond, name: Str) -> Cell {
 
 fn play(file: cli.FileOrDash, names: [Text]) -> u8 {
   pond = read_pond(file)
-  times = growth.grow(pond, names.map(name => read_seed(pond, name)))
+  seeds = names.map(name => read_seed(pond, name))
+  times = growth.grow(pond, seeds)
   Console.print(report.play(pond, times))
-  if times.covers(pond) { 0 } else { 1 }
+  if times.covers(pond) { return 0 }
+  Console.print("\n{report.pockets(pond, hints.missed_pockets(pond, seeds))}")
+  1
 }
 
 fn run(command: Command) -> u8 {

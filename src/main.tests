@@ -27,7 +27,7 @@ test "play shows when each cell freezes" with scenarios {
   })
 }
 
-test "play exits with 1 if water is left" with scenarios {
+test "play shows the missed pockets, and exits with 1, if water is left" with scenarios {
   expected = """
     Freezing times for 2 seeds (*):
         A B C D
@@ -35,6 +35,13 @@ test "play exits with 1 if water is left" with scenarios {
       2 1 * - -
 
     The ice stops with 3 cells of water left (-).
+
+    Pockets that can't freeze from outside:
+        A B C D
+      1 . . a #
+      2 . ~ . b
+
+    Each needs a seed of its own, so it takes at least 2 more seeds.
 
     """
   with_tool(() => {

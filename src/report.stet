@@ -1,7 +1,7 @@
 // The text that each command prints.
 import ./growth { Times }
 import ./picture
-import ./pond { Pond }
+import ./pond { Cell, Pond, column_name }
 
 pub fn play(pond: Pond, times: Times) -> Text {
   water = pond.water()
@@ -14,6 +14,18 @@ pub fn play(pond: Pond, times: Times) -> Text {
   }
 
   "Freezing times for {seed_count.with_noun("seed", "seeds")} (*):\n{time_map(pond, times)}\n{verdict}"
+}
+
+// Each pocket is marked with its own lower-case letters.
+pub fn pockets(pond: Pond, found: [List<Cell>]) -> Text {
+  var labels = Map<Cell, Text>()
+  for at, pocket in found {
+    for cell in pocket { labels[cell] = column_name(at).lower_ascii() }
+  }
+
+  marked = picture.draw(pond, cell => labels.get(cell))
+  more = found.size.with_noun("more seed", "more seeds")
+  "Pockets that can't freeze from outside:\n{marked}\nEach needs a seed of its own, so it takes at least {more}."
 }
 
 fn last_round(pond: Pond, times: Times) -> Int {
