@@ -130,3 +130,27 @@ pub fn Trials.froze(self, spot: Spot) -> Lanes { @ice[spot] }
 
 // Returns the spots that froze in any trial of the last run.
 pub fn Trials.frozen_spots(self) -> [Spot] { @touched[..@touched_count] }
+
+// Scores each trial of the last run. It gets 1 for each spot that froze, and `debt_weight` for each
+// unit of the water's debt that it paid off: the needs of those spots, less the pairs of them that
+// touch.
+pub simd fn Trials.scores(self, basin: Basin, water: Water, debt_weight: u16) -> [Int; lane_count] {
+  var scores = [0; lane_count]
+  weight = Int(debt_weight)
+  for spot in @frozen_spots() {
+    [_, _, right, down] = basin.neighbors[spot]
+    frozen = @ice[spot]
+    (with_right, with_down) = (frozen & @ice[right], frozen & @ice[down])
+    reward = 1 + weight * water.needs[spot]
+
+    // A spot adds less than 2^19, and there are fewer than 2^32 of them, so this never wraps.
+    for lane in 0..lane_count {
+      scores[lane] = scores[lane]
+        +% (if (frozen >> lane) & 1 == 1 { reward } else { 0 })
+        -% (if (with_right >> lane) & 1 == 1 { weight } else { 0 })
+        -% (if (with_down >> lane) & 1 == 1 { weight } else { 0 })
+    }
+  }
+
+  scores
+}

@@ -39,3 +39,23 @@ test "each trial freezes what its seeds would freeze alone" (
     }
   }
 }
+
+test "a score counts the spots that froze and the debt that was paid" (
+  mix: Mix,
+  side: Side,
+  seed: Int,
+  weight: u16,
+) {
+  for basin in basin.split(model.random_pond(mix, side, 7, seed)).basins {
+    var trials = Trials.new(basin)
+    start = Water.after(basin, [0])
+    _ = trials.try_prefixes(basin, start, start.spots())
+    scores = trials.scores(basin, start, weight)
+    var water = copy start
+    for lane, spot in start.spots() {
+      water.seed(basin, spot)
+      expect scores[lane]
+        == start.size - water.size + weight * (start.debt(basin) - water.debt(basin))
+    }
+  }
+}

@@ -49,3 +49,17 @@ pub fn Water.after(basin: Basin, seeds: [Spot]) -> Water {
   for spot in seeds { water.seed(basin, spot) }
   water
 }
+
+// The water's debt is the sum of its needs, less the pairs of its spots that touch. In each pair,
+// only the spot that freezes later gets any help from the other. So the needs of the seeds, which
+// get no help, have to add up to at least the debt.
+pub fn Water.debt(self, basin: Basin) -> Int {
+  var debt = 0
+  for spot, [_, _, right, down] in basin.neighbors {
+    if @needs[spot] != 0 {
+      debt += Int(@needs[spot]) - Int(@has(right)) - Int(@has(down))
+    }
+  }
+
+  debt
+}
