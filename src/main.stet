@@ -2,10 +2,12 @@
 // them.
 import cli
 import io
+import printf
 import system
 import ./growth
 import ./hints
 import ./pond { Cell, Pond }
+import ./puzzle
 import ./report
 
 // Sets puzzles about freezing a pond with the fewest seeds.
@@ -14,10 +16,19 @@ import ./report
 // cells, ~ is a current, which needs 3, a digit from 1 to 4 needs that many, and # or a space is
 // land. A FILE of - is standard input.
 type Command =
+  // print each pond as a puzzle, with its par, a solution and a map of freezing times
+  | set(files: Files, SetOptions)
   // show what seeds such as A1 C3 freeze, and the pockets that they miss
   | play(file: cli.FileOrDash, seeds: List<Text>)
 
+type Files = List<cli.FileOrDash> where it.size > 0
+
+data SetOptions {
+  no_solution: Bool,  // leave out the solution and its map
+}
+
 Command is cli.Cli
+SetOptions is cli.Cli
 
 // A drawing or a seed that can't be used, with the message for the user.
 type BadInput { message: Text }
@@ -34,6 +45,26 @@ fn read_seed(pond: Pond, name: Str) -> Cell {
   cell
 }
 
+fn set(files: [cli.FileOrDash], options: SetOptions) -> u8 {
+  // A mistake in the last drawing is reported before any time is spent on the first.
+  ponds = files.map(file => read_pond(file))
+  for at, pond in ponds {
+    puzzle = puzzle.set(pond)
+    title = if files[at].file() is none {
+      "Pond"
+    } else {
+      printf.replace_control_chars(files[at].text())
+    }
+
+    if at > 0 { Console.print("") }
+    Console.print(report.challenge(title, puzzle).trim_end())
+    if not options.no_solution { Console.print("\n{report.solution(puzzle)}") }
+    _ = Stdout.flush()
+  }
+
+  0
+}
+
 fn play(file: cli.FileOrDash, names: [Text]) -> u8 {
   pond = read_pond(file)
   seeds = names.map(name => read_seed(pond, name))
@@ -46,6 +77,7 @@ fn play(file: cli.FileOrDash, names: [Text]) -> u8 {
 
 fn run(command: Command) -> u8 {
   match command {
+    :set(files, options) => set(files, options)
     :play(file, seeds) => play(file, seeds)
   }
 }

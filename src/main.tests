@@ -10,6 +10,44 @@ fn refusal(message: Str) -> CommandResult {
   CommandResult { exit_code: 2, stderr: "pond: {message}\n" }
 }
 
+test "set prints a puzzle, its solution and its map" with scenarios {
+  expected = """
+    Pond: par 3
+        A B C D E
+      1 . . . . .
+
+    Solution: A1 C1 E1
+    Freezing times for 3 seeds (*):
+        A B C D E
+      1 * 1 * 1 *
+
+    The whole pond is frozen after 1 round.
+
+    """
+  with_tool(() => {
+    expect run_command("set -", input: ".....") == CommandResult { stdout: expected }
+  })
+}
+
+test "set can print several puzzles, and keep their solutions back" with scenarios {
+  expected = """
+    square: par 3
+        A B C
+      1 . . .
+      2 . . .
+      3 . . .
+
+    brook: par 4
+        A B C D
+      1 . . ~ #
+      2 . ~ . .
+
+    """
+  with_tool(() => {
+    expect run_command("set square brook --no-solution") == CommandResult { stdout: expected }
+  })
+}
+
 test "play shows when each cell freezes" with scenarios {
   expected = """
     Freezing times for 3 seeds (*):
@@ -59,6 +97,8 @@ test "bad input is refused, with the reason" with scenarios {
     expect run_command("play brook 1A") == refusal("1A isn't a cell's name, such as B3")
     expect run_command("play brook D1") == refusal("D1 isn't water")
     expect run_command("play brook A3") == refusal("A3 isn't water")
+    expect run_command("set square x") == refusal("\"x\": no such file or folder")
+    expect run_command("set").exit_code == 2
     expect run_command("thaw").exit_code == 2
   })
 }

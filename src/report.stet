@@ -2,6 +2,16 @@
 import ./growth { Times }
 import ./picture
 import ./pond { Cell, Pond, column_name }
+import ./puzzle { Puzzle }
+
+// The part that a player may see.
+pub fn challenge(title: Str, puzzle: Puzzle) -> Text {
+  "{title}: par {puzzle.par()}\n{picture.draw(puzzle.pond, _ => none)}"
+}
+
+pub fn solution(puzzle: Puzzle) -> Text {
+  "Solution: {puzzle.seeds.map(cell => cell.name()).join(" ")}\n{play(puzzle.pond, puzzle.times)}"
+}
 
 pub fn play(pond: Pond, times: Times) -> Text {
   water = pond.water()
