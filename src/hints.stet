@@ -6,7 +6,7 @@ import ./pond { Cell, Pond }
 import ./water { Water }
 
 // About a second's work. After that, the rest of a basin's water is shown as one large pocket.
-const work_limit = 100_000_000
+const work_limit = 50_000_000
 
 // Returns pockets that hold no seed and share no cell, in reading order. There are none only if the
 // seeds freeze the pond.

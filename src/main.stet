@@ -23,8 +23,14 @@ type Command =
 
 type Files = List<cli.FileOrDash> where it.size > 0
 
+// The limit only keeps the work within an Int.
+type Effort = Int where 0 <= it <= 1_000_000_000
+
+const work_per_effort = 4_000_000
+
 data SetOptions {
-  no_solution: Bool,  // leave out the solution and its map
+  effort: Effort = 30,  // how long to search each pond, in about tenths of a second
+  no_solution: Bool,    // leave out the solution and its map
 }
 
 Command is cli.Cli
@@ -49,7 +55,7 @@ fn set(files: [cli.FileOrDash], options: SetOptions) -> u8 {
   // A mistake in the last drawing is reported before any time is spent on the first.
   ponds = files.map(file => read_pond(file))
   for at, pond in ponds {
-    puzzle = puzzle.set(pond)
+    puzzle = puzzle.set(pond, options.effort * work_per_effort)
     title = if files[at].file() is none {
       "Pond"
     } else {

@@ -25,7 +25,7 @@ test "set prints a puzzle, its solution and its map" with scenarios {
 
     """
   with_tool(() => {
-    expect run_command("set -", input: ".....") == CommandResult { stdout: expected }
+    expect run_command("set - --effort 0", input: ".....") == CommandResult { stdout: expected }
   })
 }
 
@@ -44,7 +44,8 @@ test "set can print several puzzles, and keep their solutions back" with scenari
 
     """
   with_tool(() => {
-    expect run_command("set square brook --no-solution") == CommandResult { stdout: expected }
+    expect run_command("set square brook --no-solution --effort 0")
+      == CommandResult { stdout: expected }
   })
 }
 

@@ -17,3 +17,24 @@ test "a square of still water takes about a seed for each row" {
   square = basin.split(model.random_pond(:still, 30, 30, 0)).basins[0]
   expect Planter.new(square).best.size <= 31
 }
+
+test "replanting keeps a solution, and never makes it larger" (mix: Mix, side: Side, seed: Int) {
+  for basin in basin.split(model.random_pond(mix, side, 8, seed)).basins {
+    var planter = Planter.new(basin)
+    first_size = planter.best.size
+    planter.improve(basin, 1, 5000)
+    expect planter.best.size <= first_size
+    expect Water.after(basin, planter.best).is_gone()
+      and Water.after(basin, planter.current).is_gone()
+  }
+}
+
+// The debt of a square of currents shows that it needs at least (n * n + 2 * n + 4) / 3 seeds.
+test "replanting finds the best solution for 8 by 8 currents" {
+  square = basin.split(model.random_pond(:currents, 8, 8, 0)).basins[0]
+  var planter = Planter.new(square)
+  corners = 4
+  expect planter.best.size + corners > 28
+  planter.improve(square, 28 - corners, 4_000_000)
+  expect planter.best.size + corners == 28
+}

@@ -27,14 +27,17 @@ pub type Puzzle {
 
 pub fn Puzzle.par(self) -> Int { @seeds.size }
 
-// Searches for the fewest seeds that freeze the pond.
-pub fn set(pond: Pond) -> Puzzle {
+// Searches for the fewest seeds that freeze the pond. Work is counted in spots looked at, and not
+// in time, so that the answer is the same on every machine.
+pub fn set(pond: Pond, work: Int) -> Puzzle {
   claim result.pond == pond
 
   parts = basin.split(pond)
   var seeds = copy parts.forced_seeds
   for basin in parts.basins {
-    seeds.extend(Planter.new(basin).best.map(spot => basin.cells[spot]))
+    var planter = Planter.new(basin)
+    planter.improve(basin, 1, parts.share_of(work, basin))
+    seeds.extend(planter.best.map(spot => basin.cells[spot]))
   }
 
   seeds.sort_by(cell => (cell.row, cell.column))

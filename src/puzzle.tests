@@ -12,5 +12,5 @@ test "the check refuses seeds that leave water, repeat or lie on land" {
 
 test "a puzzle's solution freezes its pond" (mix: Mix, height: Side, width: Side, seed: Int) {
   pond = model.random_pond(mix, height, width, seed)
-  expect model.freezes_all(pond, set(pond).seeds)
+  expect model.freezes_all(pond, set(pond, 2000).seeds)
 }

@@ -17,7 +17,8 @@ pub type Trials {
   // The first `touched_count` are the spots whose words aren't 0.
   touched: List<Spot>,
   touched_count: Size = 0,
-  // A ring of the spots to look at. None is in it twice, so it can't overflow.
+  // Scratch space for `spread`.
+  changed: List<Spot>,
   queue: List<Spot>,
   is_queued: List<Bool>,
   // How many times a spot has been looked at.
@@ -29,7 +30,8 @@ pub fn Trials.new(basin: Basin) -> Trials {
   Trials {
     ice: List.filled(size, Lanes(0)),
     touched: List.filled(size, Spot(0)),
-    queue: List.filled(1 << size.bit_width(), Spot(0)),
+    changed: List.filled(size, Spot(0)),
+    queue: List.filled(size, Spot(0)),
     is_queued: List.filled(size, false),
   }
 }
@@ -57,51 +59,61 @@ pub fn Trials.run(
 
   for spot in @touched[..@touched_count] { @ice[spot] = 0 }
   @touched_count = 0
-  var tail = 0
-  for at, spot in seeds { tail = @add_ice(basin, water, spot, lanes_of(at), tail) }
-
-  var head = 0
-  while head < tail {
-    spot = @queue[head & (@queue.size - 1)]
-    head += 1
-    @is_queued[spot] = false
-    [up, left, right, down] = basin.neighbors[spot]
-    met = at_least(water.needs[spot], @ice[up], @ice[left], @ice[right], @ice[down])
-    tail = @add_ice(basin, water, spot, met, tail)
+  for at, spot in seeds {
+    @touched[@touched_count] = spot
+    lanes = lanes_of(at)
+    @touched_count += Int(@ice[spot] == 0 and lanes != 0)
+    @ice[spot] |= lanes
   }
 
-  @work += head + seeds.size
+  @spread(basin, water)
   if @touched_count < water.size { return 0 }
   var finished = Lanes.max_value()
   for spot in @touched[..@touched_count] { finished &= @ice[spot] }
   finished
 }
 
-// Freezes a spot in some trials, queues its neighbors if that's news, and returns the queue's new
-// end. The lists are written whether or not they grow, which saves branches that can't be
-// predicted.
-inline fn Trials.add_ice(
-  edit self,
-  basin: Basin,
-  water: Water,
-  spot: Spot,
-  lanes: Lanes,
-  tail: Int,
-) -> Int {
-  before = @ice[spot]
-  if lanes & ~before == 0 { return tail }
-  @ice[spot] = before | lanes
-  @touched[@touched_count] = spot
-  @touched_count += Int(before == 0)
-  var end = tail
-  for other in basin.neighbors[spot] {
-    is_water = water.has(other)
-    @queue[end & (@queue.size - 1)] = other
-    end += Int(is_water & (not @is_queued[other]))
-    @is_queued[other] = is_water
+// Spreads the ice from the touched spots, in waves. Each list is written whether or not it grows,
+// since a branch on that couldn't be predicted.
+fn Trials.spread(edit self, basin: Basin, water: Water) {
+  size = @ice.size
+  (neighbors, needs) = (basin.neighbors[..size - 1], water.needs[..size])
+  edit ice = @ice[..size]
+  edit touched = @touched[..size]
+  edit changed = @changed[..size]
+  edit queue = @queue[..size]
+  edit is_queued = @is_queued[..size]
+  var touched_count = @touched_count, changed_count = @touched_count, work = @touched_count
+  changed[..changed_count].copy_from(touched[..touched_count])
+  while changed_count > 0 {
+    var queued_count: Size = 0
+    for spot in changed[..changed_count] {
+      for other in neighbors[spot] {
+        is_water = needs[other] != 0
+        queue[queued_count] = other
+        queued_count += Int(is_water & (not is_queued[other]))
+        is_queued[other] = is_water
+      }
+    }
+
+    changed_count = 0
+    for spot in queue[..queued_count] {
+      is_queued[spot] = false
+      [up, left, right, down] = neighbors[spot]
+      before = ice[spot]
+      after = before | at_least(needs[spot], ice[up], ice[left], ice[right], ice[down])
+      ice[spot] = after
+      changed[changed_count] = spot
+      changed_count += Int(after != before)
+      touched[touched_count] = spot
+      touched_count += Int((before == 0) & (after != 0))
+    }
+
+    work += queued_count
   }
 
-  end
+  @touched_count = touched_count
+  @work += work
 }
 
 // Returns the lanes in which at least `need` of the four words have a bit.
