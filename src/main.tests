@@ -12,7 +12,7 @@ fn refusal(message: Str) -> CommandResult {
 
 test "set prints a puzzle, its solution and its map" with scenarios {
   expected = """
-    Pond: par 3
+    Pond: par 3 (minimal)
         A B C D E
       1 . . . . .
 
@@ -25,27 +25,34 @@ test "set prints a puzzle, its solution and its map" with scenarios {
 
     """
   with_tool(() => {
-    expect run_command("set - --effort 0", input: ".....") == CommandResult { stdout: expected }
+    expect run_command("set -", input: ".....") == CommandResult { stdout: expected }
   })
 }
 
 test "set can print several puzzles, and keep their solutions back" with scenarios {
   expected = """
-    square: par 3
+    square: par 3 (minimal)
         A B C
       1 . . .
       2 . . .
       3 . . .
 
-    brook: par 4
+    brook: par 4 (minimal)
         A B C D
       1 . . ~ #
       2 . ~ . .
 
     """
   with_tool(() => {
-    expect run_command("set square brook --no-solution --effort 0")
-      == CommandResult { stdout: expected }
+    expect run_command("set square brook --no-solution") == CommandResult { stdout: expected }
+  })
+}
+
+test "par isn't called minimal until the search has finished" with scenarios {
+  currents = "~~~~~~~~\n".repeat(8)
+  with_tool(() => {
+    expect run_command("set - --effort 0", input: currents).stdout.lines()[0]
+      == "Pond: par 30 (best found; it takes at least 27)"
   })
 }
 

@@ -70,3 +70,19 @@ pub fn random_seeds(pond: Pond, one_in: Int, seed: Int) -> List<Cell> {
   var rng = random.stream(seed, 1)
   water(pond).filter(_ => rng.below(one_in) == 0)
 }
+
+// Whether some `count` more cells out of `choices` freeze the pond. It tries every combination.
+pub fn can_freeze(pond: Pond, seeds: [Cell], choices: [Cell], count: Int) -> Bool {
+  if count == 0 { return freezes_all(pond, seeds) }
+  for at, cell in choices {
+    if can_freeze(pond, seeds + [cell], choices[at + 1..], count - 1) { return true }
+  }
+
+  false
+}
+
+pub fn fewest_seeds(pond: Pond) -> Int {
+  var count = 0
+  while not can_freeze(pond, [], water(pond), count) { count += 1 }
+  count
+}

@@ -6,7 +6,13 @@ import ./puzzle { Puzzle }
 
 // The part that a player may see.
 pub fn challenge(title: Str, puzzle: Puzzle) -> Text {
-  "{title}: par {puzzle.par()}\n{picture.draw(puzzle.pond, _ => none)}"
+  standing = if puzzle.is_minimal() {
+    "minimal"
+  } else {
+    "best found; it takes at least {puzzle.floor}"
+  }
+
+  "{title}: par {puzzle.par()} ({standing})\n{picture.draw(puzzle.pond, _ => none)}"
 }
 
 pub fn solution(puzzle: Puzzle) -> Text {
