@@ -2,13 +2,19 @@
 //
 // Some seed has to touch each pocket, so the search picks a pocket and tries a seed in it. If that
 // can't be finished with the seeds that are left, then nor can any spot that the seed froze, since
-// less ice never helps. Those spots are ruled out, and the search tries again.
+// less ice never helps. Those spots are ruled out, and the search tries again. It gives up on
+// a position as soon as the known pockets and the debt demand more seeds than are left.
 //
 // The search keeps its own stack, so it can stop and go on later.
+import random
 import ./basin { Basin, Spot }
+import ./demands { Demands }
 import ./pockets
-import ./trials { Trials, lane_count }
+import ./trials { Trials }
 import ./water { Water }
+
+// How long prices are adjusted at each look at a position. This was chosen by timing.
+const price_steps = 40
 
 // The position after some seeds.
 type Level {
@@ -26,17 +32,24 @@ pub type Search {
   levels: List<Level> = [],
   seeds: List<Spot> = [],
   trials: Trials,
+  demands: Demands,
+  rng: random.Rng,
+  // How many more times to look for a new pocket before trying a seed.
+  looks_left: Int = 0,
   level_work: Int = 0,
 }
 
 // What looking at a position shows.
 type Verdict =
   | try_seed(Spot)
+  | look_again
   | takes_at_least(Int)  // This is more seeds than are left.
 
-pub fn Search.new(basin: Basin) -> Search { Search { trials: Trials.new(basin) } }
+pub fn Search.new(basin: Basin) -> Search {
+  Search { trials: Trials.new(basin), demands: Demands.new(basin), rng: random.new(2) }
+}
 
-fn Search.work(self) -> Int { @trials.work + @level_work }
+fn Search.work(self) -> Int { @trials.work + @demands.work + @level_work }
 
 // Searches until it has done this much more work, found a solution, or raised the floor to `goal`.
 pub fn Search.advance(edit self, basin: Basin, goal: Int, work: Int) {
@@ -45,11 +58,15 @@ pub fn Search.advance(edit self, basin: Basin, goal: Int, work: Int) {
     if @levels.is_empty() {
       water = Water.new(basin)
       @levels.push(Level { allowed: water.spots(), water })
+
+      // Pockets that are found here serve the whole search, so it's worth looking for many.
+      @looks_left = basin.size()
     }
 
-    @level_work += basin.size()
+    @level_work += 3 * basin.size()
     match @examine(basin, @trials.work + work_limit - @work()) {
       :try_seed(spot) => @descend(basin, spot)
+      :look_again => {}
       :takes_at_least(count) => @back_up(basin, count)
     }
   }
@@ -61,6 +78,7 @@ fn Search.descend(edit self, basin: Basin, seed: Spot) {
   water.seed(basin, seed)
   allowed = level.allowed.filter(spot => water.has(spot))
   @seeds.push(seed)
+  @looks_left = 1
   if water.is_gone() { @solution = @seeds }
   @levels.push(Level { water, allowed })
 }
@@ -83,19 +101,51 @@ fn Search.examine(edit self, basin: Basin, trials_limit: Int) -> Verdict {
   seeds_left = @floor - @seeds.size
   most_need = level.allowed.map(spot => level.water.needs[spot]).max()
     else return :takes_at_least(seeds_left + 1)
+
+  // This is much cheaper than the prices, and often enough.
   fewest = max(level.water.debt(basin).ceil_div(most_need), 1)
   if fewest > seeds_left { return :takes_at_least(fewest) }
 
-  pocket =
-    pockets.shrink(basin, copy level.water, level.allowed.reversed(), edit @trials, trials_limit)
-  choices = level.allowed.filter(spot => pocket.has(spot))
-  if choices.is_empty() { return :takes_at_least(seeds_left + 1) }
-  :try_seed(strongest(basin, level.water, choices.first_items(lane_count), edit @trials))
+  @demands.load(basin, level.water, level.allowed)
+  @demands.adjust_prices(price_steps)
+  bound = @demands.bound()
+  if bound.fewest_seeds() > seeds_left { return :takes_at_least(bound.fewest_seeds()) }
+
+  if @looks_left > 0 or @demands.tightest_pocket() is none {
+    @looks_left -= 1
+    if @learn_pocket(basin, trials_limit) or @seeds.is_empty() { return :look_again }
+  }
+
+  edit allowed = @levels[@seeds.size].allowed
+  allowed.retain(spot => bound.allows(spot, seeds_left))
+  pocket = @demands.tightest_pocket() else panic("a pocket was just learned")
+  choices = pocket.filter(spot => bound.allows(spot, seeds_left))
+  :try_seed(
+    choices.max_by(spot => @demands.shares[spot]) else return :takes_at_least(seeds_left + 1)
+  )
 }
 
-// Returns the seed that freezes the most, since it rules out the most if it fails.
-fn strongest(basin: Basin, water: Water, choices: [Spot], edit trials: Trials) -> Spot {
-  _ = trials.try_each(basin, water, choices)
-  scores = trials.scores(basin, water, 0)
-  choices[scores[..choices.size].find_max_by(score => score) else panic("there's no choice")]
+// Looks for a pocket that the shares of seeds miss, since knowing it will raise the bound. Returns
+// whether it kept one, which it always does if none is known.
+fn Search.learn_pocket(edit self, basin: Basin, trials_limit: Int) -> Bool {
+  level = @levels[@seeds.size]
+  center = level.allowed[@rng.below(level.allowed.size)]
+
+  // The spots with large shares are shrunk away first, and then those that are far from the center.
+  var ranked = level.allowed.map(spot => {
+    rank = 1000.0 * @demands.shares[spot] + 10.0 * F32(basin.distance(spot, center)).sqrt()
+    (rank.to_int() else panic("a share is between 0 and 1"), spot)
+  })
+
+  ranked.sort_by_int(((rank, _)) => -rank)
+  order = ranked.map(((_, spot)) => spot)
+  pocket = pockets.shrink(basin, copy level.water, order, edit @trials, trials_limit)
+  var share: F32 = 0.0
+  for spot in level.allowed {
+    if pocket.has(spot) { share += @demands.shares[spot] }
+  }
+
+  if share >= 0.95 and @demands.tightest_pocket() is not none { return false }
+  @demands.add_pocket(pocket.spots())
+  true
 }
