@@ -1,0 +1,100 @@
+// Checks the exhaustive search on more and larger ponds than the unit tests have time for. It runs
+// with no solution to stop at, so a size that it wrongly rules out shows as a larger answer.
+import random
+import /src/basin
+import /src/exhaustive { Search }
+import /src/planter { Planter }
+import /src/pond { Pond }
+
+const no_limit = 1 << 60
+const mixes = [".", "~", "...~", "#.....~~", "#1..~~4", "#......."]
+
+fn random_drawing(seed: Int, height: Size, width: Size) -> Text {
+  var rng = random.new(seed), drawing = ""
+  mix = mixes[seed % mixes.size]
+  for _ in 0..height {
+    for _ in 0..width { drawing.push_char(Char(mix[rng.below(mix.size)])) }
+    drawing.add("\n")
+  }
+
+  drawing
+}
+
+fn fewest_by_search(pond: Pond) -> Int {
+  parts = basin.split(pond)
+  parts.forced_seeds.size + parts.basins.sum(basin => {
+    var search = Search.new(basin)
+    search.advance(basin, no_limit, no_limit)
+    search.floor
+  })
+}
+
+fn fewest_by_planting(pond: Pond) -> Int {
+  parts = basin.split(pond)
+  parts.forced_seeds.size + parts.basins.sum(basin => {
+    var planter = Planter.new(basin)
+    planter.improve(basin, 1, 300_000)
+    planter.best.size
+  })
+}
+
+// A water cell of a small pond, for the brute force, which shares no code with the search.
+type Place { bit: u64, neighbors: u64, threshold: Int }
+
+fn places(pond: Pond) -> List<Place> {
+  var found = List<Place>()
+  for row, thresholds in pond.rows {
+    for column, threshold in thresholds {
+      bit = u64(1) << (8 * row + column)
+      neighbors = (bit >> 8) | (bit >> 1) | (bit << 1) | (bit << 8)
+      if threshold > 0 { found.push(Place { bit, neighbors, threshold }) }
+    }
+  }
+
+  found
+}
+
+fn freezes_all(water: [Place], seeds: u64) -> Bool {
+  var ice = seeds
+  loop {
+    before = ice
+    for place in water {
+      if (ice & place.neighbors).count_ones() >= place.threshold { ice |= place.bit }
+    }
+
+    if ice == before { return ice.count_ones() == water.size }
+  }
+}
+
+// Tries every way to add `count` seeds from water[first..].
+fn can_freeze(water: [Place], seeds: u64, first: Size, count: Int) -> Bool {
+  if count == 0 { return freezes_all(water, seeds) }
+  for at in first..=water.size - count {
+    if can_freeze(water, seeds | water[at].bit, at + 1, count - 1) { return true }
+  }
+
+  false
+}
+
+fn main() -> u8 {
+  for seed in 0..120 {
+    drawing = random_drawing(seed, 4, 5 + seed / mixes.size % 2)
+    pond = Pond.parse(drawing)
+    (water, fewest) = (places(pond), fewest_by_search(pond))
+    if not can_freeze(water, 0, 0, fewest) or can_freeze(water, 0, 0, fewest - 1) {
+      Console.print("brute force disagrees that this takes {fewest} seeds:\n{drawing}")
+      return 1
+    }
+  }
+
+  for seed in 0..300 {
+    drawing = random_drawing(seed, 7, 6 + seed / mixes.size % 3)
+    pond = Pond.parse(drawing)
+    if fewest_by_planting(pond) < fewest_by_search(pond) {
+      Console.print("planting beat the minimal par of this pond:\n{drawing}")
+      return 1
+    }
+  }
+
+  0
+}
