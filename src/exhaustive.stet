@@ -37,6 +37,7 @@ pub type Search {
   // How many more times to look for a new pocket before trying a seed.
   looks_left: Int = 0,
   level_work: Int = 0,
+  work_limit: Int = 0,
 }
 
 // What looking at a position shows.
@@ -52,9 +53,10 @@ pub fn Search.new(basin: Basin) -> Search {
 fn Search.work(self) -> Int { @trials.work + @demands.work + @level_work }
 
 // Searches until it has done this much more work, found a solution, or raised the floor to `goal`.
+// One step in a large basin can overrun the work, and then the excess is taken from later calls.
 pub fn Search.advance(edit self, basin: Basin, goal: Int, work: Int) {
-  work_limit = @work() + work
-  while @solution is none and @floor < goal and @work() < work_limit {
+  @work_limit += work
+  while @solution is none and @floor < goal and @work() < @work_limit {
     if @levels.is_empty() {
       water = Water.new(basin)
       @levels.push(Level { allowed: water.spots(), water })
@@ -64,7 +66,7 @@ pub fn Search.advance(edit self, basin: Basin, goal: Int, work: Int) {
     }
 
     @level_work += 3 * basin.size()
-    match @examine(basin, @trials.work + work_limit - @work()) {
+    match @examine(basin, @trials.work + @work_limit - @work()) {
       :try_seed(spot) => @descend(basin, spot)
       :look_again => {}
       :takes_at_least(count) => @back_up(basin, count)

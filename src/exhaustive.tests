@@ -34,3 +34,14 @@ test "the debt alone shows that a square of still water needs a seed for each ro
   search.advance(square, no_limit, 1)
   expect search.floor == 40
 }
+
+test "a step that overruns its work is paid for before the next" {
+  square = basin.split(model.random_pond(:mixed, 20, 20, 0)).basins[0]
+  var search = Search.new(square)
+  search.advance(square, no_limit, 1)
+  spent = search.work()
+  search.advance(square, no_limit, spent - 1)
+  expect search.work() == spent
+  search.advance(square, no_limit, 1)
+  expect search.work() > spent
+}
