@@ -30,3 +30,15 @@ test "with enough work, a small pond's par is minimal, and the same each time" (
   puzzle = set(pond, 1 << 40)
   expect puzzle.is_minimal() and set(pond, 1 << 40).seeds == puzzle.seeds
 }
+
+const sample_ponds = embed "../ponds/"
+
+test "the sample ponds have minimal pars" {
+  set_time_limit(120s)
+  pars = sample_ponds.map(((name, drawing)) => {
+    puzzle = set(Pond.parse(drawing.utf8_lossy()), 1 << 40)
+    "{name} {puzzle.floor} {puzzle.par()}"
+  })
+
+  expect pars == ["brook.txt 7 7", "island.txt 13 13", "lake.txt 22 22", "millrace.txt 14 14"]
+}

@@ -1,0 +1,41 @@
+#!/bin/sh
+# Runs both commands on ponds of a million cells, and plays a printed solution back.
+set -eu
+
+# Prints a drawing with the given number of rows and columns, from a mix of symbols.
+draw() {
+  awk -v rows="$1" -v columns="$2" -v mix="$3" 'BEGIN {
+    state = 1
+    for (row = 0; row < rows; row++) {
+      for (column = 0; column < columns; column++) {
+        state = state * 16807 % 2147483647
+        printf "%s", substr(mix, 1 + state % length(mix), 1)
+      }
+      print ""
+    }
+  }'
+}
+
+draw 1000 1000 . > still
+"$PROGRAM" set still > out
+[ "$(head -n 1 out)" = 'still: par 1000 (minimal)' ]
+
+draw 1000 1000 '.......~~#' > marsh
+"$PROGRAM" set marsh --effort 1 > out
+head -n 1 out | grep -q 'best found; it takes at least'
+tail -n 1 out | grep -q '^The whole pond is frozen'
+code=0
+"$PROGRAM" play marsh A1 > out || code=$?
+[ "$code" = 1 ]
+tail -n 1 out | grep -q '^Each needs a seed of its own'
+
+# The two searches run on separate cores, and that mustn't change the answer.
+draw 40 40 '.......~~#' > lake
+"$PROGRAM" set lake --effort 2 > first
+"$PROGRAM" set lake --effort 2 > second
+cmp first second
+
+seeds=$(sed -n 's/^Solution: //p' first)
+head -n 1 first | grep -q "^lake: par $(echo "$seeds" | wc -w | tr -d ' ') "
+"$PROGRAM" play lake $seeds > played
+sed '1,/^Solution: /d' first | cmp - played
