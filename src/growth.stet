@@ -54,6 +54,7 @@ pub fn grow(pond: Pond, seeds: [Cell]) -> Times {
   var times = Times { rows: pond.rows.map(row => List.filled_by<Size?>(row.size, _ => none)) }
   var front = times.plant(pond, seeds), round: Size = 0
   while not front.is_empty() {
+    // The map is right up to this round, and the front has the cells that froze in it.
     invariant times.fits(pond)
       and times.is_right(pond, seeds, round, round)
       and times.is_front(front, round)
@@ -84,7 +85,6 @@ pub proof fn a_seed_never_hurts(pond: Pond, seeds: [Cell], more: [Cell], cell: C
   if grow(pond, seeds) returns before and grow(pond, more) returns after {
     if before.of(cell) is some(time) {
       game.more_seeds_keep_ice(pond, seeds, more, time, cell.row, cell.column)
-      prove before.shows_ice(time, cell.row, cell.column)
       prove after.shows_ice(time, cell.row, cell.column)
     }
   }
@@ -100,21 +100,7 @@ fn Times.plant(edit self, pond: Pond, seeds: [Cell]) -> List<Cell> {
   claim @fits(pond) and @is_right(pond, seeds, 0, 0) and @is_front(result, 0)
 
   var front = List<Cell>()
-  for at, seed in seeds {
-    invariant @fits(pond)
-    invariant every row in 0..@rows.size {
-      every column in 0..@rows[row].size {
-        @rows[row][column]
-          == if threshold_at(pond, row, column) != 0 and is_among(seeds[..at], row, column) {
-            0
-          } else {
-            none
-          }
-      }
-    }
-
-    invariant @is_front(front, 0)
-
+  for seed in seeds {
     if pond.is_water(seed) {
       @rows[seed.row][seed.column] = 0
       front.push(seed)
@@ -141,9 +127,6 @@ fn Times.advance(
   spec before = self
   var next = List<Cell>()
   for at, cell in front {
-    invariant @fits(pond)
-      and @is_right(pond, seeds, round, round + 1)
-      and @is_front(next, round + 1)
     invariant every i in 0..at {
       @is_settled_around(pond, seeds, round + 1, front[i].row, front[i].column)
     }
@@ -191,7 +174,6 @@ fn Times.visit(
     + Int(@was_ice(round, cell.row + 1, cell.column))
     + Int(@was_ice(round, cell.row, cell.column - 1))
     + Int(@was_ice(round, cell.row, cell.column + 1))
-  prove is_ice(pond, seeds, round + 1, cell.row, cell.column) == (ice_beside >= threshold)
   if ice_beside < threshold { return }
   @rows[cell.row][cell.column] = round + 1
   next.push(cell)

@@ -60,6 +60,7 @@ spec fn is_new_ice(pond: Pond, seeds: [Cell], round: Int, row: Int, column: Int)
     and (round == 0 or not is_ice(pond, seeds, round - 1, row, column))
 }
 
+// A cell only freezes when its count of frozen neighbors has just gone up.
 proof fn new_ice_is_beside_new_ice(pond: Pond, seeds: [Cell], round: Int, row: Int, column: Int) {
   require round >= 0
   claim if is_new_ice(pond, seeds, round + 1, row, column) {
@@ -84,11 +85,7 @@ proof fn right_in_round(
   claim times.shows_ice(asked, row, column) == is_ice(pond, seeds, asked, row, column)
 
   if times.time_at(row, column) is some(time) {
-    if time <= asked {
-      game.ice_stays(pond, seeds, time, asked, row, column)
-    } else {
-      game.ice_stays(pond, seeds, asked, time - 1, row, column)
-    }
+    if time > asked { game.ice_stays(pond, seeds, asked, time - 1, row, column) }
   } else {
     game.ice_stays(pond, seeds, asked, round, row, column)
   }
@@ -109,7 +106,6 @@ proof fn new_ice_is_in_front(
     times.is_front(front, round)
   claim if is_new_ice(pond, seeds, round, row, column) { is_among(front, row, column) }
 
-  right_in_round(times, pond, seeds, round, round, round, row, column)
   if round > 0 {
     right_in_round(times, pond, seeds, round, round, round - 1, row, column)
   }
@@ -136,7 +132,7 @@ proof fn settled_everywhere(
 
   claim after.is_settled(pond, seeds, round + 1, row, column)
 
-  right_in_round(after, pond, seeds, round, round + 1, round, row, column)
+  // If this cell is new ice, one of its neighbors was in the front, and so it was visited.
   new_ice_is_beside_new_ice(pond, seeds, round, row, column)
   new_ice_is_in_front(before, pond, seeds, front, round, row - 1, column)
   new_ice_is_in_front(before, pond, seeds, front, round, row + 1, column)
@@ -167,9 +163,6 @@ proof fn right_forever(
   } else {
     right_forever(times, pond, seeds, round, asked - 1, row, column)
     no_new_ice(times, pond, seeds, round, asked, row, column)
-    if is_ice(pond, seeds, asked - 1, row, column) {
-      game.ice_stays(pond, seeds, asked - 1, asked, row, column)
-    }
   }
 }
 
@@ -192,7 +185,6 @@ proof fn no_new_ice(
   if asked == round {
     new_ice_is_in_front(times, pond, seeds, [], round, row, column)
   } else {
-    new_ice_is_beside_new_ice(pond, seeds, asked - 1, row, column)
     no_new_ice(times, pond, seeds, round, asked - 1, row - 1, column)
     no_new_ice(times, pond, seeds, round, asked - 1, row + 1, column)
     no_new_ice(times, pond, seeds, round, asked - 1, row, column - 1)
