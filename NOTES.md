@@ -12,3 +12,14 @@
 4. Par is called minimal only when every smaller set of seeds has been ruled out. Nobody ever beats a "minimal" or an "at least".
 5. A pocket never freezes from outside: it stays water unless a seed is put in it.
 6. The same drawing and options always give the same puzzle.
+
+## Other rules that a user would notice
+- Seeds have time 0, and all cells freeze at once in each round, so new ice only counts in the next.
+- A seed can go on any water cell, including a current. A cell with fewer water neighbors than its threshold has to be one.
+- A file holds one pond, which may be in several pieces. Short rows and blank lines are land. A drawing with no water is refused.
+- A drawing may have CR LF line ends and a byte-order mark. `2` and `3` are printed back as `.` and `~`, and a space as `#`.
+- `set` reads every drawing before it prints any, so one bad drawing means no output.
+- Effort is counted in work and not by the clock, so a slower machine takes longer and gives the same puzzle. `--effort 0` prints the first solution that's found.
+- A puzzle may have other solutions with the same par. Only one is printed.
+- `play` takes seeds in either case, counts a repeated one once, and refuses one that isn't on water.
+- `play` looks for small pockets for a second or two. In a very large pond, it then marks the rest of the water as large ones, so its "at least" is true but low.
