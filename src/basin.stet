@@ -1,7 +1,6 @@
 // Takes a pond apart for the search. A cell with fewer neighbors than its threshold has to be a
 // seed. Once those have spread, the water that's left falls into basins that don't touch, and each
 // is a puzzle of its own.
-import arrays
 import ./growth
 import ./pond { Cell, Pond, Threshold }
 
@@ -63,7 +62,12 @@ fn Basin.new(pond: Pond, times: growth.Times, take cells: List<Cell>) -> Basin {
   var neighbors = List<[Spot; 4]>(), needs = List<Threshold>()
   for cell in cells {
     beside = cell.neighbors()
-    neighbors.push(arrays.map(beside, other => spots.get(other) else outside))
+    var around = [outside; 4]
+    for side, other in beside {
+      if spots.get(other) is some(spot) { around[side] = spot }
+    }
+
+    neighbors.push(around)
     ice_beside = beside.count(other => times.of(other) is not none)
     needs.push(Threshold(pond.threshold(cell.row, cell.column) - ice_beside))
   }
