@@ -54,7 +54,8 @@ of cells that can never freeze from outside. With no seeds, it shows pockets of 
 
     Each needs a seed of its own, so it takes at least 2 more seeds.
 
-The exit code is 0 for success, 1 if `play` leaves water, and 2 for a bad drawing, seed or option.
+The exit code is 0 for success, 1 if `play` leaves water, 2 for a bad drawing, seed or option, and
+3 if output was lost.
 
 A pond of 100 cells is usually settled in under a second, and one of 200 often isn't by the default
 effort. There's no limit on size. A million cells take up to about 13 seconds and 200 MB, but unless

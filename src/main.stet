@@ -62,10 +62,9 @@ fn set(files: [cli.FileOrDash], options: SetOptions) -> u8 {
       printf.replace_control_chars(files[at].text())
     }
 
-    if at > 0 { Console.print("") }
-    Console.print(report.challenge(title, puzzle).trim_end())
-    if not options.no_solution { Console.print("\n{report.solution(puzzle)}") }
-    _ = Stdout.flush()
+    if at > 0 { io.write_stdout("\n") }
+    io.write_stdout(report.challenge(title, puzzle))
+    if not options.no_solution { io.write_stdout("\n{report.solution(puzzle)}\n") }
   }
 
   0
@@ -75,9 +74,9 @@ fn play(file: cli.FileOrDash, names: [Text]) -> u8 {
   pond = read_pond(file)
   seeds = names.map(name => read_seed(pond, name))
   times = growth.grow(pond, seeds)
-  Console.print(report.play(pond, times))
+  io.write_stdout("{report.play(pond, times)}\n")
   if times.covers(pond) { return 0 }
-  Console.print("\n{report.pockets(pond, hints.missed_pockets(pond, seeds))}")
+  io.write_stdout("\n{report.pockets(pond, hints.missed_pockets(pond, seeds))}\n")
   1
 }
 
@@ -90,5 +89,13 @@ fn run(command: Command) -> u8 {
 
 fn main() -> u8 {
   command = cli.read<Command>("pond") catch e { return cli.report(e) }
-  run(command) catch e { io.report(2, "pond: {system.unquoted_line(e.message)}") }
+  run(command) catch e {
+    match e {
+      BadInput(bad) => io.report(2, "pond: {system.unquoted_line(bad.message)}")
+
+      // A reader such as `head` has gone away, which isn't worth a message.
+      io.Error(lost) if lost.reason is :closed => 141
+      io.Error(lost) => io.report(3, "pond: output was lost: {lost}")
+    }
+  }
 }

@@ -1,5 +1,5 @@
 // These tests run the real main on a simulated machine.
-import server/scenarios { CommandResult, run_command }
+import server/scenarios { CommandResult, run_command, start_command }
 
 fn with_tool(scene: fn()) {
   files = [("square", "...\n...\n...\n"), ("brook", "..~#\n.~..\n"), ("bad", "..\n.x\n")]
@@ -108,5 +108,13 @@ test "bad input is refused, with the reason" with scenarios {
     expect run_command("set square x") == refusal("\"x\": no such file or folder")
     expect run_command("set").exit_code == 2
     expect run_command("thaw").exit_code == 2
+  })
+}
+
+test "a reader that goes away ends the tool with 141" with scenarios {
+  with_tool(() => {
+    process = start_command("set square")
+    process.close_output()
+    expect process.wait_for_exit(1m) == 141
   })
 }

@@ -26,5 +26,13 @@ expect_exit 1 play square A1 B2
 expect_exit 2 play missing
 expect_text err 'no such file or folder'
 
+# Lost output mustn't look like a pond that didn't freeze.
+if [ -w /dev/full ]; then
+  code=0
+  "$PROGRAM" play square A1 > /dev/full 2> err || code=$?
+  [ "$code" = 3 ]
+  expect_text err 'output was lost'
+fi
+
 expect_exit 0 --help
 expect_text out usage
