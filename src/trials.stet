@@ -117,7 +117,7 @@ fn Trials.spread(edit self, basin: Basin, water: Water) {
 }
 
 // Returns the lanes in which at least `need` of the four words have a bit.
-inline fn at_least(need: Threshold, a: Lanes, b: Lanes, c: Lanes, d: Lanes) -> Lanes {
+pub inline fn at_least(need: Threshold, a: Lanes, b: Lanes, c: Lanes, d: Lanes) -> Lanes {
   claim every lane in 0..64 {
     (bit(result, lane) == 1) == (bit(a, lane) + bit(b, lane) + bit(c, lane) + bit(d, lane) >= need)
   } by bits

@@ -1,0 +1,73 @@
+// Remembers why a sweep's positions failed, so that it can pass over others that have the same
+// trouble. It may forget one, which only costs time.
+import hint
+import ./route { slot_count }
+
+// A bit for each slot. As a set of trials, bit i is the one in which slot i's promise is broken.
+pub type Slots = u16
+
+// A bit for each pocket that the sweep knows.
+pub type PocketSet = u64
+
+// What the spots behind the front still ask of those ahead. More of it never helps.
+pub data Burden {
+  // For each link without a promise, the trials in which its spot stays water.
+  stuck: [Slots; slot_count] = [0; slot_count],
+  untouched: PocketSet = 0,
+}
+
+inline fn Burden.includes(self, other: Burden) -> Bool {
+  var lacking: Slots = 0
+  for slot in 0..slot_count { lacking |= other.stuck[slot] & ~@stuck[slot] }
+  (lacking == 0) & (other.untouched & ~@untouched == 0)
+}
+
+// `spare` is the number of seeds that are left beyond what the outlook says that it takes.
+pub data Position { at: u32, promises: Slots, spare: u16 }
+
+inline fn Position.hash(self) -> Size {
+  Size((((u64(@at) << 16) | u64(@promises)) *% 0x9e37_79b9_7f4a_7c15) >> 40)
+}
+
+type DeadEnd { position: Position, blame: Burden }
+
+const vacant = DeadEnd {
+  position: Position { at: u32.max_value(), promises: 0, spare: 0 },
+  blame: Burden {},
+}
+
+// The table starts small, since most searches are short. These were chosen by timing.
+const first_size = 128
+const largest_size = 1 << 16
+const additions_per_entry = 8
+
+pub type DeadEnds { entries: List<DeadEnd>, added_count: Int = 0 }
+
+pub fn DeadEnds.new() -> DeadEnds { DeadEnds { entries: List.filled(first_size, vacant) } }
+
+// Returns the part of this burden that's known to doom this position, if there is one.
+pub inline fn DeadEnds.blame(self, position: Position, burden: Burden) -> read Burden? {
+  entry = @entries[position.hash() & (@entries.size - 1)]
+  is_here = (entry.position.at == position.at) & (entry.position.promises == position.promises)
+  if is_here and position.spare <= entry.position.spare and burden.includes(entry.blame) {
+    return entry.blame
+  }
+
+  none
+}
+
+pub inline fn DeadEnds.add(edit self, position: Position, blame: Burden) {
+  @entries[position.hash() & (@entries.size - 1)] = DeadEnd { position, blame }
+  @added_count += 1
+  if @added_count == additions_per_entry * @entries.size and @entries.size < largest_size {
+    @grow()
+  }
+}
+
+// Each entry's place in the doubled table is one of its two copies.
+fn DeadEnds.grow(edit self) {
+  hint.no_inline()
+  size = @entries.size
+  @entries.grow_by(size, vacant)
+  @entries.copy_items(0, size, size)
+}
