@@ -38,8 +38,10 @@ const vacant = DeadEnd {
 
 // The table starts small, since most searches are short. These were chosen by timing.
 const first_size = 128
-const largest_size = 1 << 16
+const largest_size = 1 << 14
 const additions_per_entry = 8
+
+pub const most_bytes = 48 * largest_size
 
 pub type DeadEnds { entries: List<DeadEnd>, added_count: Int = 0 }
 

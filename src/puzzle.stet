@@ -6,6 +6,13 @@ import ./game { is_ice, threshold_at }
 import ./growth { Times }
 import ./planter { Planter }
 import ./pond { Cell, Pond }
+import ./sweep { Sweep }
+
+// A sweep works alone for this long for each spot, which settles nearly every narrow lake.
+const head_start = 500
+
+// The sweeps of one pond hold about this many bytes at most. Other basins do without.
+const sweep_room = 16 << 20
 
 const first_turn = 10_000
 const longest_turn = 2_000_000
@@ -42,7 +49,35 @@ pub fn set(pond: Pond, work: Int) -> Puzzle {
   claim result.pond == pond
 
   parts = basin.split(pond)
-  var attempts = parts.basins.map(basin => Attempt.new(basin)), work_left = work, turn = first_turn
+  var seeds = copy parts.forced_seeds, attempts = List<Attempt>(), room = sweep_room
+  for at, basin in parts.basins {
+    share = parts.share_of(work, basin)
+    var sweep = Sweep.new(basin, share, room)
+    if edit sweep is some(started) {
+      started.advance(basin, Int.max_value(), min(share, head_start * basin.size()))
+      if started.solution is some(solution) {
+        for spot in solution { seeds.push(basin.cells[spot]) }
+        continue
+      }
+
+      room -= started.room()
+    }
+
+    attempts.push(Attempt.new(basin, at, sweep))
+  }
+
+  take_turns(parts.basins, edit attempts, work)
+  floor = seeds.size + attempts.sum(attempt => attempt.floor())
+  for attempt in attempts {
+    for spot in attempt.best() { seeds.push(parts.basins[attempt.basin_at].cells[spot]) }
+  }
+
+  seeds.sort_by(cell => (cell.row, cell.column))
+  Puzzle.check(pond, seeds, floor) else panic("the search's answer is wrong")
+}
+
+fn take_turns(basins: [Basin], edit attempts: [Attempt], work: Int) {
+  var work_left = work, turn = first_turn
   while work_left > 0 {
     open_size = attempts.sum(attempt => attempt.open_size())
     if open_size == 0 { break }
@@ -50,22 +85,13 @@ pub fn set(pond: Pond, work: Int) -> Puzzle {
     // The basins that are still open share each turn by their sizes. The turns grow, so an easy
     // pond is done in the first few.
     spent = min(turn, work_left)
-    attempts.parallel_each((at, edit attempt) => {
-      attempt.advance(parts.basins[at], spent.ceil_div(open_size) * attempt.open_size())
+    attempts.parallel_each((_, edit attempt) => {
+      attempt.advance(basins[attempt.basin_at], spent.ceil_div(open_size) * attempt.open_size())
     })
 
     work_left -= spent
     turn = min(2 * turn, longest_turn)
   }
-
-  var seeds = copy parts.forced_seeds
-  for at, attempt in attempts {
-    seeds.extend(attempt.best().map(spot => parts.basins[at].cells[spot]))
-  }
-
-  floor = parts.forced_seeds.size + attempts.sum(attempt => attempt.search.floor)
-  seeds.sort_by(cell => (cell.row, cell.column))
-  Puzzle.check(pond, seeds, floor) else panic("the search's answer is wrong")
 }
 
 // The search isn't trusted, so its seeds are played out again here. Each has to be a different cell
@@ -79,13 +105,15 @@ fn Puzzle.check(pond: Pond, seeds: [Cell], floor: Int) -> Puzzle? {
   Puzzle { pond, seeds, times, floor }
 }
 
-// Two searches close in on a basin's par, from above and from below.
-type Attempt { planter: Planter, search: Search, size: Size }
+// The planter closes in on a basin's par from above, and the search and any sweep from below.
+type Attempt { planter: Planter, search: Search, sweep: Sweep?, basin_at: Size, size: Size }
 
-fn Attempt.new(basin: Basin) -> Attempt {
+fn Attempt.new(basin: Basin, basin_at: Size, take sweep: Sweep?) -> Attempt {
   var attempt = Attempt {
     planter: Planter.new(basin),
     search: Search.new(basin),
+    sweep,
+    basin_at,
     size: basin.size(),
   }
 
@@ -95,20 +123,26 @@ fn Attempt.new(basin: Basin) -> Attempt {
 }
 
 fn Attempt.best(self) -> [Spot] {
+  if @sweep is some(sweep) and sweep.solution is some(solution) { return solution }
   if @search.solution is some(solution) { solution } else { @planter.best }
 }
 
-// Returns the basin's size, or 0 once the two searches have met.
+fn Attempt.floor(self) -> Int { max(@search.floor, @sweep?.floor() else 0) }
+
+// Returns the basin's size, or 0 once the two sides have met.
 fn Attempt.open_size(self) -> Int {
-  if @search.floor < @best().size { @size } else { 0 }
+  if @floor() < @best().size { @size } else { 0 }
 }
 
 // Each search does this much work, on its own core.
 fn Attempt.advance(edit self, basin: Basin, work: Int) {
   if work == 0 { return }
-  (floor, ceiling) = (@search.floor, @planter.best.size)
+  (floor, ceiling) = (@floor(), @planter.best.size)
   _ = parallel.both_complete(
-    () => @planter.improve(basin, floor, work),
-    () => @search.advance(basin, ceiling, work),
+    () => if edit @sweep is some(sweep) { sweep.advance(basin, ceiling, work) },
+    () => parallel.both_complete(
+      () => @planter.improve(basin, floor, work),
+      () => @search.advance(basin, ceiling, work),
+    ),
   )
 }

@@ -20,59 +20,107 @@ import ./route { Route, Stop, side_slot, slot_count }
 import ./trials { Lanes, Trials, at_least }
 import ./water { Water }
 
-// The outlook takes half a byte for each unit of breadth. A basin that would need more than this is
-// left to the other searches.
-const most_breadth = 1 << 24
-
 // This much of an outlook takes about as long as a unit of work does in Trials.
-const breadth_per_work = 64
+const breadth_per_work = 256
 
 const most_pockets = 64
 const side: Slots = 1 << side_slot
 
-pub data Outcome {
-  // No solution has fewer seeds than this.
-  floor: Int,
-  // A solution with just that many, if the sweep found one.
-  solution: List<Spot>? = none,
+pub type Sweep {
+  // A solution with as many seeds as the floor, once one has been found.
+  pub readonly solution: List<Spot>? = none,
+  route: Route,
+  outlook: Outlook,
+  // How far the floor is above the outlook's.
+  spare: u16,
+  // frames[i] is the position at stop i, as far as `depth`.
+  frames: List<Frame>,
+  depth: Size = 0,
+  dead_ends: DeadEnds,
+  marks: List<Marks>,
+  pocket_count: Size = 0,
+  // A sweep gives up if it has more pockets or spare seeds than it has bits for.
+  has_given_up: Bool = false,
 }
 
-// Searches until it has a solution or has done about this much work.
-pub fn settle(basin: Basin, work: Int) -> Outcome {
-  if work < basin.size() { return Outcome { floor: 1 } }
-  route = route.choose(basin) else return Outcome { floor: 1 }
-  settle_along(basin, route, work)
+// Returns none if the basin is too wide, or if its outlook would take more than this work or room.
+pub fn Sweep.new(basin: Basin, work: Int, room: Int) -> Sweep? {
+  if work < basin.size() { return none }
+  route = try route.choose(basin)
+  if route.breadth / breadth_per_work > work or room_for(route) > room { return none }
+  Sweep.along(route)
 }
 
-fn settle_along(basin: Basin, route: Route, work: Int) -> Outcome {
-  var work_left = work - route.breadth / breadth_per_work
-  if route.breadth > most_breadth or work_left <= 0 { return Outcome { floor: 1 } }
+fn Sweep.along(take route: Route) -> Sweep {
   outlook = Outlook.new(route)
-  var frames = List.filled(route.stops.size + 1, Frame {}), dead_ends = DeadEnds.new()
-  var marks = List.filled(route.stops.size, Marks {}), pocket_count = 0
-  var trials = Trials.new(basin), spare: u16 = 0
-  loop {
-    frames[0] = Frame { spare, burden: Burden { untouched: PocketSet.max_value() } }
-    floor = outlook.floor + spare
-    match place(route.stops, outlook, marks, edit frames, edit dead_ends, edit work_left) {
-      :out_of_work => return Outcome { floor }
-      :impossible => spare = spare.checked_add(1) else return Outcome { floor }
-      :placed => {
-        seeds = seeds_of(route, frames)
-        if trials.run(basin, Water.new(basin), seeds, _ => 1) != 0 {
-          return Outcome { floor, solution: seeds }
-        }
-
-        if pocket_count == most_pockets { return Outcome { floor } }
-        (left, work_before) = (Water.after(basin, seeds), trials.work)
-        pocket =
-          pockets.shrink(basin, copy left, left.spots(), edit trials, work_before + work_left)
-        work_left -= trials.work - work_before
-        mark(route, pocket, PocketSet(1) << pocket_count, edit marks)
-        pocket_count += 1
-      }
-    }
+  var sweep = Sweep {
+    spare: u16(outlook.floor == 0),
+    frames: List.filled(route.stops.size + 1, Frame {}),
+    dead_ends: DeadEnds.new(),
+    marks: List.filled(route.stops.size, Marks {}),
+    route,
+    outlook,
   }
+
+  sweep.start_over()
+  sweep
+}
+
+// No solution has fewer seeds than this.
+pub fn Sweep.floor(self) -> Int { @outlook.floor + @spare }
+
+// Returns about the most bytes that the sweep will hold.
+pub fn Sweep.room(self) -> Int { room_for(@route) }
+
+fn room_for(route: Route) -> Int {
+  route.breadth / 2 + 128 * route.stops.size + dead_ends.most_bytes
+}
+
+// The dead ends still hold, so this soon gets back to where it was.
+fn Sweep.start_over(edit self) {
+  @frames[0] = Frame { spare: @spare, burden: Burden { untouched: PocketSet.max_value() } }
+  @depth = 0
+}
+
+// Searches until it has done this much more work, found a solution, or raised the floor to `goal`.
+pub fn Sweep.advance(edit self, basin: Basin, goal: Int, work: Int) {
+  var work_left = work
+  while @solution is none and @floor() < goal and not @has_given_up {
+    match place(
+      @route.stops,
+      @outlook,
+      @marks,
+      edit @frames,
+      edit @depth,
+      edit @dead_ends,
+      edit work_left,
+    ) {
+      :out_of_work => return
+      :impossible => if @spare == u16.max_value() { @has_given_up = true } else { @spare += 1 }
+      :placed => work_left -= @try_placement(basin, work_left)
+    }
+
+    @start_over()
+  }
+}
+
+// Keeps the placement if it freezes the basin, and otherwise a pocket that it missed. Returns the
+// work that this took.
+fn Sweep.try_placement(edit self, basin: Basin, work_limit: Int) -> Int {
+  var trials = Trials.new(basin)
+  seeds = seeds_of(@route, @frames)
+  if trials.run(basin, Water.new(basin), seeds, _ => 1) != 0 {
+    @solution = seeds
+  } else if @pocket_count == most_pockets {
+    @has_given_up = true
+  } else {
+    water = Water.after(basin, seeds)
+    pocket = pockets.shrink(basin, copy water, water.spots(), edit trials, work_limit)
+    mark(@route, pocket, PocketSet(1) << @pocket_count, edit @marks)
+    @pocket_count += 1
+  }
+
+  trials.work
 }
 
 fn seeds_of(route: Route, frames: [Frame]) -> List<Spot> {
@@ -124,20 +172,25 @@ type Frame {
 
 type Placing = placed | impossible | out_of_work
 
-// Looks for a move at every stop, from the position in the first frame.
+// Looks for a move at every stop, going on from the position at `depth`.
 simd fn place(
   stops: [Stop],
   outlook: Outlook,
   marks: [Marks],
   edit frames: [Frame],
+  edit depth: Size,
   edit dead_ends: DeadEnds,
   edit work_left: Int,
 ) -> Placing {
   require marks.size == stops.size, frames.size == stops.size + 1
 
-  var at: Size = 0
+  var at = depth
   while at < stops.size {
-    if work_left <= 0 { return :out_of_work }
+    if work_left <= 0 {
+      depth = at
+      return :out_of_work
+    }
+
     work_left -= 1
     frames[at].arrive(stops[at], at, outlook, marks[at], dead_ends)
     while frames[at].untried == 0 {

@@ -1,24 +1,25 @@
 import ./basin
 import ./exhaustive { Search }
 import ./model { Mix, Side }
-import ./pond { Pond }
 import ./route { Heading }
 
 const no_limit = 1 << 60
 
-fn sweep(basin: Basin, heading: Heading, work: Int) -> Outcome {
-  outcome = settle_along(basin, Route.new(basin, heading) else panic("the basin is narrow"), work)
-  if outcome.solution is some(seeds) {
-    expect seeds.size == outcome.floor and Water.after(basin, seeds).is_gone()
-  }
-
-  outcome
+fn sweep_of(basin: Basin, heading: Heading) -> Sweep {
+  Sweep.along(Route.new(basin, heading) else panic("the basin is narrow"))
 }
 
-fn fewest_seeds(basin: Basin, heading: Heading) -> Int {
-  outcome = sweep(basin, heading, no_limit)
-  expect outcome.solution is not none
-  outcome.floor
+// The work comes in pieces, so that the sweep is often stopped and started again.
+fn fewest_seeds(basin: Basin, heading: Heading, piece: Int = 50) -> Int {
+  var sweep = sweep_of(basin, heading)
+  while sweep.solution is none {
+    expect not sweep.has_given_up
+    sweep.advance(basin, no_limit, piece)
+  }
+
+  seeds = sweep.solution else []
+  expect seeds.size == sweep.floor() and Water.after(basin, seeds).is_gone()
+  seeds.size
 }
 
 test "it needs as few seeds as trying every set does" (mix: Mix, seed: Int, heading: Heading) {
@@ -48,7 +49,9 @@ test "its floor is true however soon the work runs out" (
   work: u8,
 ) {
   for basin in basin.split(model.random_pond(mix, side, 6, seed)).basins {
-    expect sweep(basin, :south, work).floor <= fewest_seeds(basin, :east)
+    var sweep = sweep_of(basin, :south)
+    sweep.advance(basin, no_limit, work)
+    expect sweep.floor() <= fewest_seeds(basin, :east)
   }
 }
 

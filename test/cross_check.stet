@@ -1,13 +1,15 @@
-// Checks the exhaustive search on more and larger ponds than the unit tests have time for. It runs
-// with no solution to stop at, so a size that it wrongly rules out shows as a larger answer.
+// Checks the exhaustive search and the sweep on more and larger ponds than the unit tests have time
+// for. They run with no solution to stop at, so a size that's wrongly ruled out shows as a larger
+// answer.
 import random
 import /src/basin
 import /src/exhaustive { Search }
 import /src/planter { Planter }
 import /src/pond { Pond }
+import /src/sweep { Sweep }
 
 const no_limit = 1 << 60
-const mixes = [".", "~", "...~", "#.....~~", "#1..~~4", "#......."]
+const mixes = [".", "~", "...~", "#.....~~", "#1..~~4", "#.......", "1..."]
 
 fn random_drawing(seed: Int, height: Size, width: Size) -> Text {
   var rng = random.new(seed), drawing = ""
@@ -27,6 +29,19 @@ fn fewest_by_search(pond: Pond) -> Int {
     search.advance(basin, no_limit, no_limit)
     search.floor
   })
+}
+
+// Returns none if the sweep gave up.
+fn fewest_by_sweeping(pond: Pond) -> Int? {
+  parts = basin.split(pond)
+  var count = parts.forced_seeds.size
+  for basin in parts.basins {
+    var sweep = try Sweep.new(basin, no_limit, no_limit)
+    sweep.advance(basin, no_limit, no_limit)
+    count += (try sweep.solution).size
+  }
+
+  count
 }
 
 fn fewest_by_planting(pond: Pond) -> Int {
@@ -77,7 +92,7 @@ fn can_freeze(water: [Place], seeds: u64, first: Size, count: Int) -> Bool {
 }
 
 fn main() -> u8 {
-  for seed in 0..120 {
+  for seed in 0..140 {
     drawing = random_drawing(seed, 4, 5 + seed / mixes.size % 2)
     pond = Pond.parse(drawing)
     (water, fewest) = (places(pond), fewest_by_search(pond))
@@ -85,13 +100,24 @@ fn main() -> u8 {
       Console.print("brute force disagrees that this takes {fewest} seeds:\n{drawing}")
       return 1
     }
+
+    if fewest_by_sweeping(pond) != fewest {
+      Console.print("the sweep disagrees that this takes {fewest} seeds:\n{drawing}")
+      return 1
+    }
   }
 
-  for seed in 0..300 {
+  for seed in 0..350 {
     drawing = random_drawing(seed, 7, 6 + seed / mixes.size % 3)
     pond = Pond.parse(drawing)
-    if fewest_by_planting(pond) < fewest_by_search(pond) {
+    fewest = fewest_by_search(pond)
+    if fewest_by_planting(pond) < fewest {
       Console.print("planting beat the minimal par of this pond:\n{drawing}")
+      return 1
+    }
+
+    if fewest_by_sweeping(pond) != fewest {
+      Console.print("the sweep disagrees that this takes {fewest} seeds:\n{drawing}")
       return 1
     }
   }

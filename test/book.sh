@@ -1,0 +1,17 @@
+#!/bin/sh
+# Sets a book of 60 lakes, which is the load that the program is tuned for. In book.txt, each comes
+# after the par that the planter and the exhaustive search found for it.
+set -eu
+
+book=$(dirname "$0")/book.txt
+awk '/^par/ { close(file); file = sprintf("lake%02d", ++count); print file ": " $0 " (minimal)"; next }
+  { print > file }' "$book" > expected
+
+"$PROGRAM" set lake* > out
+grep '^lake' out | cmp - expected
+
+# A puzzle doesn't depend on the others in its book, or on the number of cores.
+for lake in lake*; do
+  [ "$lake" = lake01 ] || echo
+  STET_CORES=1 "$PROGRAM" set "$lake"
+done | cmp - out
