@@ -2,6 +2,7 @@
 // them.
 import cli
 import io
+import parallel
 import printf
 import system
 import ./growth
@@ -27,6 +28,10 @@ type Files = List<cli.FileOrDash> where it.size > 0
 type Effort = Int where 0 <= it <= 1_000_000_000
 
 const work_per_effort = 4_000_000
+
+// Small ponds are set on all cores, in batches of about this many cells. A large one is set alone,
+// so that memory is only needed for one at a time.
+const batch_cells = 1 << 14
 
 data SetOptions {
   effort: Effort = 30,  // how long to search each pond, in about tenths of a second
@@ -54,20 +59,42 @@ fn read_seed(pond: Pond, name: Str) -> Cell {
 fn set(files: [cli.FileOrDash], options: SetOptions) -> u8 {
   // A mistake in the last drawing is reported before any time is spent on the first.
   ponds = files.map(file => read_pond(file))
-  for at, pond in ponds {
-    puzzle = puzzle.set(pond, options.effort * work_per_effort)
-    title = if files[at].file() is none {
-      "Pond"
-    } else {
-      printf.replace_control_chars(files[at].text())
-    }
+  titles = files.map(file => title_of(file))
+  var first: Size = 0
+  while first < ponds.size {
+    pages = parallel.filled_by(batch_size(ponds[first..]), offset => {
+      at = first + offset
+      page(titles[at], ponds[at], options, is_first: at == 0)
+    })
 
-    if at > 0 { io.write_stdout("\n") }
-    io.write_stdout(report.challenge(title, puzzle))
-    if not options.no_solution { io.write_stdout("\n{report.solution(puzzle)}\n") }
+    io.write_stdout(pages.join(""))
+    first += pages.size
   }
 
   0
+}
+
+fn title_of(file: cli.FileOrDash) -> Text {
+  if file.file() is none { "Pond" } else { printf.replace_control_chars(file.text()) }
+}
+
+// Returns how many of the first ponds to set side by side, which is at least one.
+fn batch_size(ponds: [Pond]) -> Size {
+  var cell_count = 0
+  for at, pond in ponds {
+    cell_count += pond.rows.sum(row => row.size)
+    if cell_count > batch_cells { return max(at, 1) }
+  }
+
+  ponds.size
+}
+
+fn page(title: Str, pond: Pond, options: SetOptions, is_first: Bool) -> Text {
+  puzzle = puzzle.set(pond, options.effort * work_per_effort)
+  var text = if is_first { "" } else { "\n" }
+  text.add(report.challenge(title, puzzle))
+  if not options.no_solution { text.add("\n{report.solution(puzzle)}\n") }
+  text
 }
 
 fn play(file: cli.FileOrDash, names: [Text]) -> u8 {
