@@ -1,8 +1,8 @@
 // Takes a pond apart for the search. A cell with fewer neighbors than its threshold has to be a
 // seed. Once those have spread, the water that's left falls into basins that don't touch, and each
 // is a puzzle of its own.
-import ./growth
-import ./pond { Cell, Pond, Threshold }
+import ./pond { Cell, Pond, Threshold, land }
+import ./water { Water }
 
 // A cell's position in its basin's lists.
 pub type Spot = u32
@@ -20,60 +20,120 @@ pub type Basin {
 pub data Parts { forced_seeds: List<Cell>, basins: List<Basin>, spot_count: Int }
 
 pub fn split(pond: Pond) -> Parts {
-  water = pond.water()
-  forced_seeds = water.filter(
-    cell => cell.neighbors().count(other => pond.is_water(other))
-      < pond.threshold(cell.row, cell.column)
-  )
-  times = growth.grow(pond, forced_seeds)
-  var unclaimed = Set.of(water.filter(cell => times.of(cell) is none)), basins = List<Basin>()
-  for cell in water {
-    if unclaimed.has(cell) {
-      basins.push(Basin.new(pond, times, flood(cell, edit unclaimed)))
+  whole = Basin.of_all_water(pond)
+  outside = Spot(whole.size())
+  var water = Water.new(whole), forced_seeds = List<Cell>()
+  for spot, [up, left, right, down] in whole.neighbors {
+    beside =
+      Int(up != outside) + Int(left != outside) + Int(right != outside) + Int(down != outside)
+    if beside < whole.needs[spot] {
+      forced_seeds.push(whole.cells[spot])
+      water.seed(whole, Spot(spot))
     }
   }
 
-  Parts { forced_seeds, basins, spot_count: basins.sum(basin => basin.size()) }
+  Parts { forced_seeds, spot_count: water.size, basins: divide(whole, water) }
 }
 
 // Divides some work among the basins by their sizes.
 pub fn Parts.share_of(self, work: Int, basin: Basin) -> Int { work / @spot_count * basin.size() }
 
-// Removes the cells that are connected to `start`, and returns them in reading order.
-fn flood(start: Cell, edit unclaimed: Set<Cell>) -> List<Cell> {
-  var cells: List<Cell> = [start], at = 0
-  _ = unclaimed.swap_remove(start)
-  while at < cells.size {
-    for other in cells[at].neighbors() {
-      if unclaimed.swap_remove(other) { cells.push(other) }
+// Numbers all of a pond's water, whether or not it's connected.
+fn Basin.of_all_water(pond: Pond) -> Basin {
+  size = pond.water_count()
+  outside = Spot(size)
+  var cells = List.filled(size, Cell { row: 0, column: 0 })
+  var needs = List.filled(size + 1, Threshold(0))
+
+  // The outside gets neighbors too for now, so that linking takes no test.
+  var neighbors = List.filled(size + 1, [outside; 4]), spot: Spot = 0
+  var above = List.filled(pond.width(), outside), above_size: Size = 0
+  for row, thresholds in pond.rows {
+    var left = outside
+    for column, threshold in thresholds {
+      up = if column < above_size { above[column] } else { outside }
+      if threshold == land {
+        left = outside
+      } else {
+        (cells[spot], needs[spot]) = (Cell { row, column }, threshold)
+        (neighbors[spot][0], neighbors[spot][1]) = (up, left)
+        neighbors[left][2] = spot
+        neighbors[up][3] = spot
+        left = spot
+        spot += 1
+      }
+
+      above[column] = left
     }
 
-    at += 1
+    above_size = thresholds.size
   }
 
-  cells.sort_by(cell => (cell.row, cell.column))
-  cells
+  neighbors.truncate(size)
+  Basin { cells, neighbors, needs }
 }
 
-fn Basin.new(pond: Pond, times: growth.Times, take cells: List<Cell>) -> Basin {
-  var spots = Map<Cell, Spot>()
-  for spot, cell in cells { spots[cell] = Spot(spot) }
-  outside = Spot(cells.size)
-  var neighbors = List<[Spot; 4]>(), needs = List<Threshold>()
-  for cell in cells {
-    beside = cell.neighbors()
-    var around = [outside; 4]
-    for side, other in beside {
-      if spots.get(other) is some(spot) { around[side] = spot }
-    }
-
-    neighbors.push(around)
-    ice_beside = beside.count(other => times.of(other) is not none)
-    needs.push(Threshold(pond.threshold(cell.row, cell.column) - ice_beside))
+// Returns the connected pieces of the water, in the order of their first spots.
+fn divide(take whole: Basin, water: Water) -> List<Basin> {
+  (piece_of, sizes) = find_pieces(whole, water)
+  if sizes.size == 1 and sizes[0] == whole.size() { return [whole] }
+  var basins = sizes.map(size => Basin.with_room(size))
+  var renumbered = List.filled(piece_of.size, Spot(0))
+  for spot, cell in whole.cells {
+    if not water.has(Spot(spot)) { continue }
+    edit basin = basins[piece_of[spot]]
+    renumbered[spot] = Spot(basin.cells.size)
+    basin.cells.push(cell)
+    basin.needs.push(water.needs[spot])
   }
 
-  needs.push(0)
-  Basin { cells, neighbors, needs }
+  for spot, around in whole.neighbors {
+    if not water.has(Spot(spot)) { continue }
+    edit basin = basins[piece_of[spot]]
+    var beside = [Spot(basin.size()); 4]
+    for side, other in around {
+      if water.has(other) { beside[side] = renumbered[other] }
+    }
+
+    basin.neighbors.push(beside)
+  }
+
+  for edit basin in basins { basin.needs.push(0) }
+  basins
+}
+
+fn Basin.with_room(size: Size) -> Basin {
+  var basin = Basin { cells: [], neighbors: [], needs: [] }
+  basin.cells.reserve(size)
+  basin.neighbors.reserve(size)
+  basin.needs.reserve(size + 1)
+  basin
+}
+
+// Returns the number of the piece that each spot of water is in, and the size of each piece.
+fn find_pieces(whole: Basin, water: Water) -> (List<u32>, List<Size>) {
+  var piece_of = List.filled(whole.size() + 1, u32(0)), sizes = List<Size>()
+  var is_unclaimed = water.needs.map(need => need != 0)
+  var queue = List.filled(water.size + 1, Spot(0))
+  for first in 0..whole.size() {
+    if not is_unclaimed[first] { continue }
+    (queue[0], is_unclaimed[first]) = (Spot(first), false)
+    var at: Size = 0, size: Size = 1
+    while at < size {
+      spot = queue[at]
+      piece_of[spot] = u32(sizes.size)
+      for other in whole.neighbors[spot] {
+        queue[size] = other
+        size += Int(replace(edit is_unclaimed[other], false))
+      }
+
+      at += 1
+    }
+
+    sizes.push(size)
+  }
+
+  (piece_of, sizes)
 }
 
 pub fn Basin.size(self) -> Size { @cells.size }

@@ -1,5 +1,6 @@
+import random
+import ./growth
 import ./model { Mix, Side }
-import ./water { Water }
 
 fn names(cells: [Cell]) -> Text { cells.map(cell => cell.name()).join(" ") }
 
@@ -39,4 +40,73 @@ test "seeds leave the same water in the basins as in the pond" (
   frozen = model.times(pond, seeds + parts.forced_seeds)
   expect left.sorted_by(cell => (cell.row, cell.column))
     == model.water(pond).filter(cell => not frozen.has(cell))
+}
+
+// The plain way to split a pond, with sets and maps of cells.
+fn plain_split(pond: Pond) -> Parts {
+  water = pond.water()
+  forced_seeds = water.filter(
+    cell => cell.neighbors().count(other => pond.is_water(other))
+      < pond.threshold(cell.row, cell.column)
+  )
+  times = growth.grow(pond, forced_seeds)
+  var unclaimed = Set.of(water.filter(cell => times.of(cell) is none)), basins = List<Basin>()
+  for cell in water {
+    if unclaimed.has(cell) {
+      basins.push(plain_basin(pond, times, flood(cell, edit unclaimed)))
+    }
+  }
+
+  Parts { forced_seeds, basins, spot_count: basins.sum(basin => basin.size()) }
+}
+
+// Removes the cells that are connected to `start`, and returns them in reading order.
+fn flood(start: Cell, edit unclaimed: Set<Cell>) -> List<Cell> {
+  var cells: List<Cell> = [start], at = 0
+  _ = unclaimed.swap_remove(start)
+  while at < cells.size {
+    for other in cells[at].neighbors() {
+      if unclaimed.swap_remove(other) { cells.push(other) }
+    }
+
+    at += 1
+  }
+
+  cells.sort_by(cell => (cell.row, cell.column))
+  cells
+}
+
+fn plain_basin(pond: Pond, times: growth.Times, take cells: List<Cell>) -> Basin {
+  var spots = Map<Cell, Spot>()
+  for spot, cell in cells { spots[cell] = Spot(spot) }
+  outside = Spot(cells.size)
+  var neighbors = List<[Spot; 4]>(), needs = List<Threshold>()
+  for cell in cells {
+    beside = cell.neighbors()
+    var around = [outside; 4]
+    for side, other in beside {
+      if spots.get(other) is some(spot) { around[side] = spot }
+    }
+
+    neighbors.push(around)
+    ice_beside = beside.count(other => times.of(other) is not none)
+    needs.push(Threshold(pond.threshold(cell.row, cell.column) - ice_beside))
+  }
+
+  needs.push(0)
+  Basin { cells, neighbors, needs }
+}
+
+test "a ragged pond splits as it does the plain way" (
+  mix: Mix,
+  height: Side,
+  width: Side,
+  seed: Int,
+) {
+  var pond = model.random_pond(mix, height, 2 * width, seed), rng = random.new(seed)
+  for edit row in pond.rows {
+    if rng.below(3) == 0 { row.truncate(rng.below(row.size)) }
+  }
+
+  expect split(pond) == plain_split(pond)
 }

@@ -44,10 +44,10 @@ pub table symbol_of(threshold: Threshold) -> Str {
 pub fn Pond.parse(drawing: Str) -> Pond {
   var rows = List<List<Threshold>>()
   for row, line in drawing.trim_prefix("\u{feff}").trim_end().lines() {
-    var thresholds = List<Threshold>()
+    var thresholds = List.filled(line.size, land)
     for column, symbol in line.bytes {
-      threshold = threshold_of(symbol) else fail DrawingError.unknown_symbol(Cell { row, column })
-      thresholds.push(threshold)
+      thresholds[column] =
+        threshold_of(symbol) else fail DrawingError.unknown_symbol(Cell { row, column })
     }
 
     rows.push(thresholds)
@@ -65,6 +65,8 @@ pub fn Pond.threshold(self, row: Int, column: Int) -> Threshold {
 pub fn Pond.is_water(self, cell: Cell) -> Bool { @threshold(cell.row, cell.column) != land }
 
 pub fn Pond.water_count(self) -> Int { @rows.sum(row => row.count(threshold => threshold != land)) }
+
+pub fn Pond.width(self) -> Size { @rows.max_by(row => row.size)?.size else 0 }
 
 // Returns the cells that are water, in reading order.
 pub fn Pond.water(self) -> List<Cell> {
