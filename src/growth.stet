@@ -40,6 +40,23 @@ pub fn Times.covers(self, pond: Pond) -> Bool {
   true
 }
 
+// `left_count` is the number of water cells that never freeze.
+pub data Tally { seed_count: Int, left_count: Int, last_round: Size }
+
+pub fn Times.tally(self, pond: Pond) -> Tally {
+  var tally = Tally { seed_count: 0, left_count: pond.water_count(), last_round: 0 }
+  for row in @rows {
+    for cell_time in row {
+      time = cell_time else continue
+      tally.seed_count += Int(time == 0)
+      tally.left_count -= 1
+      tally.last_round = max(tally.last_round, time)
+    }
+  }
+
+  tally
+}
+
 // Seeds that aren't on water are ignored.
 pub fn grow(pond: Pond, seeds: [Cell]) -> Times {
   // In every round, the map shows as ice exactly the cells that the rules say are ice. So a cell's

@@ -32,13 +32,7 @@ table threshold_of(symbol: u8) -> Threshold? {
   else       => none
 }
 
-pub table symbol_of(threshold: Threshold) -> Str {
-  0    => "#"
-  1    => "1"
-  2    => "."
-  3    => "~"
-  else => "4"
-}
+pub fn symbol_of(threshold: Threshold) -> u8 { "#1.~4"[threshold] }
 
 // Reads a drawing that has a character for each cell.
 pub fn Pond.parse(drawing: Str) -> Pond {
@@ -92,13 +86,28 @@ pub fn Cell.neighbors(self) -> [Cell; 4] {
 
 // Columns are named as in a spreadsheet: A to Z, and then AA.
 pub fn column_name(column: Int) -> Text {
-  require column >= 0
-
-  letter = "{Char(u8(Int('A') + column % 26))}"
-  if column < 26 { letter } else { column_name(column / 26 - 1) + letter }
+  var name = ""
+  add_column_name(column, edit name)
+  name
 }
 
-pub fn Cell.name(self) -> Text { "{column_name(@column)}{@row + 1}" }
+fn add_column_name(column: Int, edit text: Text) {
+  require column >= 0
+
+  if column >= 26 { add_column_name(column / 26 - 1, edit text) }
+  text.push(u8(Int('A') + column % 26))
+}
+
+pub fn Cell.name(self) -> Text {
+  var name = ""
+  @add_name(edit name)
+  name
+}
+
+pub fn Cell.add_name(self, edit text: Text) {
+  add_column_name(@column, edit text)
+  text.add_int(@row + 1)
+}
 
 // Reads a name such as B3 or b3.
 pub fn Cell.from_name(name: Str) -> Cell? {

@@ -18,7 +18,7 @@ test "a bad drawing is refused" {
 }
 
 test "a printed threshold reads back" (threshold: Threshold) {
-  expect Pond.parse(".{symbol_of(threshold)}").rows == [[2, threshold]]
+  expect Pond.parse(".{Char(symbol_of(threshold))}").rows == [[2, threshold]]
 }
 
 test "columns are named as in a spreadsheet" {

@@ -72,7 +72,8 @@ pub fn set(pond: Pond, work: Int) -> Puzzle {
     for spot in attempt.best() { seeds.push(parts.basins[attempt.basin_at].cells[spot]) }
   }
 
-  seeds.sort_by(cell => (cell.row, cell.column))
+  width = pond.width()
+  seeds.sort_by_int(cell => cell.row * width + cell.column)
   Puzzle.check(pond, seeds, floor) else panic("the search's answer is wrong")
 }
 
@@ -101,7 +102,7 @@ fn Puzzle.check(pond: Pond, seeds: [Cell], floor: Int) -> Puzzle? {
 
   times = growth.grow(pond, seeds)
   if not times.covers(pond) or floor > seeds.size { return none }
-  if pond.water().count(cell => times.of(cell) == 0) != seeds.size { return none }
+  if times.tally(pond).seed_count != seeds.size { return none }
   Puzzle { pond, seeds, times, floor }
 }
 

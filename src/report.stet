@@ -1,7 +1,7 @@
 // The text that each command prints.
-import ./growth { Times }
-import ./picture
-import ./pond { Cell, Pond, column_name }
+import ./growth { Tally, Times }
+import ./picture { Label }
+import ./pond { Cell, Pond }
 import ./puzzle { Puzzle }
 
 // The part that a player may see.
@@ -12,19 +12,24 @@ pub fn challenge(title: Str, puzzle: Puzzle) -> Text {
     "best found; it takes at least {puzzle.floor}"
   }
 
-  "{title}: par {puzzle.par()} ({standing})\n{picture.draw(puzzle.pond, _ => none)}"
+  "{title}: par {puzzle.par()} ({standing})\n{picture.draw(puzzle.pond, _ => :own_symbol)}"
 }
 
 pub fn solution(puzzle: Puzzle) -> Text {
-  "Solution: {puzzle.seeds.map(cell => cell.name()).join(" ")}\n{play(puzzle.pond, puzzle.times)}"
+  var text = "Solution:"
+  for cell in puzzle.seeds {
+    text.push(' ')
+    cell.add_name(edit text)
+  }
+
+  text.add("\n{play(puzzle.pond, puzzle.times)}")
+  text
 }
 
 pub fn play(pond: Pond, times: Times) -> Text {
-  water = pond.water()
-  seed_count = water.count(cell => times.of(cell) == 0)
-  left_count = water.count(cell => times.of(cell) is none)
+  Tally { seed_count, left_count, last_round } = times.tally(pond)
   verdict = if left_count == 0 {
-    "The whole pond is frozen after {last_round(pond, times).with_noun("round", "rounds")}."
+    "The whole pond is frozen after {last_round.with_noun("round", "rounds")}."
   } else {
     "The ice stops with {left_count.with_noun("cell", "cells")} of water left (-)."
   }
@@ -34,24 +39,20 @@ pub fn play(pond: Pond, times: Times) -> Text {
 
 // Each pocket is marked with its own lower-case letters.
 pub fn pockets(pond: Pond, found: [List<Cell>]) -> Text {
-  var labels = Map<Cell, Text>()
+  var labels = Map<Cell, Label>()
   for at, pocket in found {
-    for cell in pocket { labels[cell] = column_name(at).lower_ascii() }
+    for cell in pocket { labels[cell] = :letters(at) }
   }
 
-  marked = picture.draw(pond, cell => labels.get(cell))
+  marked = picture.draw(pond, cell => labels.get(cell) else :own_symbol)
   more = found.size.with_noun("more seed", "more seeds")
   "Pockets that can't freeze from outside:\n{marked}\nEach needs a seed of its own, so it takes at least {more}."
 }
 
-fn last_round(pond: Pond, times: Times) -> Int {
-  pond.water().filter_map(cell => times.of(cell)).max() else 0
-}
-
 fn time_map(pond: Pond, times: Times) -> Text {
   picture.draw(pond, cell => match times.of(cell) {
-    some(0) => "*"
-    some(time) => "{time}"
-    none => "-"
+    some(0) => :mark('*')
+    some(time) => :number(time)
+    none => :mark('-')
   })
 }
