@@ -53,8 +53,15 @@ pub type Outlook {
   starts: List<Size>,
 }
 
-pub fn Outlook.tolls(self, at: Size, passing_promises: Size) -> Tolls {
-  (@tolls[@starts[at >> 1] + passing_promises] >> (4 * (at & 1))) & 15
+// Where a stop's Tolls are.
+pub type Shelf { start: u32, shift: u8 where it <= 4 }
+
+pub fn Outlook.shelf(self, at: Size) -> Shelf {
+  Shelf { start: u32(@starts[at >> 1]), shift: u8(4 * (at & 1)) }
+}
+
+pub fn Outlook.tolls(self, shelf: Shelf, passing_promises: u16) -> Tolls {
+  (@tolls[Int(shelf.start) + passing_promises] >> shelf.shift) & 15
 }
 
 pub fn Outlook.new(route: Route) -> Outlook {

@@ -17,7 +17,8 @@ fn expect_plain_counts(route: Route) {
             (down, right) = (Int(move.promises_down), Int(move.promises_right))
             if down > Int(stop.has_down) or right > Int(stop.has_right) { continue }
             count = later[passing + ((down + (right << Int(stop.has_down))) << stop.passing)]
-            expect move.toll(outlook.tolls(at, passing)) == count - later[passing]
+            expect move.toll(outlook.tolls(outlook.shelf(at), u16(passing)))
+              == count - later[passing]
             if help + down + right >= stop.need { least = min(least, count) }
           }
 

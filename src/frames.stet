@@ -1,0 +1,286 @@
+// The sweep's inner loop: a depth-first search for a move at every stop, with a frame for each.
+// When every move at a stop has failed, it works out which part of the burden was to blame, so that
+// the dead end is recognized under other burdens too.
+import ./dead_ends { Burden, DeadEnds, PocketSet, Position, Slots }
+import ./outlook { Move, Outlook, Shelf, Tolls }
+import ./pond { Threshold }
+import ./route { Route, Slot, Stop, side_slot, slot_count }
+import ./trials { at_least }
+
+const side: Slots = 1 << side_slot
+
+// A bit for each Move.
+type Moves = u8
+
+pub type Frame {
+  // The position on arrival. `promises` has the queue's from its head upward, and then the side's.
+  burden: Burden = Burden {},
+  promises: Slots = 0,
+  spare: u16 = 0,
+  // The slots whose promises this spot has to keep.
+  owed: Slots = 0,
+  // The trials in which the spots above and to the left are ice, if they freeze first.
+  up_ice: Slots = 0,
+  left_ice: Slots = 0,
+  tolls: Tolls = 0,
+  // The toll of the cheapest move, which the outlook has already counted.
+  least_toll: u8 = 0,
+  untried: Moves = 0,
+  pub readonly move: Move = :wait,
+  // The part of the burden that made the moves so far fail.
+  blame: Burden = Burden {},
+  // The known pockets that this spot is in, and those of which it's the last.
+  pub pockets: PocketSet = 0,
+  pub last_of: PocketSet = 0,
+  links: Links,
+}
+
+// A Stop, as masks.
+type Links {
+  // The slots of the links that end at this spot, and of those that start here.
+  ending: Slots,
+  starting: Slots,
+  // The bits that the starting links have in `promises`.
+  queued: Slots,
+  has_up: u8 where it <= 1,
+  up_slot: Slot,
+  need: Threshold,
+  // The moves that meet the need, by how many neighbors behind the front freeze first.
+  enough: [Moves; 3],
+  shelf: Shelf,
+}
+
+fn Links.new(stop: Stop, shelf: Shelf) -> Links {
+  enough = enough_moves[Int(stop.has_down)][Int(stop.has_right)]
+  Links {
+    ending: only_if(stop.has_up, 1 << stop.up_slot) | only_if(stop.has_left, side),
+    starting: only_if(stop.has_down, 1 << stop.down_slot) | only_if(stop.has_right, side),
+    queued: (1 << stop.passing) | side,
+    has_up: u8(stop.has_up),
+    up_slot: stop.up_slot,
+    need: stop.need,
+    enough: [
+      enough[stop.need],
+      enough[max(Int(stop.need) - 1, 0)],
+      enough[max(Int(stop.need) - 2, 0)],
+    ],
+    shelf,
+  }
+}
+
+// Returns a frame for each stop, and one for the position after the last.
+pub fn along(route: Route, outlook: Outlook) -> List<Frame> {
+  last = route.stops.size - 1
+  List.filled_by(route.stops.size + 1, at => Frame {
+    links: Links.new(route.stops[min(at, last)], outlook.shelf(min(at, last))),
+  })
+}
+
+// Makes this the position before any move.
+pub fn Frame.begin(edit self, spare: u16) {
+  (@burden, @promises, @spare) = (Burden { untouched: PocketSet.max_value() }, 0, spare)
+}
+
+pub type Placing = placed | impossible | out_of_work
+
+// Looks for a move at every stop, going on from the position at `depth`.
+pub simd fn place(
+  edit frames: [Frame],
+  edit depth: Size,
+  outlook: Outlook,
+  edit dead_ends: DeadEnds,
+  edit work_left: Int,
+) -> Placing {
+  require frames.size < 1 << 32
+
+  var at = depth, steps_left = work_left
+  while at + 1 < frames.size and steps_left > 0 {
+    steps_left -= 1
+    frames[at].arrive(at, outlook, dead_ends)
+    while frames[at].untried == 0 {
+      if at == 0 {
+        work_left = steps_left
+        return :impossible
+      }
+
+      at -= 1
+      frames.edit_two(at, at + 1, (edit frame, edit next) => frame.take_blame(next.blame))
+      if (frames[at].untried == 0) & is_remembered(at) {
+        dead_ends.add(frames[at].position(at), frames[at].blame)
+      }
+    }
+
+    frames.edit_two(at, at + 1, (edit frame, edit next) => frame.advance(edit next))
+    at += 1
+  }
+
+  (depth, work_left) = (at, steps_left)
+  if at + 1 == frames.size { :placed } else { :out_of_work }
+}
+
+// Two searches that meet at one stop also meet at the next, so half of the dead ends do nearly as
+// well as all.
+inline fn is_remembered(at: Size) -> Bool { at & 1 == 0 }
+
+inline fn Frame.position(self, at: Size) -> Position {
+  Position { at: u32(at), promises: @promises, spare: @spare }
+}
+
+inline fn Frame.passing_promises(self) -> Slots { (@promises & ~side) >> @links.has_up }
+
+// Works out which moves are worth trying.
+inline fn Frame.arrive(edit self, at: Size, outlook: Outlook, dead_ends: DeadEnds) {
+  owed = @links.ending & (only_if(@promises & 1 == 1, ~side) | (@promises & side))
+  helping = @links.ending ^ owed
+  up_helps = only_if(helping & ~side != 0, Slots.max_value())
+  left_helps = only_if(helping & side != 0, Slots.max_value())
+  (up_stuck, left_stuck) = (@burden.stuck[@links.up_slot] & up_helps, @burden.stuck[side_slot])
+
+  // A neighbor that's to freeze first can't be waiting for this spot.
+  if (up_stuck | left_stuck) & owed != 0 {
+    var blame = [Slots(0); slot_count]
+    for slot in 0..slot_count {
+      blame[slot] = if slot_bits[slot] & helping != 0 { @burden.stuck[slot] & owed } else { 0 }
+    }
+
+    (@blame, @untried) = (Burden { stuck: blame }, 0)
+    return
+  }
+
+  if is_remembered(at) and dead_ends.blame(@position(at), @burden) is some(blame) {
+    (@blame, @untried) = (blame, 0)
+    return
+  }
+
+  (@owed, @up_ice, @left_ice) = (owed, up_helps & ~up_stuck, left_helps & ~left_stuck)
+  tolls = outlook.tolls(@links.shelf, @passing_promises())
+  enough = @links.enough[(up_helps & 1) + (left_helps & 1)]
+  least_toll = u8(enough & affordable_moves[0][tolls] == 0)
+  last_chance = @burden.untouched & @last_of
+  (@tolls, @least_toll, @blame) = (tolls, least_toll, Burden { untouched: last_chance })
+  @untried = (if last_chance == 0 { enough } else { seed_only })
+    & affordable_moves[min(Int(@spare) + least_toll, 2)][tolls]
+}
+
+// Makes the next move, and writes the position after it.
+inline fn Frame.advance(edit self, edit next: Frame) {
+  effect = effects[@untried.trailing_zeros()]
+  @move = effect.move
+  @untried &= @untried - 1
+
+  // The spot freezes in the trials in which its promises are kept and enough others are ice.
+  promised = @links.starting & effect.promises
+  ice = at_least(Threshold(max(Int(@links.need) - effect.helps, 0)), @up_ice, @left_ice, 0, 0)
+  stuck = ~Slots.wrap(ice) | promised
+
+  // Whatever was waiting for this spot now waits for all that it does, and so do its new links.
+  (kept, owed, joining) = (@kept_stuck(), @owed, @links.starting ^ promised)
+  var after = [Slots(0); slot_count]
+  for slot in 0..slot_count {
+    waits = (kept[slot] & owed) | (slot_bits[slot] & joining)
+    after[slot] = (kept[slot] & ~owed) | (if waits != 0 { stuck } else { 0 })
+  }
+
+  next.burden.stuck = after
+  next.burden.untouched = @burden.untouched & ~(@pockets & effect.touches)
+  next.promises = @passing_promises() | (@links.queued & effect.promises)
+  next.spare = u16(Int(@spare) + @least_toll - effect.toll[@tolls])
+}
+
+// Traces the blame for the last move's failure back to the burden before that move.
+inline fn Frame.take_blame(edit self, later: Burden) {
+  (kept, owed) = (@kept_stuck(), @owed)
+  var blame = @blame.stuck, passed_on: Slots = 0
+  for slot in 0..slot_count {
+    carried = later.stuck[slot] & kept[slot] & ~owed
+    gained = later.stuck[slot] ^ carried
+    blame[slot] |= carried | (if gained != 0 { kept[slot] & owed } else { 0 })
+    passed_on |= gained
+  }
+
+  // This spot passed those trials on, and was stuck in them because its neighbors were.
+  for slot in 0..slot_count {
+    blame[slot] |= passed_on & (@burden.stuck[slot] ^ kept[slot])
+  }
+
+  @blame.stuck = blame
+  @blame.untouched |= later.untouched
+}
+
+// Returns the burden's words, without those of the links that end at this spot.
+inline fn Frame.kept_stuck(self) -> [Slots; slot_count] {
+  ending = @links.ending
+  var row = [Slots(0); slot_count]
+  for slot in 0..slot_count {
+    row[slot] = if slot_bits[slot] & ending == 0 { @burden.stuck[slot] } else { 0 }
+  }
+
+  row
+}
+
+// This takes no branch, since the search's choices can't be predicted.
+inline fn only_if(condition: Bool, word: Slots) -> Slots { word & (0 -% Slots(condition)) }
+
+const slot_bits: [Slots; slot_count] = {
+  var bits = [Slots(0); slot_count]
+  for slot in 0..slot_count { bits[slot] = 1 << slot }
+  bits
+}
+
+// A Move, as masks. A seed counts as four neighbors.
+type Effect { move: Move, promises: Slots, helps: u8, touches: PocketSet, toll: [u8; 16] }
+
+fn Effect.of(move: Move) -> Effect {
+  var toll = [u8(0); 16]
+  for tolls in 0..16 { toll[tolls] = u8(move.toll(Tolls(tolls))) }
+  Effect {
+    move,
+    promises: only_if(move.promises_down, ~side) | only_if(move.promises_right, side),
+    helps: if move is :seed { 4 } else { u8(move.promises_down) + u8(move.promises_right) },
+    touches: if move is :seed { PocketSet.max_value() } else { 0 },
+    toll,
+  }
+}
+
+const effects = [
+  Effect.of(:wait),
+  Effect.of(:down),
+  Effect.of(:right),
+  Effect.of(:both),
+  Effect.of(:seed),
+]
+
+const seed_only: Moves = 1 << Int(Move.seed)
+
+fn moves_where(test: fn(Move) -> Bool) -> Moves {
+  Moves(Move.all.sum(move => Int(test(move)) << Int(move)))
+}
+
+// By whether there are links down and to the right, and by how many more neighbors a spot needs.
+const enough_moves: [[[Moves; 5]; 2]; 2] = {
+  var moves = [[[Moves(0); 5]; 2]; 2]
+  for downs in 0..2 {
+    for rights in 0..2 {
+      for short in 0..5 {
+        moves[downs][rights][short] = seed_only | moves_where(move => {
+          (down, right) = (Int(move.promises_down), Int(move.promises_right))
+          down <= downs and right <= rights and down + right >= short
+        })
+      }
+    }
+  }
+
+  moves
+}
+
+// By the highest toll that can be paid, and by Tolls.
+const affordable_moves: [[Moves; 16]; 3] = {
+  var moves = [[Moves(0); 16]; 3]
+  for most in 0..3 {
+    for tolls in 0..16 {
+      moves[most][tolls] = moves_where(move => move.toll(Tolls(tolls)) <= most)
+    }
+  }
+
+  moves
+}
