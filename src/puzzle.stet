@@ -6,10 +6,12 @@ import ./game { is_ice, threshold_at }
 import ./growth { Times }
 import ./planter { Planter }
 import ./pond { Cell, Pond }
-import ./sweep { Sweep }
+import ./sweeps { Sweeps }
 
-// A sweep works alone for this long for each spot, which settles nearly every narrow lake.
-const head_start = 500
+// The sweeps work alone at first, which settles nearly every narrow lake. The other searches are
+// quick when the par is small, so this is for each seed of the floor, squared.
+const head_start = 200
+const longest_head_start = 400_000
 
 // The sweeps of one pond hold about this many bytes at most. Other basins do without.
 const sweep_room = 16 << 20
@@ -52,18 +54,19 @@ pub fn set(pond: Pond, work: Int) -> Puzzle {
   var seeds = copy parts.forced_seeds, attempts = List<Attempt>(), room = sweep_room
   for at, basin in parts.basins {
     share = parts.share_of(work, basin)
-    var sweep = Sweep.new(basin, share, room)
-    if edit sweep is some(started) {
-      started.advance(basin, Int.max_value(), min(share, head_start * basin.size()))
-      if started.solution is some(solution) {
+    var sweeps = Sweeps.new(basin, share, room)
+    if edit sweeps is some(started) {
+      alone = min(head_start * started.floor().pow(2), longest_head_start)
+      started.advance(basin, Int.max_value(), min(share, alone))
+      if started.solution() is some(solution) {
         for spot in solution { seeds.push(basin.cells[spot]) }
         continue
       }
 
-      room -= started.room()
+      room -= started.room
     }
 
-    attempts.push(Attempt.new(basin, at, sweep))
+    attempts.push(Attempt.new(basin, at, sweeps))
   }
 
   take_turns(parts.basins, edit attempts, work)
@@ -106,14 +109,14 @@ fn Puzzle.check(pond: Pond, seeds: [Cell], floor: Int) -> Puzzle? {
   Puzzle { pond, seeds, times, floor }
 }
 
-// The planter closes in on a basin's par from above, and the search and any sweep from below.
-type Attempt { planter: Planter, search: Search, sweep: Sweep?, basin_at: Size, size: Size }
+// The planter closes in on a basin's par from above, and the search and any sweeps from below.
+type Attempt { planter: Planter, search: Search, sweeps: Sweeps?, basin_at: Size, size: Size }
 
-fn Attempt.new(basin: Basin, basin_at: Size, take sweep: Sweep?) -> Attempt {
+fn Attempt.new(basin: Basin, basin_at: Size, take sweeps: Sweeps?) -> Attempt {
   var attempt = Attempt {
     planter: Planter.new(basin),
     search: Search.new(basin),
-    sweep,
+    sweeps,
     basin_at,
     size: basin.size(),
   }
@@ -124,11 +127,11 @@ fn Attempt.new(basin: Basin, basin_at: Size, take sweep: Sweep?) -> Attempt {
 }
 
 fn Attempt.best(self) -> [Spot] {
-  if @sweep is some(sweep) and sweep.solution is some(solution) { return solution }
+  if @sweeps is some(sweeps) and sweeps.solution() is some(solution) { return solution }
   if @search.solution is some(solution) { solution } else { @planter.best }
 }
 
-fn Attempt.floor(self) -> Int { max(@search.floor, @sweep?.floor() else 0) }
+fn Attempt.floor(self) -> Int { max(@search.floor, @sweeps?.floor() else 0) }
 
 // Returns the basin's size, or 0 once the two sides have met.
 fn Attempt.open_size(self) -> Int {
@@ -140,7 +143,7 @@ fn Attempt.advance(edit self, basin: Basin, work: Int) {
   if work == 0 { return }
   (floor, ceiling) = (@floor(), @planter.best.size)
   _ = parallel.both_complete(
-    () => if edit @sweep is some(sweep) { sweep.advance(basin, ceiling, work) },
+    () => if edit @sweeps is some(sweeps) { sweeps.advance(basin, ceiling, work) },
     () => parallel.both_complete(
       () => @planter.improve(basin, floor, work),
       () => @search.advance(basin, ceiling, work),

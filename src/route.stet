@@ -42,13 +42,14 @@ pub table Heading | up: Size | left: Size | right: Size | down: Size {
   west            | 2        | 3          | 0           | 1
 }
 
-// Returns the route that should be quickest to search, or none if every front is too long.
+// Returns a route along the rows and one along the columns, apart from any whose front is too long.
+// The one that should be quicker to search comes first.
 //
 // A search wastes most time when the cause of a dead end lies far ahead, and the usual causes are
 // currents. So a route may be twice as broad if it meets them 2 lines sooner. That was chosen by
 // timing.
-pub fn choose(basin: Basin) -> Route? {
-  var best: Route? = none, least = F64.infinity()
+pub fn best_first(basin: Basin) -> List<Route> {
+  var routes = List<Route>(), least = F64.infinity()
   (south, east) = currents_offset(basin)
   for (heading, offset) in [
     if south <= 0.0 { (Heading.south, south) } else { (Heading.north, -south) },
@@ -56,10 +57,11 @@ pub fn choose(basin: Basin) -> Route? {
   ] {
     route = Route.new(basin, heading) else continue
     cost = F64(route.breadth).log2() + offset / 2.0
-    if cost < least { (best, least) = (route, cost) }
+    routes.insert(if cost < least { 0 } else { routes.size }, route)
+    least = min(least, cost)
   }
 
-  best
+  routes
 }
 
 // Returns how far south and east of the basin's middle its currents are, on average.

@@ -7,14 +7,15 @@ fn still(height: Size, width: Size) -> Basin {
 }
 
 test "a route crosses a basin the short way, unless that's too long" {
-  expect choose(still(40, 15))?.stops[1].spot == 1
-  expect choose(still(15, 40))?.stops[1].spot == 40
-  expect choose(still(16, 16)) is none
+  expect best_first(still(40, 15)).map(route => route.stops[1].spot) == [1]
+  expect best_first(still(15, 40)).map(route => route.stops[1].spot) == [40]
+  expect best_first(still(5, 9)).map(route => route.stops[1].spot) == [9, 1]
+  expect best_first(still(16, 16)).is_empty()
 }
 
 test "a route starts near the currents" {
   basin = basin.split(Pond.parse("....\n....\n....\n.~~.")).basins[0]
-  expect choose(basin)?.stops[0].spot == 15
+  expect best_first(basin)[0].stops[0].spot == 15
 }
 
 test "each link leaves the front from the slot that it joined in" (

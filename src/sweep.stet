@@ -21,9 +21,6 @@ import ./route { Route }
 import ./trials { Trials }
 import ./water { Water }
 
-// This much of an outlook takes about as long as a unit of work does in Trials.
-const breadth_per_work = 256
-
 const most_pockets = 64
 
 pub type Sweep {
@@ -42,15 +39,7 @@ pub type Sweep {
   has_given_up: Bool = false,
 }
 
-// Returns none if the basin is too wide, or if its outlook would take more than this work or room.
-pub fn Sweep.new(basin: Basin, work: Int, room: Int) -> Sweep? {
-  if work < basin.size() { return none }
-  route = try route.choose(basin)
-  if route.breadth / breadth_per_work > work or room_for(route) > room { return none }
-  Sweep.along(route)
-}
-
-fn Sweep.along(take route: Route) -> Sweep {
+pub fn Sweep.new(take route: Route) -> Sweep {
   outlook = Outlook.new(route)
   var sweep = Sweep {
     spare: u16(outlook.floor == 0),
@@ -67,11 +56,20 @@ fn Sweep.along(take route: Route) -> Sweep {
 // No solution has fewer seeds than this.
 pub fn Sweep.floor(self) -> Int { @outlook.floor + @spare }
 
-// Returns about the most bytes that the sweep will hold.
-pub fn Sweep.room(self) -> Int { room_for(@route) }
+// Skips the sizes that another sweep has ruled out.
+pub fn Sweep.raise_floor(edit self, floor: Int) {
+  if floor <= @floor() { return }
+  @spare = u16.of(floor - @outlook.floor) else {
+    @has_given_up = true
+    return
+  }
 
-fn room_for(route: Route) -> Int {
-  route.breadth / 2 + 128 * route.stops.size + dead_ends.most_bytes
+  @start_over()
+}
+
+// Returns about the most bytes that a sweep along this route will hold.
+pub fn room_for(route: Route) -> Int {
+  route.breadth / 2 + 136 * route.stops.size + dead_ends.most_bytes
 }
 
 // The dead ends still hold, so this soon gets back to where it was.
@@ -86,11 +84,9 @@ pub fn Sweep.advance(edit self, basin: Basin, goal: Int, work: Int) {
   while @solution is none and @floor() < goal and not @has_given_up {
     match frames.place(edit @frames, edit @depth, @outlook, edit @dead_ends, edit work_left) {
       :out_of_work => return
-      :impossible => if @spare == u16.max_value() { @has_given_up = true } else { @spare += 1 }
+      :impossible => @raise_floor(@floor() + 1)
       :placed => work_left -= @try_placement(basin, work_left)
     }
-
-    @start_over()
   }
 }
 
@@ -132,4 +128,5 @@ fn Sweep.learn(edit self, pocket: Water) {
 
   @frames[last].last_of |= bit
   @pocket_count += 1
+  @start_over()
 }

@@ -6,7 +6,7 @@ import /src/basin
 import /src/exhaustive { Search }
 import /src/planter { Planter }
 import /src/pond { Pond }
-import /src/sweep { Sweep }
+import /src/sweeps { Sweeps }
 
 const no_limit = 1 << 60
 const mixes = [".", "~", "...~", "#.....~~", "#1..~~4", "#.......", "1..."]
@@ -36,9 +36,9 @@ fn fewest_by_sweeping(pond: Pond) -> Int? {
   parts = basin.split(pond)
   var count = parts.forced_seeds.size
   for basin in parts.basins {
-    var sweep = try Sweep.new(basin, no_limit, no_limit)
-    sweep.advance(basin, no_limit, no_limit)
-    count += (try sweep.solution).size
+    var sweeps = try Sweeps.new(basin, no_limit, no_limit)
+    sweeps.advance(basin, no_limit, no_limit)
+    count += (try sweeps.solution()).size
   }
 
   count

@@ -1,0 +1,32 @@
+import ./basin
+import ./model { Mix }
+import ./water { Water }
+
+const no_limit = 1 << 60
+
+fn still(height: Size, width: Size) -> Basin {
+  basin.split(model.random_pond(:still, height, width, 0)).basins[0]
+}
+
+test "there's no sweep without the width, the work and the room for one" {
+  expect Sweeps.new(still(12, 12), no_limit, no_limit) is not none
+  expect Sweeps.new(still(16, 16), no_limit, no_limit) is none
+  expect Sweeps.new(still(12, 12), 0, no_limit) is none
+  expect Sweeps.new(still(12, 12), no_limit, 1000) is none
+}
+
+test "two sweeps that share a floor need as few seeds as one does" (
+  mix: Mix,
+  seed: Int,
+  piece: u8,
+) {
+  for basin in basin.split(model.random_pond(mix, 6, 7, seed)).basins {
+    var alone = Sweep.new(route.best_first(basin)[0])
+    alone.advance(basin, no_limit, no_limit)
+    var both = Sweeps.new(basin, no_limit, no_limit) else panic("the basin is narrow")
+    both.work_done = solo_work
+    while both.solution() is none { both.advance(basin, no_limit, 1 + Int(piece)) }
+    seeds = both.solution() else []
+    expect seeds.size == both.floor() == alone.floor() and Water.after(basin, seeds).is_gone()
+  }
+}
