@@ -37,9 +37,9 @@ const vacant = DeadEnd {
 }
 
 // The table starts small, since most searches are short. These were chosen by timing.
-const first_size = 128
+const first_size = 512
 const largest_size = 1 << 14
-const additions_per_entry = 1
+const additions_per_entry = 3
 
 pub const most_bytes = 48 * largest_size
 
