@@ -1,6 +1,7 @@
 import ./basin
 import ./exhaustive { Search }
 import ./model { Mix, Side }
+import ./pond { Pond }
 import ./route { Heading }
 
 const no_limit = 1 << 60
@@ -58,4 +59,18 @@ test "its floor is true however soon the work runs out" (
 test "a front may fill every slot" {
   basin = basin.split(model.random_pond(:still, 3, 15, 0)).basins[0]
   expect fewest_seeds(basin, each(Heading.all)) == 9
+}
+
+test "a placement that fails its trial leaves a pocket, which the next one touches" {
+  pond = Pond.parse(".11\n...\n...\n111\n111")
+  basin = basin.split(pond).basins[0]
+  var sweep = sweep_of(basin, :south)
+  sweep.advance(basin, no_limit, no_limit)
+  expect sweep.pocket_count == 1 and sweep.floor() == model.fewest_seeds(pond)
+  expect Water.after(basin, sweep.solution else []).is_gone()
+
+  var full = sweep_of(basin, :south)
+  full.pocket_count = most_pockets
+  full.advance(basin, no_limit, no_limit)
+  expect full.has_given_up and full.solution is none and full.floor() <= sweep.floor()
 }

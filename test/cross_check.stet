@@ -6,6 +6,8 @@ import /src/basin
 import /src/exhaustive { Search }
 import /src/planter { Planter }
 import /src/pond { Pond }
+import /src/route { Heading, Route }
+import /src/sweep { Sweep }
 import /src/sweeps { Sweeps }
 
 const no_limit = 1 << 60
@@ -42,6 +44,21 @@ fn fewest_by_sweeping(pond: Pond) -> Int? {
   }
 
   count
+}
+
+// Whether the sweeps from all four sides fit each other: no floor is above any solution.
+fn headings_agree(pond: Pond) -> Bool {
+  basin.split(pond).basins.all(basin => {
+    var most_floor = 0, least_solution = basin.size()
+    for heading in Heading.all {
+      var sweep = Sweep.new(Route.new(basin, heading) else panic("the basin is narrow"))
+      sweep.advance(basin, no_limit, 100_000)
+      most_floor = max(most_floor, sweep.floor())
+      if sweep.solution is some(seeds) { least_solution = min(least_solution, seeds.size) }
+    }
+
+    most_floor <= least_solution
+  })
 }
 
 fn fewest_by_planting(pond: Pond) -> Int {
@@ -118,6 +135,14 @@ fn main() -> u8 {
 
     if fewest_by_sweeping(pond) != fewest {
       Console.print("the sweep disagrees that this takes {fewest} seeds:\n{drawing}")
+      return 1
+    }
+  }
+
+  for seed in 0..7000 {
+    drawing = random_drawing(seed, 5 + seed % 8, 5 + seed % 5)
+    if not headings_agree(Pond.parse(drawing)) {
+      Console.print("a sweep beat another's floor for this pond:\n{drawing}")
       return 1
     }
   }
