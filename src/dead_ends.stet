@@ -1,6 +1,5 @@
 // Remembers why a sweep's positions failed, so that it can pass over others that have the same
 // trouble. It may forget one, which only costs time.
-import hint
 import ./route { slot_count }
 
 // A bit for each slot. As a set of trials, bit i is the one in which slot i's promise is broken.
@@ -68,7 +67,6 @@ pub inline fn DeadEnds.add(edit self, position: Position, blame: Burden) {
 
 // Each entry's place in the doubled table is one of its two copies.
 fn DeadEnds.grow(edit self) {
-  hint.no_inline()
   size = @entries.size
   @entries.grow_by(size, vacant)
   @entries.copy_items(0, size, size)

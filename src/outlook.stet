@@ -109,6 +109,8 @@ simd fn step_back(stop: Stop, later: [u8], edit sooner: [u8], edit tolls: [u8], 
     down = load(later, first + down_at)
     right = load(later, first + right_at)
     both = load(later, first + down_at + right_at)
+
+    // `twice` has the Tolls in both halves of a byte, which is what multiplying by 17 does.
     var found = [u8(0); block], twice = [u8(0); block]
     for k in 0..block {
       twice[k] = (if down[k] == wait[k] { down_is_free * 17 } else { 0 })

@@ -15,3 +15,7 @@ for lake in lake*; do
   [ "$lake" = lake01 ] || echo
   STET_CORES=1 "$PROGRAM" set "$lake"
 done | cmp - out
+
+# Two books are more than one batch.
+"$PROGRAM" set lake* lake* > twice
+{ cat out; echo; cat out; } | cmp - twice
