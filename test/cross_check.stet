@@ -1,6 +1,7 @@
 // Checks the exhaustive search and the sweep on more and larger ponds than the unit tests have time
 // for. They run with no solution to stop at, so a size that's wrongly ruled out shows as a larger
 // answer.
+import parallel
 import random
 import /src/basin
 import /src/exhaustive { Search }
@@ -139,12 +140,10 @@ fn main() -> u8 {
     }
   }
 
-  for seed in 0..7000 {
-    drawing = random_drawing(seed, 5 + seed % 8, 5 + seed % 5)
-    if not headings_agree(Pond.parse(drawing)) {
-      Console.print("a sweep beat another's floor for this pond:\n{drawing}")
-      return 1
-    }
+  drawings = List.filled_by(7000, seed => random_drawing(seed, 5 + seed % 8, 5 + seed % 5))
+  if parallel.find_where(drawings, drawing => not headings_agree(Pond.parse(drawing))) is some(at) {
+    Console.print("a sweep beat another's floor for this pond:\n{drawings[at]}")
+    return 1
   }
 
   0
