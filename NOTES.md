@@ -1,6 +1,7 @@
 # Notes
 
 ## Open questions about the spec
+- **Does every search have to extract pockets?** Taken as no. Each search runs its placements by bit-sliced growth, shrinks the water that a failed one leaves to a pocket, and makes later ones touch it. But on a basin up to 15 cells across, the sweep rejects bad placements while they're half made, so on an ordinary lake its first whole placement works and no pocket is extracted. A prototype that learned only from extracted pockets took about 100 times as many steps.
 - **Which cells are neighbors?** SPEC.md doesn't say. Here they are the four that share a side, and land never counts as ice.
 - **How many neighbors are enough?** Still water needs 2 and a current needs 3. A designer can give any cell a threshold from 1 to 4.
 - **Does the program invent ponds?** No. "A designer draws the pond", so it sets one puzzle for each drawing that it's given.
@@ -18,8 +19,8 @@
 - A seed can go on any water cell, including a current. A cell with fewer water neighbors than its threshold has to be one.
 - A file holds one pond, which may be in several pieces. Short rows and blank lines are land. A drawing with no water is refused.
 - A drawing may have CR LF line ends and a byte-order mark. `2` and `3` are printed back as `.` and `~`, and a space as `#`.
-- `set` reads every drawing before it prints any, so one bad drawing means no output.
-- Effort is counted in work and not by the clock, so a slower machine takes longer and gives the same puzzle. `--effort 0` prints the first solution that's found.
+- `set` reads every drawing before it prints any, so one bad drawing means no output. Small ponds are then set side by side, and printed in order, about 16,000 cells at a time.
+- Effort is counted in work and not by the clock, so a slower machine takes longer and gives the same puzzle. A narrow basin's sweep gets a head start on top of that, of at most as much again. `--effort 0` prints the first solution that's found.
 - A puzzle may have other solutions with the same par. Only one is printed.
 - `play` takes seeds in either case, counts a repeated one once, and refuses one that isn't on water.
 - `play` looks for small pockets for a second or two. In a very large pond, it then marks the rest of the water as large ones, so its "at least" is true but low.

@@ -23,16 +23,16 @@ its par, a solution and a map of freezing times.
       4 . . . ~ . .
       5 # # . . . #
 
-    Solution: B1 C2 C3 F3 A4 D4 E5
+    Solution: D1 C2 F2 F3 A4 D4 C5
     Freezing times for 7 seeds (*):
         A B C D E F
-      1 # * 1 5 # #
-      2 4 1 * 4 5 6
-      3 3 2 * 3 2 *
-      4 * 2 1 * 1 2
-      5 # # 2 1 * #
+      1 # 8 1 * # #
+      2 8 7 * 1 2 *
+      3 7 6 5 4 3 *
+      4 * 2 1 * 4 5
+      5 # # * 1 5 #
 
-    The whole pond is frozen after 6 rounds.
+    The whole pond is frozen after 8 rounds.
 
 `set` takes any number of drawings, or `-` for standard input. `--no-solution` prints just the
 puzzles. If the search ends before it has ruled out every smaller set, the heading says so, as in
@@ -57,9 +57,11 @@ of cells that can never freeze from outside. With no seeds, it shows pockets of 
 The exit code is 0 for success, 1 if `play` leaves water, 2 for a bad drawing, seed or option, and
 3 if output was lost.
 
-A pond of 100 cells is usually settled in under a second, and one of 200 often isn't by the default
-effort. There's no limit on size. A million cells take up to about 13 seconds and 200 MB, but unless
-such a pond is very regular, its par is far from its floor.
+A lake that's at most 15 cells across one way is usually settled in well under a millisecond, and the
+book of 60 in test/book.txt takes about 3 ms and 4 MB on four cores. A wider or much longer one
+needs a slower search, and from about 200 cells it often isn't settled by the default effort. There's
+no limit on size. A million cells take up to about 10 seconds and 150 MB, but unless such a pond is
+very regular, its par is far from its floor.
 
 ## How it works
 
@@ -70,9 +72,12 @@ such a pond is very regular, its par is far from its floor.
 | basin.stet, water.stet | Plant the forced seeds, and split the rest into separate basins |
 | trials.stet | Grows 64 trials at once, one in each bit of a word |
 | pockets.stet, hints.stet | Shrink leftover water into pockets |
+| sweeps.stet, sweep.stet | Settle a narrow basin, by placing seeds a line at a time to touch every pocket |
+| route.stet, outlook.stet | Choose a sweep's order, and count the seeds that the rest of it takes |
+| frames.stet, dead_ends.stet | Search a sweep's moves, and remember why they failed |
 | planter.stet | Lowers par, by replanting a few seeds at a time |
 | exhaustive.stet, demands.stet | Raise the floor, by searching the seeds that touch every pocket |
-| puzzle.stet | Runs those two searches until they meet, and checks the answer |
+| puzzle.stet | Runs the sweeps, then all of the searches until they meet, and checks the answer |
 
 ## What's proved
 - Each cell's time is the first round when its threshold was met, and a cell with no time never
@@ -90,7 +95,9 @@ before it printed that answer.
 - Each pocket that `play` marks has to be a pocket, with no seed in it.
 
 ## What's only tested
-- That nothing beats a "minimal" or an "at least". The search is compared with trying every set on
-  ponds of up to 24 cells, and with the best that replanting finds on ponds of up to 56.
+- That nothing beats a "minimal" or an "at least". The sweep and the exhaustive search are compared
+  with trying every set on ponds of up to 24 cells, and with each other and the best that replanting
+  finds on ponds of up to 56. Sweeps from all four sides are compared on ponds of up to 108, and the
+  book's 60 pars with those that replanting found.
 - That the pockets that `play` marks share no cell.
 - Reading drawings and seeds, laying out the text, and giving the same puzzle each time.
