@@ -52,6 +52,7 @@ pub fn set(pond: Pond, work: Int) -> Puzzle {
 
   parts = basin.split(pond)
   var seeds = copy parts.forced_seeds, attempts = List<Attempt>(), room = sweep_room
+  var floor = parts.forced_seeds.size
   for at, basin in parts.basins {
     share = parts.share_of(work, basin)
     var sweeps = Sweeps.new(basin, share, room)
@@ -60,6 +61,7 @@ pub fn set(pond: Pond, work: Int) -> Puzzle {
       started.advance(basin, Int.max_value(), min(share, alone))
       if started.solution() is some(solution) {
         for spot in solution { seeds.push(basin.cells[spot]) }
+        floor += started.floor()
         continue
       }
 
@@ -70,7 +72,7 @@ pub fn set(pond: Pond, work: Int) -> Puzzle {
   }
 
   take_turns(parts.basins, edit attempts, work)
-  floor = seeds.size + attempts.sum(attempt => attempt.floor())
+  floor += attempts.sum(attempt => attempt.floor())
   for attempt in attempts {
     for spot in attempt.best() { seeds.push(parts.basins[attempt.basin_at].cells[spot]) }
   }
