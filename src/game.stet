@@ -25,6 +25,15 @@ pub spec fn is_among(cells: [Cell], row: Int, column: Int) -> Bool {
   any cell in cells { cell.row == row and cell.column == column }
 }
 
+// Whether the whole pond is ice in this round.
+pub spec fn is_frozen(pond: Pond, seeds: [Cell], round: Int) -> Bool {
+  every row in 0..pond.rows.size {
+    every column in 0..pond.rows[row].size {
+      pond.rows[row][column] == 0 or is_ice(pond, seeds, round, row, column)
+    }
+  }
+}
+
 // Adding seeds never leaves less ice, in any round.
 pub proof fn more_seeds_keep_ice(
   pond: Pond,
@@ -91,4 +100,41 @@ pub proof fn pocket_stays_water(
     pocket_stays_water(pond, pocket, seeds, round - 1, row, column - 1)
     pocket_stays_water(pond, pocket, seeds, round - 1, row, column + 1)
   }
+}
+
+pub spec fn are_apart(pockets: [List<Cell>]) -> Bool {
+  every j in 0..pockets.size {
+    every i in 0..j {
+      every cell in pockets[i] { not pockets[j].has(cell) }
+    }
+  }
+}
+
+// If some seeds miss pockets that share no cell, it takes another seed for each.
+pub proof fn each_pocket_takes_a_seed(
+  pond: Pond,
+  pockets: [List<Cell>],
+  seeds: [Cell],
+  more: [Cell],
+  round: Int,
+) {
+  require are_apart(pockets), is_frozen(pond, seeds + more, round)
+  require every pocket in pockets {
+    pocket.size > 0 and is_pocket(pond, pocket) and every seed in seeds { not pocket.has(seed) }
+  }
+
+  claim more.size >= pockets.size
+
+  prove every pocket in pockets {
+    any seed in more { pocket.has(seed) }
+  } by {
+    pocket_stays_water(pond, pocket, seeds + more, round, pocket[0].row, pocket[0].column)
+  }
+
+  pigeonhole_in_range(
+    pockets,
+    pocket => more.find_where(seed => pocket.has(seed)) else 0,
+    0,
+    more.size,
+  )
 }

@@ -6,6 +6,14 @@ test "the check refuses cells that can freeze from outside" {
   expect check_pocket(pond, top)
   expect not check_pocket(pond, top[..1])
   expect not check_pocket(pond, [Cell { row: 2, column: 0 }])
+  expect not check_pocket(pond, [])
+}
+
+test "the check refuses pockets that hold a seed or share a cell" {
+  [a, b, c, d] = [0, 1, 2, 3].map(column => Cell { row: 0, column }) else panic("there are four")
+  expect check_apart([a, a], [[b], [c, d]])
+  expect not check_apart([d], [[b], [c, d]])
+  expect not check_apart([], [[a, b], [c], [d, b]])
 }
 
 test "seeds miss a pocket just when they fail, and no cell is in two" (
