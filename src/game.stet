@@ -34,6 +34,15 @@ pub spec fn is_frozen(pond: Pond, seeds: [Cell], round: Int) -> Bool {
   }
 }
 
+// No seeds that are fewer than `count` ever freeze the whole pond.
+pub spec fn takes_at_least(pond: Pond, count: Int) -> Bool {
+  every seeds: List<Cell> {
+    every round: Size {
+      if is_frozen(pond, seeds, round) { seeds.size >= count }
+    }
+  }
+}
+
 // Adding seeds never leaves less ice, in any round.
 pub proof fn more_seeds_keep_ice(
   pond: Pond,

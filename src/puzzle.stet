@@ -6,6 +6,7 @@ import ./game { is_ice, threshold_at }
 import ./growth { Times }
 import ./planter { Planter }
 import ./pond { Cell, Pond }
+import ./split_check
 import ./sweeps { Sweeps }
 
 // The sweeps work alone at first, which settles nearly every narrow lake. The other searches are
@@ -51,6 +52,7 @@ pub fn set(pond: Pond, work: Int) -> Puzzle {
   claim result.pond == pond
 
   parts = basin.split(pond)
+  if not split_check.is_fair(pond, parts) { panic("the pond was split wrongly") }
   var seeds = copy parts.forced_seeds, attempts = List<Attempt>(), room = sweep_room
   var floor = parts.forced_seeds.size
   for at, basin in parts.basins {
