@@ -18,6 +18,8 @@ pub fn shrink(
   work_limit: Int,
 ) -> Water {
   require not water.is_gone()
+  claim if water.is_fair(basin) { result.is_fair(basin) }
+  claim result.is_within(water)
 
   // The next spot is the last.
   var waiting = order.reversed(), batch = List<Spot>()

@@ -1,6 +1,9 @@
 // What's left of a basin after some seeds have spread as far as they can. The search only cares
 // where the ice ends up, so it ignores rounds, and freezes cells in whatever order is quickest.
+part proofs/water
+
 import ./basin { Basin, Spot }
+import ./plans { beside, fewest_seeds, is_earlier, is_linked, rival }
 import ./pond { Threshold }
 
 pub type Water {
@@ -11,7 +14,59 @@ pub type Water {
   fresh_ice: List<Spot> = [],
 }
 
-pub fn Water.new(basin: Basin) -> Water { Water { needs: basin.needs, size: basin.size() } }
+// Whether the rival freezes this water too, by just those of its seeds that are in it.
+pub spec fn Water.is_fair(self, basin: Basin) -> Bool {
+  is_linked(basin)
+    and @needs.size == basin.needs.size
+    and @needs[basin.cells.size] == 0
+    and @size == @needs.count(need => need != 0)
+    and @fresh_ice.is_empty()
+    and every spot in 0..basin.cells.size { is_helped_in(basin, @needs, [], spot) }
+}
+
+pub spec fn Water.holds(self, spot: Int) -> Bool { is_wet(@needs, spot) }
+
+pub spec fn Water.is_within(self, other: Water) -> Bool {
+  every spot in 0..@needs.size {
+    if @holds(spot) { other.holds(spot) }
+  }
+}
+
+// The rival's seeds that are in this water.
+pub spec fn Water.rival_seeds(self, basin: Basin) -> [Int] {
+  opaque
+
+  claim result.all_distinct(spot => spot)
+  claim every spot in result {
+    0 <= spot < basin.cells.size and @holds(spot) and rival(basin)[spot] == 0
+  }
+
+  claim every spot in 0..basin.cells.size {
+    if @holds(spot) and rival(basin)[spot] == 0 { result.has(spot) }
+  }
+
+  range_list(0, basin.cells.size).filter(spot => @holds(spot) and rival(basin)[spot] == 0)
+}
+
+// Any water that's left is a pocket, so the rival has a seed in it.
+pub proof fn Water.takes_a_seed(self, basin: Basin) {
+  require @is_fair(basin), @size != 0
+  claim @rival_seeds(basin).size > 0
+
+  if @needs.find_where(need => need != 0) is some(spot) { traces_to_a_seed(self, basin, spot) }
+}
+
+pub fn Water.new(basin: Basin) -> Water {
+  claim if is_linked(basin) {
+    result.is_fair(basin) and result.needs == basin.needs and result.size == basin.cells.size
+  }
+
+  claim if is_linked(basin) { result.rival_seeds(basin).size == fewest_seeds(basin) }
+
+  water = Water { needs: basin.needs, size: basin.size() }
+  proof if is_linked(basin) { all_water_is_fair(water, basin) }
+  water
+}
 
 pub fn Water.has(self, spot: Spot) -> Bool { @needs[spot] != 0 }
 
@@ -19,8 +74,29 @@ pub fn Water.is_gone(self) -> Bool { @size == 0 }
 
 // Returns the spots that are still water, in reading order.
 pub fn Water.spots(self) -> List<Spot> {
+  claim every spot in result { @holds(spot) }
+  claim every spot in 0..@needs.size {
+    if @holds(spot) {
+      any each in result { each == spot }
+    }
+  }
+
+  claim result.all_distinct(spot => spot)
+
   var spots = List.filled(@size + 1, Spot(0)), count = 0
   for spot, need in @needs {
+    invariant 0 <= count <= spots.size
+    invariant every i in 0..count { spots[i] < spot and @holds(spots[i]) }
+    invariant every j in 0..count {
+      every i in 0..j { spots[i] < spots[j] }
+    }
+
+    invariant every done in 0..spot {
+      if @holds(done) {
+        any i in 0..count { spots[i] == done }
+      }
+    }
+
     spots[count] = Spot(spot)
     count += Int(need != 0)
   }
@@ -31,12 +107,30 @@ pub fn Water.spots(self) -> List<Spot> {
 
 // Freezes a spot, and all that follows from it.
 pub fn Water.seed(edit self, basin: Basin, spot: Spot) {
+  claim if (old self).is_fair(basin) { @is_fair(basin) }
+  claim @is_within(old self)
+
+  spec was_fair = @is_fair(basin)
   if not @has(spot) { return }
   @needs[spot] = 0
   @fresh_ice.push(spot)
   while @fresh_ice.pop() is some(ice) {
+    invariant @needs.size == (old @needs).size and @is_within(old self)
+    invariant if was_fair {
+      @size == @needs.count(need => need != 0) + @fresh_ice.size
+        and every each in 0..basin.cells.size { is_helped_in(basin, @needs, @fresh_ice, each) }
+    }
+
     @size -= 1
-    for other in basin.neighbors[ice] {
+    for side, other in basin.neighbors[ice] {
+      invariant @needs.size == (old @needs).size and @is_within(old self)
+      invariant if was_fair {
+        @size == @needs.count(need => need != 0) + @fresh_ice.size
+          and every each in 0..basin.cells.size {
+            is_helped_while(basin, @needs, @fresh_ice, ice, side, each)
+          }
+      }
+
       need = @needs[other]
       @needs[other] = need - u8(need != 0)
       if need == 1 { @fresh_ice.push(other) }
@@ -45,6 +139,8 @@ pub fn Water.seed(edit self, basin: Basin, spot: Spot) {
 }
 
 pub fn Water.after(basin: Basin, seeds: [Spot]) -> Water {
+  claim if is_linked(basin) { result.is_fair(basin) }
+
   var water = Water.new(basin)
   for spot in seeds { water.seed(basin, spot) }
   water
