@@ -26,6 +26,8 @@ pub spec fn Water.is_fair(self, basin: Basin) -> Bool {
 
 pub spec fn Water.holds(self, spot: Int) -> Bool { is_wet(@needs, spot) }
 
+pub spec fn Water.need_of(self, spot: Int) -> Int { @needs.get(spot) else 0 }
+
 pub spec fn Water.is_within(self, other: Water) -> Bool {
   every spot in 0..@needs.size {
     if @holds(spot) { other.holds(spot) }
@@ -150,12 +152,17 @@ pub fn Water.after(basin: Basin, seeds: [Spot]) -> Water {
 // only the spot that freezes later gets any help from the other. So the needs of the seeds, which
 // get no help, have to add up to at least the debt.
 pub fn Water.debt(self, basin: Basin) -> Int {
+  claim if @is_fair(basin) { result <= @rival_seeds(basin).sum(spot => @need_of(spot)) }
+
   var debt = 0
   for spot, [_, _, right, down] in basin.neighbors {
+    invariant debt == range_list(0, spot).sum(done => @debt_of(basin, done))
+
     if @needs[spot] != 0 {
       debt += Int(@needs[spot]) - Int(@has(right)) - Int(@has(down))
     }
   }
 
+  proof if @is_fair(basin) { seeds_pay_the_debt(self, basin) }
   debt
 }
