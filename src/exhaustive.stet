@@ -6,9 +6,12 @@
 // a position as soon as the known pockets and the debt demand more seeds than are left.
 //
 // The search keeps its own stack, so it can stop and go on later.
+part proofs/exhaustive
+
 import random
 import ./basin { Basin, Spot }
-import ./demands { Demands }
+import ./demands { Demands, has_any, is_touched, lets_rival }
+import ./plans { fewest_seeds, is_linked }
 import ./pockets
 import ./trials { Trials }
 import ./water { Water }
@@ -46,7 +49,15 @@ type Verdict =
   | look_again
   | takes_at_least(Int)  // This is more seeds than are left.
 
+// Whether the floor is true, and the search is fit to go on.
+pub spec fn Search.is_sound(self, basin: Basin) -> Bool {
+  @floor <= fewest_seeds(basin) and @keeps_rival(basin)
+}
+
 pub fn Search.new(basin: Basin) -> Search {
+  claim if is_linked(basin) { result.is_sound(basin) }
+
+  proof if is_linked(basin) { water.every_basin_takes_a_seed(basin) }
   Search { trials: Trials.new(basin), demands: Demands.new(basin), rng: random.new(2) }
 }
 
@@ -55,8 +66,13 @@ fn Search.work(self) -> Int { @trials.work + @demands.work + @level_work }
 // Searches until it has done this much more work, found a solution, or raised the floor to `goal`.
 // One step in a large basin can overrun the work, and then the excess is taken from later calls.
 pub fn Search.advance(edit self, basin: Basin, goal: Int, work: Int) {
+  proved require @is_sound(basin)
+  claim @is_sound(basin)
+
   @work_limit += work
   while @solution is none and @floor < goal and @work() < @work_limit {
+    invariant @is_sound(basin)
+
     if @levels.is_empty() {
       water = Water.new(basin)
       @levels.push(Level { allowed: water.spots(), water })
@@ -75,6 +91,10 @@ pub fn Search.advance(edit self, basin: Basin, goal: Int, work: Int) {
 }
 
 fn Search.descend(edit self, basin: Basin, seed: Spot) {
+  proved require @is_sound(basin), @is_under_way()
+  claim @is_sound(basin)
+
+  spec before = self
   level = @levels[@seeds.size]
   var water = copy level.water
   water.seed(basin, seed)
@@ -83,14 +103,21 @@ fn Search.descend(edit self, basin: Basin, seed: Spot) {
   @looks_left = 1
   if water.is_gone() { @solution = @seeds }
   @levels.push(Level { water, allowed })
+  proof descent_keeps_rival(basin, before.floor, before.levels, @levels[@seeds.size])
 }
 
 // Leaves a position that takes at least `count` more seeds, if only its allowed spots are used.
 fn Search.back_up(edit self, basin: Basin, count: Int) {
+  proved require @is_sound(basin), @is_under_way(), @is_shown(basin, count)
+  claim @is_sound(basin)
+
+  spec before = self
   failed = @levels.pop() else panic("the search has no position")
   if @seeds.pop() is not none {
     @levels[@seeds.size].allowed.retain(spot => failed.water.has(spot))
+    proof retreat_keeps_rival(basin, @floor, before.levels, @levels[@seeds.size])
   } else if failed.allowed.size == basin.size() {
+    proof all_spots_let_rival(basin, failed)
     @floor = count
   } else {
     // The spots were only ruled out for this size, so the count says nothing about larger ones.
@@ -99,13 +126,20 @@ fn Search.back_up(edit self, basin: Basin, count: Int) {
 }
 
 fn Search.examine(edit self, basin: Basin, trials_limit: Int) -> Verdict {
+  proved require @is_sound(basin), @is_under_way()
+  claim @is_sound(basin) and @is_under_way()
+  claim if result is :takes_at_least(count) { @is_shown(basin, count) }
+
   level = @levels[@seeds.size]
   seeds_left = @floor - @seeds.size
+  spec was_allowed = lets_rival(basin, level.water, level.allowed)
+  proof level.water.takes_a_seed(basin)
   most_need = level.allowed.map(spot => level.water.needs[spot]).max()
     else return :takes_at_least(seeds_left + 1)
 
   // This is much cheaper than the prices, and often enough.
   fewest = max(level.water.debt(basin).ceil_div(most_need), 1)
+  proof if was_allowed { needs_are_at_most(basin, level, most_need) }
   if fewest > seeds_left { return :takes_at_least(fewest) }
 
   @demands.load(basin, level.water, level.allowed)
@@ -118,8 +152,10 @@ fn Search.examine(edit self, basin: Basin, trials_limit: Int) -> Verdict {
     if @learn_pocket(basin, trials_limit) or @seeds.is_empty() { return :look_again }
   }
 
+  spec before = @levels
   edit allowed = @levels[@seeds.size].allowed
   allowed.retain(spot => bound.allows(spot, seeds_left))
+  proof narrowing_keeps_rival(basin, @floor, before, @levels[@seeds.size])
   pocket = @demands.tightest_pocket() else panic("a pocket was just learned")
   choices = pocket.filter(spot => bound.allows(spot, seeds_left))
   :try_seed(
@@ -130,6 +166,11 @@ fn Search.examine(edit self, basin: Basin, trials_limit: Int) -> Verdict {
 // Looks for a pocket that the shares of seeds miss, since knowing it will raise the bound. Returns
 // whether it kept one, which it always does if none is known.
 fn Search.learn_pocket(edit self, basin: Basin, trials_limit: Int) -> Bool {
+  proved require @is_sound(basin), @is_under_way()
+  proved require @demands.rival_seeds == @levels[@seeds.size].water.rival_seeds(basin)
+  claim @demands.is_fair(basin) and @demands.rival_seeds == (old @demands).rival_seeds
+  claim if (old @demands).is_met() { @demands.is_met() }
+
   level = @levels[@seeds.size]
   center = level.allowed[@rng.below(level.allowed.size)]
 
@@ -142,6 +183,7 @@ fn Search.learn_pocket(edit self, basin: Basin, trials_limit: Int) -> Bool {
   ranked.sort_by_int(((rank, _)) => -rank)
   order = ranked.map(((_, spot)) => spot)
   pocket = pockets.shrink(basin, copy level.water, order, edit @trials, trials_limit)
+  proof pocket.takes_a_seed(basin)
   var share: F32 = 0.0
   for spot in level.allowed {
     if pocket.has(spot) { share += @demands.shares[spot] }

@@ -19,7 +19,7 @@ pub fn shrink(
 ) -> Water {
   require not water.is_gone()
   claim if water.is_fair(basin) { result.is_fair(basin) }
-  claim result.is_within(water)
+  claim result.is_within(water) and result.size != 0
 
   // The next spot is the last.
   var waiting = order.reversed(), batch = List<Spot>()
@@ -42,6 +42,8 @@ pub fn shrink(
     })
   }
 
+  // The trials aren't trusted.
+  if water.is_gone() { panic("a pocket was shrunk to nothing") }
   water
 }
 

@@ -4,6 +4,7 @@ import ./basin { Basin, Spot }
 import ./exhaustive { Search }
 import ./game { is_ice, threshold_at }
 import ./growth { Times }
+import ./plans { fewest_seeds, is_linked }
 import ./planter { Planter }
 import ./pond { Cell, Pond }
 import ./split_check
@@ -51,11 +52,12 @@ pub fn Puzzle.is_minimal(self) -> Bool { @floor == @par() }
 pub fn set(pond: Pond, work: Int) -> Puzzle {
   claim result.pond == pond
 
-  parts = basin.split(pond)
-  if not split_check.is_fair(pond, parts) { panic("the pond was split wrongly") }
+  parts = split_check.split(pond)
   var seeds = copy parts.forced_seeds, attempts = List<Attempt>(), room = sweep_room
   var floor = parts.forced_seeds.size
   for at, basin in parts.basins {
+    invariant every attempt in attempts { attempt.is_sound_in(parts.basins) }
+
     share = parts.share_of(work, basin)
     var sweeps = Sweeps.new(basin, share, room)
     if edit sweeps is some(started) {
@@ -85,6 +87,11 @@ pub fn set(pond: Pond, work: Int) -> Puzzle {
 }
 
 fn take_turns(basins: [Basin], edit attempts: [Attempt], work: Int) {
+  proved require every attempt in attempts { attempt.is_sound_in(basins) }
+  claim every attempt in attempts { attempt.is_sound_in(basins) }
+  claim attempts.size == (old attempts).size
+    and every i in 0..attempts.size { attempts[i].basin_at == (old attempts)[i].basin_at }
+
   var work_left = work, turn = first_turn
   while work_left > 0 {
     open_size = attempts.sum(attempt => attempt.open_size())
@@ -116,7 +123,16 @@ fn Puzzle.check(pond: Pond, seeds: [Cell], floor: Int) -> Puzzle? {
 // The planter closes in on a basin's par from above, and the search and any sweeps from below.
 type Attempt { planter: Planter, search: Search, sweeps: Sweeps?, basin_at: Size, size: Size }
 
+spec fn Attempt.is_sound(self, basin: Basin) -> Bool { @search.is_sound(basin) }
+
+spec fn Attempt.is_sound_in(self, basins: [Basin]) -> Bool {
+  @basin_at < basins.size and @is_sound(basins[@basin_at])
+}
+
 fn Attempt.new(basin: Basin, basin_at: Size, take sweeps: Sweeps?) -> Attempt {
+  proved require is_linked(basin)
+  claim result.is_sound(basin) and result.basin_at == basin_at
+
   var attempt = Attempt {
     planter: Planter.new(basin),
     search: Search.new(basin),
@@ -144,6 +160,9 @@ fn Attempt.open_size(self) -> Int {
 
 // Each search does this much work, on its own core.
 fn Attempt.advance(edit self, basin: Basin, work: Int) {
+  proved require @is_sound(basin)
+  claim @is_sound(basin)
+
   if work == 0 { return }
   (floor, ceiling) = (@floor(), @planter.best.size)
   _ = parallel.both_complete(

@@ -7,14 +7,26 @@ import ./game { is_frozen, is_ice, takes_at_least, threshold_at }
 import ./plans { beside, fewest_seeds, is_linked, is_plan }
 import ./pond { Cell, Pond, land }
 
-pub fn is_fair(pond: Pond, parts: Parts) -> Bool {
-  claim if result {
-    every basin in parts.basins { is_linked(basin) }
-  }
+// Splits a pond for the searches.
+pub fn split(pond: Pond) -> Parts {
+  // This holds because the parts are checked.
+  claim are_fair(pond, result)
 
-  claim if result {
-    takes_at_least(pond, parts.forced_seeds.size + parts.basins.sum(basin => fewest_seeds(basin)))
-  }
+  parts = basin.split(pond)
+  if not is_fair(pond, parts) { panic("the pond was split wrongly") }
+  parts
+}
+
+pub spec fn are_fair(pond: Pond, parts: Parts) -> Bool {
+  (every basin in parts.basins { is_linked(basin) })
+    and takes_at_least(
+      pond,
+      parts.forced_seeds.size + parts.basins.sum(basin => fewest_seeds(basin)),
+    )
+}
+
+fn is_fair(pond: Pond, parts: Parts) -> Bool {
+  claim if result { are_fair(pond, parts) }
 
   if not parts.forced_seeds.all(cell => check_forced(pond, cell)) { return false }
   if not parts.basins.all(basin => check_links(basin) and check_needs(pond, basin)) { return false }

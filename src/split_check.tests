@@ -1,9 +1,8 @@
-import ./basin { split }
 import ./model { Mix, Side }
 
 test "every split is fair" (mix: Mix, height: Side, width: Side, seed: Int) {
   pond = model.random_pond(mix, height, 2 * width, seed)
-  expect is_fair(pond, split(pond))
+  expect is_fair(pond, basin.split(pond))
 }
 
 test "a split is refused if it makes the pond harder" {

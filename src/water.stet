@@ -58,6 +58,15 @@ pub proof fn Water.takes_a_seed(self, basin: Basin) {
   if @needs.find_where(need => need != 0) is some(spot) { traces_to_a_seed(self, basin, spot) }
 }
 
+pub proof fn every_basin_takes_a_seed(basin: Basin) {
+  require is_linked(basin)
+  claim fewest_seeds(basin) > 0
+
+  water = Water { needs: basin.needs, size: basin.cells.size }
+  all_water_is_fair(water, basin)
+  water.takes_a_seed(basin)
+}
+
 pub fn Water.new(basin: Basin) -> Water {
   claim if is_linked(basin) {
     result.is_fair(basin) and result.needs == basin.needs and result.size == basin.cells.size

@@ -3,11 +3,11 @@
 // answer.
 import parallel
 import random
-import /src/basin
 import /src/exhaustive { Search }
 import /src/planter { Planter }
 import /src/pond { Pond }
 import /src/route { Heading, Route }
+import /src/split_check { split }
 import /src/sweep { Sweep }
 import /src/sweeps { Sweeps }
 
@@ -26,7 +26,7 @@ fn random_drawing(seed: Int, height: Size, width: Size) -> Text {
 }
 
 fn fewest_by_search(pond: Pond) -> Int {
-  parts = basin.split(pond)
+  parts = split(pond)
   parts.forced_seeds.size + parts.basins.sum(basin => {
     var search = Search.new(basin)
     search.advance(basin, no_limit, no_limit)
@@ -36,7 +36,7 @@ fn fewest_by_search(pond: Pond) -> Int {
 
 // Returns none if the sweep gave up.
 fn fewest_by_sweeping(pond: Pond) -> Int? {
-  parts = basin.split(pond)
+  parts = split(pond)
   var count = parts.forced_seeds.size
   for basin in parts.basins {
     var sweeps = try Sweeps.new(basin, no_limit, no_limit)
@@ -49,7 +49,7 @@ fn fewest_by_sweeping(pond: Pond) -> Int? {
 
 // Whether the sweeps from all four sides fit each other: no floor is above any solution.
 fn headings_agree(pond: Pond) -> Bool {
-  basin.split(pond).basins.all(basin => {
+  split(pond).basins.all(basin => {
     var most_floor = 0, least_solution = basin.size()
     for heading in Heading.all {
       var sweep = Sweep.new(Route.new(basin, heading) else panic("the basin is narrow"))
@@ -63,7 +63,7 @@ fn headings_agree(pond: Pond) -> Bool {
 }
 
 fn fewest_by_planting(pond: Pond) -> Int {
-  parts = basin.split(pond)
+  parts = split(pond)
   parts.forced_seeds.size + parts.basins.sum(basin => {
     var planter = Planter.new(basin)
     planter.improve(basin, 1, 300_000)
