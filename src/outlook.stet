@@ -7,7 +7,10 @@
 //
 // The counts are worked out from the end of the route backward, 32 fronts at a time. A front's
 // number has a bit for each promise: the queue's from its head upward, and then the side link's.
-import ./route { Route, Stop }
+part proofs/outlook
+
+import ./counts as plain { are_close, cheapest, count, count_after, help_of, passing_of }
+import ./route { Route, Stop, is_chained }
 
 const block = 32
 
@@ -56,33 +59,104 @@ pub type Outlook {
 // Where a stop's Tolls are.
 pub type Shelf { start: u32, shift: u8 where it <= 4 }
 
+// Whether the floor and all of the Tolls are those of the plain count.
+pub spec fn Outlook.is_for(self, stops: [Stop]) -> Bool {
+  @floor == count(stops, 0, 0, false)
+    and every at in 0..stops.size { has_tolls_of(@tolls, @starts, stops, at) }
+}
+
+pub spec fn plain_tolls(stops: [Stop], at: Int, passing: Int) -> Tolls {
+  tolls_between(
+    count_after(stops, at, passing, false, false),
+    count_after(stops, at, passing, true, false),
+    count_after(stops, at, passing, false, true),
+    count_after(stops, at, passing, true, true),
+  )
+}
+
+pub spec fn tolls_between(wait: Int, down: Int, right: Int, both: Int) -> Tolls {
+  (if down == wait { down_is_free } else { 0 })
+    + (if right == wait { right_is_free } else { 0 })
+    + (if both == wait { both_are_free } else { 0 })
+    + (if both == wait + 2 { both_cost_two } else { 0 })
+}
+
+pub spec fn Outlook.tolls_on(self, shelf: Shelf, passing: Int) -> Tolls {
+  ((@tolls.get(shelf.start + passing) else 0) >> shelf.shift) & 15
+}
+
+pub spec fn Outlook.is_shelf_of(self, shelf: Shelf, at: Int) -> Bool {
+  @starts.get(at / 2) is some(start) and shelf.start == start and shelf.shift == 4 * (at % 2)
+}
+
+pub proof fn Outlook.shelf_has_tolls(self, stops: [Stop], shelf: Shelf, at: Int, passing: Int) {
+  require @is_for(stops), 0 <= at < stops.size, @is_shelf_of(shelf, at)
+  require 0 <= passing < 1 << stops[at].passing
+  claim @tolls_on(shelf, passing) == plain_tolls(stops, at, passing)
+}
+
 pub fn Outlook.shelf(self, at: Size) -> Shelf {
+  claim @is_shelf_of(result, at)
+
   Shelf { start: u32(@starts[at >> 1]), shift: u8(4 * (at & 1)) }
 }
 
 pub fn Outlook.tolls(self, shelf: Shelf, passing_promises: u16) -> Tolls {
+  claim result == @tolls_on(shelf, passing_promises)
+
   (@tolls[Int(shelf.start) + passing_promises] >> shelf.shift) & 15
 }
 
 pub fn Outlook.new(route: Route) -> Outlook {
-  var starts = List<Size>(), size: Size = 0, broadest: Size = block
-  starts.reserve(route.stops.size / 2 + 1)
-  for pair in route.stops.chunks(2) {
-    breadth = max(1 << pair[0].passing, 1 << pair[pair.size - 1].passing)
-    starts.push(size)
-    size += breadth
-    broadest = max(broadest, breadth)
-  }
+  spec stops = route.stops
+  claim if is_chained(stops) { result.is_for(stops) }
 
+  (starts, size, broadest) = lay_out(route.stops)
   var tolls = List.filled(size + block, u8(0))
   var later = List.filled(4 * broadest, u8(0)), sooner = List.filled(4 * broadest, u8(0)), floor = 0
+  proof nothing_is_left(stops, later, tolls, starts)
   for at, stop in reverse route.stops {
+    invariant if is_chained(stops) {
+      floor == count(stops, at, 0, false)
+        and has_counts_before(later, stops, at)
+        and is_filled_from(tolls, starts, stops, at)
+    }
+
+    spec before = tolls
     step_back(stop, later, edit sooner, edit tolls[starts[at >> 1]..], at & 1 == 1)
+    proof if is_chained(stops) {
+      counts_step_back(stops, at, later, sooner)
+      tolls_step_back(stops, at, later, starts, before, tolls)
+    }
+
     floor += Int(sooner[0] != later[0])
     swap(edit later, edit sooner)
   }
 
   Outlook { floor, tolls, starts }
+}
+
+// Returns where each pair of stops has its Tolls, the room that they all take, and the most that
+// any pair does.
+fn lay_out(stops: [Stop]) -> (List<Size>, Size, Size) {
+  claim is_laid_out(result.0, stops)
+
+  var starts = List<Size>(), size: Size = 0, broadest: Size = block
+  starts.reserve(stops.size / 2 + 1)
+  for pair in 0..(stops.size + 1) / 2 {
+    invariant starts.size == pair and every at in 0..min(2 * pair, stops.size) {
+      end = starts[at / 2] + (1 << stops[at].passing)
+      end <= size and every later in at / 2 + 1..pair { end <= starts[later] }
+    }
+
+    (first, second) = (stops[2 * pair], stops[min(2 * pair + 1, stops.size - 1)])
+    breadth = max(1 << first.passing, 1 << second.passing)
+    starts.push(size)
+    size += breadth
+    broadest = max(broadest, breadth)
+  }
+
+  (starts, size, broadest)
 }
 
 // Works out the counts before a stop from those after it, and adds its Tolls to `tolls`. Counts are
@@ -91,6 +165,9 @@ pub fn Outlook.new(route: Route) -> Outlook {
 // A stop with fewer fronts than a block still writes whole blocks of counts. Their ends are either
 // written over or never used.
 simd fn step_back(stop: Stop, later: [u8], edit sooner: [u8], edit tolls: [u8], is_odd: Bool) {
+  claim has_stepped_counts(stop, later, sooner, 1 << stop.passing)
+  claim has_stepped_tolls(stop, later, old tolls, tolls, is_odd, 1 << stop.passing)
+
   breadth: Size = 1 << stop.passing
 
   // Where there's no link, these fall on some other count, and no move uses the toll.
@@ -103,8 +180,11 @@ simd fn step_back(stop: Stop, later: [u8], edit sooner: [u8], edit tolls: [u8], 
     ways_out(stop, stop.need - most_help + 1),
     ways_out(stop, stop.need - most_help + 2),
   )
-  stored = if is_odd { u8(0xf0) } else { 0x0f }
   for first in 0..breadth by block {
+    invariant first % block == 0 and (breadth <= block or breadth % block == 0)
+    invariant has_stepped_counts(stop, later, sooner, min(first, breadth))
+    invariant has_stepped_tolls(stop, later, old tolls, tolls, is_odd, min(first, breadth))
+
     wait = load(later, first)
     down = load(later, first + down_at)
     right = load(later, first + right_at)
@@ -113,6 +193,11 @@ simd fn step_back(stop: Stop, later: [u8], edit sooner: [u8], edit tolls: [u8], 
     // `twice` has the Tolls in both halves of a byte, which is what multiplying by 17 does.
     var found = [u8(0); block], twice = [u8(0); block]
     for k in 0..block {
+      invariant every done in 0..k {
+        twice[done] == 17 * tolls_in(wait[done], down[done], right[done], both[done])
+          and found[done] == twice[done] | none_is_free
+      }
+
       twice[k] = (if down[k] == wait[k] { down_is_free * 17 } else { 0 })
         | (if right[k] == wait[k] { right_is_free * 17 } else { 0 })
         | (if both[k] == wait[k] { both_are_free * 17 } else { 0 })
@@ -120,23 +205,66 @@ simd fn step_back(stop: Stop, later: [u8], edit sooner: [u8], edit tolls: [u8], 
       found[k] = twice[k] | none_is_free
     }
 
-    var packed = load(tolls, first)
-    for k in 0..block {
-      packed[k] |= twice[k] & (if u8(k) < u8(min(breadth, block)) { stored } else { 0 })
-    }
-
-    store(edit tolls, first, packed)
+    proof block_is_read(stop, later, first, wait, down, right, both, twice, found)
+    add_tolls(stop, proof_only(later), proof_only(old tolls), edit tolls, first, twice, is_odd)
     (all, fewer) = (counts(wait, found, with_all), counts(wait, found, with_fewer))
+    proof block_is_counted(stop, later, first, wait, found, most_help, with_all, all)
+    proof block_is_counted(stop, later, first, wait, found, most_help - 1, with_fewer, fewer)
+    spec before = sooner
     if stop.has_up {
       store_mixed(edit sooner, 2 * first, all, fewer)
       if stop.has_left {
-        store_mixed(edit sooner, half + 2 * first, fewer, counts(wait, found, with_none))
+        fewest = counts(wait, found, with_none)
+        proof block_is_counted(stop, later, first, wait, found, 0, with_none, fewest)
+        store_mixed(edit sooner, half + 2 * first, fewer, fewest)
       }
     } else {
       store(edit sooner, first, all)
       if stop.has_left { store(edit sooner, half + first, fewer) }
     }
+
+    prove every passing in 0..first { has_stepped_count(stop, later, sooner, passing) } by {
+      prove has_stepped_count(stop, later, before, passing)
+    }
+
+    prove every passing in first..min(first + block, breadth) {
+      has_stepped_count(stop, later, sooner, passing)
+    } by {
+      prove all[passing - first] == byte_count(stop, later, passing, most_help)
+    }
   }
+}
+
+// Adds the Tolls of a block of fronts to their half of each byte.
+inline fn add_tolls(
+  stop: Stop,
+  later: ProofOnly<List<u8>>,
+  blank: ProofOnly<List<u8>>,
+  edit tolls: [u8],
+  first: Size,
+  twice: [u8; block],
+  is_odd: Bool,
+) {
+  proved require has_stepped_tolls(stop, later, blank, tolls, is_odd, first)
+  proved require every k in 0..block { twice[k] == 17 * byte_tolls(stop, later, first + k) }
+  claim has_stepped_tolls(stop, later, blank, tolls, is_odd, first + min(1 << stop.passing, block))
+
+  (count, stored) = (u8(min(1 << stop.passing, block)), if is_odd { u8(0xf0) } else { 0x0f })
+  var packed = load(tolls, first)
+  for k in 0..block {
+    invariant every i in 0..block {
+      packed[i]
+        == if i < min(k, count) {
+          with_tolls(tolls[first + i], byte_tolls(stop, later, first + i), is_odd)
+        } else {
+          tolls[first + i]
+        }
+    }
+
+    packed[k] |= twice[k] & (if u8(k) < count { stored } else { 0 })
+  }
+
+  store(edit tolls, first, packed)
 }
 
 // Returns the flags of which any one spares a seed to a spot that's `short` of its need.
@@ -150,6 +278,10 @@ fn ways_out(stop: Stop, short: Int) -> u8 {
 }
 
 inline fn counts(wait: [u8; block], found: [u8; block], ways: u8) -> [u8; block] {
+  claim every k in 0..block {
+    result[k] == if found[k] & ways == 0 { wait[k] +% 1 } else { wait[k] }
+  }
+
   var row = [u8(0); block]
   for k in 0..block {
     row[k] = if found[k] & ways == 0 { wait[k] +% 1 } else { wait[k] }
@@ -159,6 +291,8 @@ inline fn counts(wait: [u8; block], found: [u8; block], ways: u8) -> [u8; block]
 }
 
 inline fn load(bytes: [u8], at: Size) -> [u8; block] {
+  claim at + block <= bytes.size and every k in 0..block { result[k] == bytes[at + k] }
+
   part = bytes[at..at + block]
   var row = [u8(0); block]
   for k in 0..block { row[k] = part[k] }
@@ -166,11 +300,23 @@ inline fn load(bytes: [u8], at: Size) -> [u8; block] {
 }
 
 inline fn store(edit bytes: [u8], at: Size, row: [u8; block]) {
+  claim at + block <= bytes.size and every i in 0..bytes.size {
+    bytes[i] == if at <= i < at + block { row[i - at] } else { (old bytes)[i] }
+  }
+
   edit part = bytes[at..at + block]
   for k in 0..block { part[k] = row[k] }
 }
 
 inline fn store_mixed(edit bytes: [u8], at: Size, even: [u8; block], odd: [u8; block]) {
+  claim at + 2 * block <= bytes.size and every i in 0..bytes.size {
+    if not (at <= i < at + 2 * block) { bytes[i] == (old bytes)[i] }
+  }
+
+  claim every k in 0..block {
+    bytes[at + 2 * k] == even[k] and bytes[at + 2 * k + 1] == odd[k]
+  }
+
   edit part = bytes[at..at + 2 * block]
   for k in 0..block {
     part[2 * k] = even[k]

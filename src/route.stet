@@ -34,6 +34,15 @@ pub data Route {
   breadth: Int,
 }
 
+// Whether each stop has as many links behind it as the one before has left.
+pub spec fn is_chained(stops: [Stop]) -> Bool {
+  every at in 1..stops.size {
+    (before, stop) = (stops[at - 1], stops[at])
+    stop.passing + Int(stop.has_up) == before.passing + Int(before.has_down)
+      and stop.has_left == before.has_right
+  }
+}
+
 // Each of these is a position in a spot's neighbors.
 pub table Heading | up: Size | left: Size | right: Size | down: Size {
   south           | 0        | 1          | 2           | 3
