@@ -29,6 +29,7 @@ pub data Stop {
 }
 
 pub data Route {
+  heading: Heading,
   stops: List<Stop>,
   // The number of ways to put promises on the passing links, added up over the stops.
   breadth: Int,
@@ -120,7 +121,7 @@ pub fn Route.new(basin: Basin, heading: Heading) -> Route? {
     breadth += 1 << passing
   }
 
-  Route { stops, breadth }
+  Route { heading, stops, breadth }
 }
 
 fn spots_in_order(basin: Basin, heading: Heading) -> List<Spot> {

@@ -18,6 +18,7 @@ import ./frames { Frame }
 import ./outlook { Outlook }
 import ./pockets
 import ./route { Route }
+import ./route_check
 import ./trials { Trials }
 import ./water { Water }
 
@@ -39,7 +40,8 @@ pub type Sweep {
   has_given_up: Bool = false,
 }
 
-pub fn Sweep.new(take route: Route) -> Sweep {
+pub fn Sweep.new(basin: Basin, take route: Route) -> Sweep {
+  if not route_check.is_right(basin, route) { panic("a route doesn't fit its basin") }
   outlook = Outlook.new(route)
   var sweep = Sweep {
     spare: u16(outlook.floor == 0),

@@ -7,7 +7,7 @@ import ./route { Heading }
 const no_limit = 1 << 60
 
 fn sweep_of(basin: Basin, heading: Heading) -> Sweep {
-  Sweep.new(Route.new(basin, heading) else panic("the basin is narrow"))
+  Sweep.new(basin, Route.new(basin, heading) else panic("the basin is narrow"))
 }
 
 // The work comes in pieces, so that the sweep is often stopped and started again.

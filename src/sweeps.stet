@@ -32,7 +32,7 @@ pub fn Sweeps.new(basin: Basin, work: Int, room: Int) -> Sweeps? {
   })
 
   second_route = if routes.size == 2 { routes.pop() } else { none }
-  Sweeps { running: [Sweep.new(try routes.pop())], second_route, room: room_taken }
+  Sweeps { running: [Sweep.new(basin, try routes.pop())], second_route, room: room_taken }
 }
 
 // No solution has fewer seeds than this.
@@ -55,7 +55,7 @@ pub fn Sweeps.advance(edit self, basin: Basin, goal: Int, work: Int) {
   work_limit = @work_done + work
   while @solution() is none and @floor() < goal and @work_done < work_limit {
     if @work_done >= solo_work and @second_route.take() is some(route) {
-      @running.push(Sweep.new(route))
+      @running.push(Sweep.new(basin, route))
     }
 
     (floor, turn) = (@floor(), min(max(shortest_turn, @work_done / 8), work_limit - @work_done))

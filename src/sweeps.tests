@@ -21,7 +21,7 @@ test "two sweeps that share a floor need as few seeds as one does" (
   piece: u8,
 ) {
   for basin in basin.split(model.random_pond(mix, 6, 7, seed)).basins {
-    var alone = Sweep.new(route.best_first(basin)[0])
+    var alone = Sweep.new(basin, route.best_first(basin)[0])
     alone.advance(basin, no_limit, no_limit)
     var both = Sweeps.new(basin, no_limit, no_limit) else panic("the basin is narrow")
     both.work_done = solo_work

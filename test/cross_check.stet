@@ -52,7 +52,7 @@ fn headings_agree(pond: Pond) -> Bool {
   split(pond).basins.all(basin => {
     var most_floor = 0, least_solution = basin.size()
     for heading in Heading.all {
-      var sweep = Sweep.new(Route.new(basin, heading) else panic("the basin is narrow"))
+      var sweep = Sweep.new(basin, Route.new(basin, heading) else panic("the basin is narrow"))
       sweep.advance(basin, no_limit, 100_000)
       most_floor = max(most_floor, sweep.floor())
       if sweep.solution is some(seeds) { least_solution = min(least_solution, seeds.size) }
