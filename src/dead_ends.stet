@@ -1,6 +1,7 @@
 // Remembers why a sweep's positions failed, so that it can pass over others that have the same
 // trouble. It may forget one, which only costs time.
 import ./route { slot_count }
+import ./steps { Step }
 
 // A bit for each slot. As a set of trials, bit i is the one in which slot i's promise is broken.
 pub type Slots = u16
@@ -15,9 +16,23 @@ pub data Burden {
   untouched: PocketSet = 0,
 }
 
+pub spec fn Burden.is_part_of(self, whole: Burden) -> Bool {
+  @untouched & ~whole.untouched == 0
+    and every slot in 0..slot_count { @stuck[slot] & ~whole.stuck[slot] == 0 }
+}
+
 inline fn Burden.includes(self, other: Burden) -> Bool {
+  claim if result { other.is_part_of(self) }
+
   var lacking: Slots = 0
-  for slot in 0..slot_count { lacking |= other.stuck[slot] & ~@stuck[slot] }
+  for slot in 0..slot_count {
+    invariant if lacking == 0 {
+      every done in 0..slot { other.stuck[done] & ~@stuck[done] == 0 }
+    }
+
+    lacking |= other.stuck[slot] & ~@stuck[slot]
+  }
+
   (lacking == 0) & (other.untouched & ~@untouched == 0)
 }
 
@@ -44,10 +59,29 @@ pub const most_bytes = 48 * largest_size
 
 pub type DeadEnds { entries: List<DeadEnd>, added_count: Int = 0 }
 
+// Whether the rival's path goes through none of the dead ends.
+pub spec fn DeadEnds.are_off(self, path: [Step]) -> Bool {
+  every entry in @entries { is_off(path, entry.position, entry.blame) }
+}
+
+pub spec fn is_off(path: [Step], position: Position, blame: Burden) -> Bool {
+  step = path.get(position.at) else return true
+  not step.is_like(position.promises, position.spare, blame)
+}
+
 pub fn DeadEnds.new() -> DeadEnds { DeadEnds { entries: List.filled(first_size, vacant) } }
 
 // Returns the part of this burden that's known to doom this position, if there is one.
-pub inline fn DeadEnds.blame(self, position: Position, burden: Burden) -> read Burden? {
+pub inline fn DeadEnds.blame(
+  self,
+  position: Position,
+  burden: Burden,
+  path: ProofOnly<List<Step>>,
+) -> read Burden? {
+  claim if @are_off(path) and result is some(blame) {
+    blame.is_part_of(burden) and is_off(path, position, blame)
+  }
+
   entry = @entries[position.hash() & (@entries.size - 1)]
   is_here = (entry.position.at == position.at) & (entry.position.promises == position.promises)
   if is_here and position.spare <= entry.position.spare and burden.includes(entry.blame) {
@@ -57,7 +91,14 @@ pub inline fn DeadEnds.blame(self, position: Position, burden: Burden) -> read B
   none
 }
 
-pub inline fn DeadEnds.add(edit self, position: Position, blame: Burden) {
+pub inline fn DeadEnds.add(
+  edit self,
+  position: Position,
+  blame: Burden,
+  path: ProofOnly<List<Step>>,
+) {
+  claim if (old self).are_off(path) and is_off(path, position, blame) { @are_off(path) }
+
   @entries[position.hash() & (@entries.size - 1)] = DeadEnd { position, blame }
   @added_count += 1
   if @added_count == additions_per_entry * @entries.size and @entries.size < largest_size {
@@ -67,6 +108,8 @@ pub inline fn DeadEnds.add(edit self, position: Position, blame: Burden) {
 
 // Each entry's place in the doubled table is one of its two copies.
 fn DeadEnds.grow(edit self) {
+  claim every entry in @entries { (old @entries).has(entry) }
+
   size = @entries.size
   @entries.grow_by(size, vacant)
   @entries.copy_items(0, size, size)

@@ -84,7 +84,14 @@ fn Sweep.start_over(edit self) {
 pub fn Sweep.advance(edit self, basin: Basin, goal: Int, work: Int) {
   var work_left = work
   while @solution is none and @floor() < goal and not @has_given_up {
-    match frames.place(edit @frames, edit @depth, @outlook, edit @dead_ends, edit work_left) {
+    match frames.place(
+      edit @frames,
+      edit @depth,
+      @outlook,
+      edit @dead_ends,
+      edit work_left,
+      proof_only([]),
+    ) {
       :out_of_work => return
       :impossible => @raise_floor(@floor() + 1)
       :placed => work_left -= @try_placement(basin, work_left)
