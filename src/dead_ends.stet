@@ -69,6 +69,18 @@ pub spec fn is_off(path: [Step], position: Position, blame: Burden) -> Bool {
   not step.is_like(position.promises, position.spare, blame)
 }
 
+// Learning a pocket leaves each dead end true.
+pub proof fn DeadEnds.stay_off(self, path: [Step], later: [Step]) {
+  require @are_off(path), later.size == path.size
+  require every at in 0..path.size { later[at].has_touched_more_than(path[at]) }
+  claim @are_off(later)
+
+  prove every entry in @entries { is_off(later, entry.position, entry.blame) } by {
+    at = entry.position.at
+    if at < path.size { later[at].bears_less_than(path[at], entry.blame) }
+  }
+}
+
 pub fn DeadEnds.new() -> DeadEnds { DeadEnds { entries: List.filled(first_size, vacant) } }
 
 // Returns the part of this burden that's known to doom this position, if there is one.

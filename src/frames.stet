@@ -5,7 +5,7 @@ part proofs/frames
 
 import ./counts { passing_of }
 import ./dead_ends { Burden, DeadEnds, PocketSet, Position, Slots }
-import ./outlook { Move, Outlook, Shelf, Tolls }
+import ./outlook { Move, Outlook, Shelf, Tolls, plain_tolls }
 import ./pond { Threshold }
 import ./route { Route, Slot, Stop, side_slot, slot_count }
 import ./steps { Step, is_path }
@@ -81,6 +81,32 @@ pub spec fn Frame.is_new(self, outlook: Outlook, stop: Stop, at: Int) -> Bool {
 // Whether each frame has the stop and the Tolls that the rival has there.
 pub spec fn lie_along(frames: [Frame], outlook: Outlook, path: [Step]) -> Bool {
   frames.size == path.size + 1 and every at, step in path { frames[at].links.is_at(outlook, step) }
+}
+
+pub spec fn Frame.has_same_links(self, other: Frame) -> Bool { @links == other.links }
+
+pub proof fn new_frames_lie_along(frames: [Frame], outlook: Outlook, stops: [Stop], path: [Step]) {
+  require outlook.is_for(stops),
+    is_path(path),
+    path.size == stops.size,
+    frames.size == stops.size + 1
+  require every at, stop in stops {
+    frames[at].is_new(outlook, stop, at)
+      and path[at].stop == stop
+      and path[at].tolls == plain_tolls(stops, at, passing_of(stop, path[at].queue))
+  }
+
+  claim lie_along(frames, outlook, path)
+
+  prove every at in 0..path.size { frames[at].links.is_at(outlook, path[at]) } by {
+    prove path[at].is_legal()
+    outlook.shelf_has_tolls(
+      stops,
+      frames[at].links.shelf,
+      at,
+      passing_of(stops[at], path[at].queue),
+    )
+  }
 }
 
 // Whether the rival touches the known pockets, each by the time that it leaves its last spot.

@@ -2,7 +2,7 @@
 import parallel
 import ./basin { Basin, Spot }
 import ./exhaustive { Search }
-import ./game { is_ice, threshold_at }
+import ./game { is_ice, takes_at_least, threshold_at }
 import ./growth { Times }
 import ./plans { fewest_seeds, is_linked }
 import ./planter { Planter }
@@ -42,10 +42,16 @@ pub type Puzzle {
         and is_ice(@pond, @seeds, time, cell.row, cell.column)
     }
   }
+  // Nobody beats the floor.
+  claim takes_at_least(@pond, @floor)
 
 pub fn Puzzle.par(self) -> Int { @seeds.size }
 
-pub fn Puzzle.is_minimal(self) -> Bool { @floor == @par() }
+pub fn Puzzle.is_minimal(self) -> Bool {
+  claim if result { takes_at_least(@pond, @seeds.size) }
+
+  @floor == @par()
+}
 
 // Searches for the fewest seeds that freeze the pond. Work is counted in spots looked at, and not
 // in time, so that the answer is the same on every machine.
@@ -57,6 +63,8 @@ pub fn set(pond: Pond, work: Int) -> Puzzle {
   var floor = parts.forced_seeds.size
   for at, basin in parts.basins {
     invariant every attempt in attempts { attempt.is_sound_in(parts.basins) }
+    invariant floor + fewest_in(parts.basins, attempts)
+      <= parts.forced_seeds.size + parts.basins[..at].sum(done => fewest_seeds(done))
 
     share = parts.share_of(work, basin)
     var sweeps = Sweeps.new(basin, share, room)
@@ -76,8 +84,11 @@ pub fn set(pond: Pond, work: Int) -> Puzzle {
   }
 
   take_turns(parts.basins, edit attempts, work)
-  floor += attempts.sum(attempt => attempt.floor())
-  for attempt in attempts {
+  for at, attempt in attempts {
+    invariant floor + fewest_in(parts.basins, attempts[at..])
+      <= parts.forced_seeds.size + parts.basins.sum(each => fewest_seeds(each))
+
+    floor += attempt.floor()
     for spot in attempt.best() { seeds.push(parts.basins[attempt.basin_at].cells[spot]) }
   }
 
@@ -89,8 +100,7 @@ pub fn set(pond: Pond, work: Int) -> Puzzle {
 fn take_turns(basins: [Basin], edit attempts: [Attempt], work: Int) {
   proved require every attempt in attempts { attempt.is_sound_in(basins) }
   claim every attempt in attempts { attempt.is_sound_in(basins) }
-  claim attempts.size == (old attempts).size
-    and every i in 0..attempts.size { attempts[i].basin_at == (old attempts)[i].basin_at }
+  claim fewest_in(basins, attempts) == fewest_in(basins, old attempts)
 
   var work_left = work, turn = first_turn
   while work_left > 0 {
@@ -112,6 +122,7 @@ fn take_turns(basins: [Basin], edit attempts: [Attempt], work: Int) {
 // The search isn't trusted, so its seeds are played out again here. Each has to be a different cell
 // of water.
 fn Puzzle.check(pond: Pond, seeds: [Cell], floor: Int) -> Puzzle? {
+  proved require takes_at_least(pond, floor)
   claim if result is some(puzzle) { puzzle.pond == pond }
 
   times = growth.grow(pond, seeds)
@@ -123,14 +134,24 @@ fn Puzzle.check(pond: Pond, seeds: [Cell], floor: Int) -> Puzzle? {
 // The planter closes in on a basin's par from above, and the search and any sweeps from below.
 type Attempt { planter: Planter, search: Search, sweeps: Sweeps?, basin_at: Size, size: Size }
 
-spec fn Attempt.is_sound(self, basin: Basin) -> Bool { @search.is_sound(basin) }
+spec fn Attempt.is_sound(self, basin: Basin) -> Bool {
+  @search.is_sound(basin) and if @sweeps is some(sweeps) { sweeps.are_sound(basin) }
+}
 
 spec fn Attempt.is_sound_in(self, basins: [Basin]) -> Bool {
   @basin_at < basins.size and @is_sound(basins[@basin_at])
 }
 
+spec fn fewest_in(basins: [Basin], attempts: [Attempt]) -> Int {
+  attempts.sum(attempt => if attempt.basin_at < basins.size {
+    fewest_seeds(basins[attempt.basin_at])
+  } else {
+    0
+  })
+}
+
 fn Attempt.new(basin: Basin, basin_at: Size, take sweeps: Sweeps?) -> Attempt {
-  proved require is_linked(basin)
+  proved require is_linked(basin), if sweeps is some(started) { started.are_sound(basin) }
   claim result.is_sound(basin) and result.basin_at == basin_at
 
   var attempt = Attempt {

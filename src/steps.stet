@@ -51,6 +51,17 @@ pub spec fn Step.bears(self, burden: Burden) -> Bool {
   }
 }
 
+pub spec fn Step.has_touched_more_than(self, other: Step) -> Bool {
+  self == Step { ..other, untouched: @untouched } and @untouched & ~other.untouched == 0
+}
+
+pub proof fn Step.bears_less_than(self, other: Step, burden: Burden) {
+  require @has_touched_more_than(other)
+  claim if @bears(burden) { other.bears(burden) }
+
+  within_is_transitive(burden.untouched, @untouched, other.untouched)
+}
+
 pub spec fn Step.help(self) -> Int { help_of(@stop, @queue, @side) }
 
 pub spec fn Step.is_enough(self, move: Move) -> Bool {

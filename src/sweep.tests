@@ -11,7 +11,7 @@ fn sweep_of(basin: Basin, heading: Heading) -> Sweep {
 }
 
 // The work comes in pieces, so that the sweep is often stopped and started again.
-fn fewest_seeds(basin: Basin, heading: Heading, piece: Int = 50) -> Int {
+fn seeds_by_sweeping(basin: Basin, heading: Heading, piece: Int = 50) -> Int {
   var sweep = sweep_of(basin, heading)
   while sweep.solution is none {
     expect not sweep.has_given_up
@@ -26,7 +26,7 @@ fn fewest_seeds(basin: Basin, heading: Heading, piece: Int = 50) -> Int {
 test "it needs as few seeds as trying every set does" (mix: Mix, seed: Int, heading: Heading) {
   pond = model.random_pond(mix, 3, 3, seed)
   parts = basin.split(pond)
-  found = parts.basins.sum(basin => fewest_seeds(basin, heading))
+  found = parts.basins.sum(basin => seeds_by_sweeping(basin, heading))
   expect parts.forced_seeds.size + found == model.fewest_seeds(pond)
 }
 
@@ -39,7 +39,7 @@ test "it agrees with the search for wide basins" (
   for basin in basin.split(model.random_pond(mix, side, 4, seed)).basins {
     var search = Search.new(basin)
     search.advance(basin, no_limit, no_limit)
-    expect fewest_seeds(basin, heading) == search.floor
+    expect seeds_by_sweeping(basin, heading) == search.floor
   }
 }
 
@@ -52,13 +52,13 @@ test "its floor is true however soon the work runs out" (
   for basin in basin.split(model.random_pond(mix, side, 6, seed)).basins {
     var sweep = sweep_of(basin, :south)
     sweep.advance(basin, no_limit, work)
-    expect sweep.floor() <= fewest_seeds(basin, :east)
+    expect sweep.floor() <= seeds_by_sweeping(basin, :east)
   }
 }
 
 test "a front may fill every slot" {
   basin = basin.split(model.random_pond(:still, 3, 15, 0)).basins[0]
-  expect fewest_seeds(basin, each(Heading.all)) == 9
+  expect seeds_by_sweeping(basin, each(Heading.all)) == 9
 }
 
 test "a placement that fails its trial leaves a pocket, which the next one touches" {

@@ -2,6 +2,7 @@
 // than the other, and it's hard to tell which, so unless the likelier one is done at once, they
 // take turns.
 import ./basin { Basin, Spot }
+import ./plans { fewest_seeds, is_linked }
 import ./route { Route }
 import ./sweep { Sweep }
 
@@ -20,9 +21,15 @@ pub type Sweeps {
   work_done: Int = 0,
 }
 
+pub spec fn Sweeps.are_sound(self, basin: Basin) -> Bool {
+  is_linked(basin) and every sweep in @running { sweep.is_sound(basin) }
+}
+
 // Returns none if the basin is too wide, or if a sweep would take more than this work or room to
 // set up.
 pub fn Sweeps.new(basin: Basin, work: Int, room: Int) -> Sweeps? {
+  claim if is_linked(basin) and result is some(sweeps) { sweeps.are_sound(basin) }
+
   if work < basin.size() { return none }
   var routes = route.best_first(basin), room_taken = 0
   routes.retain(route => {
@@ -37,6 +44,10 @@ pub fn Sweeps.new(basin: Basin, work: Int, room: Int) -> Sweeps? {
 
 // No solution has fewer seeds than this.
 pub fn Sweeps.floor(self) -> Int {
+  claim every basin: Basin {
+    if @are_sound(basin) { result <= fewest_seeds(basin) }
+  }
+
   max(@running[0].floor(), @running[@running.size - 1].floor())
 }
 
@@ -52,14 +63,23 @@ pub fn Sweeps.solution(self) -> [Spot]? {
 // Searches until each sweep has done this much more work, or one has found a solution or raised the
 // floor to `goal`.
 pub fn Sweeps.advance(edit self, basin: Basin, goal: Int, work: Int) {
+  proved require @are_sound(basin)
+  claim @are_sound(basin)
+
   work_limit = @work_done + work
   while @solution() is none and @floor() < goal and @work_done < work_limit {
+    invariant @are_sound(basin)
+
     if @work_done >= solo_work and @second_route.take() is some(route) {
       @running.push(Sweep.new(basin, route))
     }
 
     (floor, turn) = (@floor(), min(max(shortest_turn, @work_done / 8), work_limit - @work_done))
     @running.parallel_each((_, edit sweep) => {
+      invariant every each in @running { each.is_sound(basin) }
+
+      prove floor <= fewest_seeds(basin)
+      prove sweep.is_sound(basin)
       sweep.raise_floor(floor)
       sweep.advance(basin, goal, turn)
     })

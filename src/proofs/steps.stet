@@ -287,3 +287,7 @@ proof fn stops_have_no_more_seeds(basin: Basin, stops: [Stop]) {
 
   pigeonhole(seeded, stop => Int(stop.spot), seeds)
 }
+
+proof fn within_is_transitive(a: PocketSet, b: PocketSet, c: PocketSet) {
+  claim if a & ~b == 0 and b & ~c == 0 { a & ~c == 0 }
+}
