@@ -34,7 +34,7 @@ fn plain_draw(pond: Pond, label: fn(Cell) -> Text?) -> Text {
   out + "\n"
 }
 
-fn text_of(label: Label) -> Text? {
+fn plain_text(label: Label) -> Text? {
   match label {
     :own_symbol => none
     :mark(character) => "{Char(character)}"
@@ -59,5 +59,5 @@ test "a ragged pond is drawn as it is the plain way" (
   }))
 
   expect draw(pond, cell => labels[cell.row][cell.column])
-    == plain_draw(pond, cell => text_of(labels[cell.row][cell.column]))
+    == plain_draw(pond, cell => plain_text(labels[cell.row][cell.column]))
 }

@@ -60,7 +60,12 @@ pub fn Pond.is_water(self, cell: Cell) -> Bool { @threshold(cell.row, cell.colum
 
 pub fn Pond.water_count(self) -> Int { @rows.sum(row => row.count(threshold => threshold != land)) }
 
-pub fn Pond.width(self) -> Size { @rows.max_by(row => row.size)?.size else 0 }
+pub fn Pond.width(self) -> Size {
+  claim every row in @rows { row.size <= result }
+  claim result == 0 or any row in @rows { row.size == result }
+
+  @rows.max_by(row => row.size)?.size else 0
+}
 
 // Returns the cells that are water, in reading order.
 pub fn Pond.water(self) -> List<Cell> {
@@ -84,8 +89,16 @@ pub fn Cell.neighbors(self) -> [Cell; 4] {
   ]
 }
 
-// Columns are named as in a spreadsheet: A to Z, and then AA.
+// Columns are named as in a spreadsheet: A to Z, and then AA. `first` is 'A' or 'a'.
+pub spec fn letters(column: Int, first: u8) -> [u8] {
+  decreases max(column + 1, 0)
+
+  if column < 0 { [] } else { letters(column / 26 - 1, first) + [first +% u8(column % 26)] }
+}
+
 pub fn column_name(column: Int) -> Text {
+  claim result.bytes == letters(column, 'A')
+
   var name = ""
   add_column_name(column, edit name)
   name
@@ -93,6 +106,7 @@ pub fn column_name(column: Int) -> Text {
 
 fn add_column_name(column: Int, edit text: Text) {
   require column >= 0
+  claim text.bytes == (old text).bytes + letters(column, 'A')
 
   if column >= 26 { add_column_name(column / 26 - 1, edit text) }
   text.push(u8(Int('A') + column % 26))
