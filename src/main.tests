@@ -1,5 +1,6 @@
 // These tests run the real main on a simulated machine.
 import server/scenarios { CommandResult, run_command, start_command }
+import ./model { Mix, Side }
 
 fn with_tool(scene: fn()) {
   files = [("square", "...\n...\n...\n"), ("brook", "..~#\n.~..\n"), ("bad", "..\n.x\n")]
@@ -116,5 +117,84 @@ test "a reader that goes away ends the tool with 141" with scenarios {
     process = start_command("set square")
     process.close_output()
     expect process.wait_for_exit(1m) == 141
+  })
+}
+
+fn drawing_of(pond: Pond) -> Text {
+  pond.rows.map(row => row.map(need => if need == 0 { "#" } else { "{need}" }).join("")).join("\n")
+}
+
+// Reads the grid that's printed below the first line that starts with `heading`.
+fn grid_below(output: Str, heading: Str, pond: Pond) -> List<List<Text>> {
+  lines = output.lines()
+  at = lines.find_where(line => line.starts_with(heading)) else panic("there's no {heading}")
+  lines[at + 2..at + 2 + pond.rows.size].map(line => {
+    words = line.words().map(word => "{word}")
+    copy words[1..]
+  })
+}
+
+fn expect_true_map(output: Str, pond: Pond, seeds: [Cell]) {
+  (grid, times) = (grid_below(output, "Freezing", pond), model.times(pond, seeds))
+  for cell in model.water(pond) {
+    expect grid[cell.row][cell.column] == match times.get(cell) {
+      some(0) => "*"
+      some(time) => "{time}"
+      none => "-"
+    }
+  }
+
+  left_count = model.water(pond).size - times.size
+  expect output.contains("Freezing times for {seeds.size} seed")
+  expect output.contains(
+    if left_count == 0 {
+      "frozen after {times.values().max() else 0} round"
+    } else {
+      "stops with {left_count} cell"
+    }
+  )
+}
+
+test "a printed solution has par seeds, and its map is the model's" (
+  mix: Mix,
+  height: Side,
+  width: Side,
+  seed: Int,
+) with scenarios {
+  pond = model.random_pond(mix, height, width + 3, seed)
+  if model.water(pond).is_empty() { return }
+  with_tool(() => {
+    output = run_command("set - --effort 0", input: drawing_of(pond)).stdout
+    names = output.lines().filter_map(line => line.strip_prefix("Solution: "))[0]
+    seeds = names.words().map(name => Cell.from_name(name) else panic("a seed has a name"))
+    expect output.starts_with("Pond: par {seeds.size} (") and model.freezes_all(pond, seeds)
+    expect_true_map(output, pond, seeds)
+  })
+}
+
+test "play marks as many pockets as it counts, and each resists freezing" (
+  mix: Mix,
+  height: Side,
+  width: Side,
+  seed: Int,
+) with scenarios {
+  pond = model.random_pond(mix, height, width, seed)
+  (water, seeds) = (model.water(pond), model.random_seeds(pond, 3, seed))
+  if water.is_empty() { return }
+  with_tool(() => {
+    names = seeds.map(cell => " {cell.name()}").join("")
+    played = run_command("play -{names}", input: drawing_of(pond))
+    expect played.exit_code == Int(not model.freezes_all(pond, seeds))
+    expect_true_map(played.stdout, pond, seeds)
+    if played.exit_code == 0 { return }
+
+    grid = grid_below(played.stdout, "Pockets", pond)
+    marked = water.filter(cell => grid[cell.row][cell.column][0].is_letter())
+    pockets = marked.group_by(cell => copy grid[cell.row][cell.column]).values()
+    expect played.stdout.contains("at least {pockets.size} more seed")
+    for pocket in pockets {
+      frozen = model.times(pond, seeds + water.filter(cell => not pocket.has(cell)))
+      expect pocket.all(cell => not frozen.has(cell))
+    }
   })
 }

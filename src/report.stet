@@ -1,21 +1,29 @@
 // The text that each command prints.
+import ./game { takes_at_least }
 import ./growth { Tally, Times }
-import ./picture { Label }
-import ./pond { Cell, Pond }
+import ./picture { Label, is_grid }
+import ./pond { Cell, Pond, land }
 import ./puzzle { Puzzle }
 
 // The part that a player may see.
 pub fn challenge(title: Str, puzzle: Puzzle) -> Text {
-  standing = if puzzle.is_minimal() {
-    "minimal"
-  } else {
-    "best found; it takes at least {puzzle.floor}"
-  }
+  claim result.starts_with("{title}: par {puzzle.seeds.size} ({standing(puzzle)})\n")
 
-  "{title}: par {puzzle.par()} ({standing})\n{picture.draw(puzzle.pond, _ => :own_symbol)}"
+  "{title}: par {puzzle.par()} ({standing(puzzle)})\n{picture.draw(puzzle.pond, _ => :own_symbol)}"
+}
+
+fn standing(puzzle: Puzzle) -> Text {
+  // Nobody beats a "minimal" or an "at least".
+  claim (result == "minimal" and takes_at_least(puzzle.pond, puzzle.seeds.size))
+    or (result == "best found; it takes at least {puzzle.floor}"
+      and takes_at_least(puzzle.pond, puzzle.floor))
+
+  if puzzle.is_minimal() { "minimal" } else { "best found; it takes at least {puzzle.floor}" }
 }
 
 pub fn solution(puzzle: Puzzle) -> Text {
+  claim result.ends_with(play(puzzle.pond, puzzle.times))
+
   var text = "Solution:"
   for cell in puzzle.seeds {
     text.push(' ')
@@ -27,6 +35,8 @@ pub fn solution(puzzle: Puzzle) -> Text {
 }
 
 pub fn play(pond: Pond, times: Times) -> Text {
+  claim result.contains(time_map(pond, times))
+
   Tally { seed_count, left_count, last_round } = times.tally(pond)
   verdict = if left_count == 0 {
     "The whole pond is frozen after {last_round.with_noun("round", "rounds")}."
@@ -39,6 +49,8 @@ pub fn play(pond: Pond, times: Times) -> Text {
 
 // Each pocket is marked with its own lower-case letters.
 pub fn pockets(pond: Pond, found: [List<Cell>]) -> Text {
+  claim result.ends_with("it takes at least {found.size.with_noun("more seed", "more seeds")}.")
+
   var labels = Map<Cell, Label>()
   for at, pocket in found {
     for cell in pocket { labels[cell] = :letters(at) }
@@ -49,7 +61,22 @@ pub fn pockets(pond: Pond, found: [List<Cell>]) -> Text {
   "Pockets that can't freeze from outside:\n{marked}\nEach needs a seed of its own, so it takes at least {more}."
 }
 
+// What a map has to show in each cell.
+spec fn shown_times(pond: Pond, times: Times) -> [[[u8]]] {
+  range_list(0, pond.rows.size).map(row => range_list(0, pond.rows[row].size).map(column => {
+    shown_time(pond.rows[row][column] == land, times.time_at(row, column))
+  }))
+}
+
+spec fn shown_time(is_land: Bool, time: Size?) -> [u8] {
+  if is_land { return ['#'] }
+  round = time else return ['-']
+  if round == 0 { ['*'] } else { signed_decimal(round) }
+}
+
 fn time_map(pond: Pond, times: Times) -> Text {
+  claim is_grid(result.bytes, pond.width(), shown_times(pond, times))
+
   picture.draw(pond, cell => match times.of(cell) {
     some(0) => :mark('*')
     some(time) => :number(time)
