@@ -57,7 +57,7 @@ const additions_per_entry = 3
 
 pub const most_bytes = 48 * largest_size
 
-pub type DeadEnds { entries: List<DeadEnd>, added_count: Int = 0 }
+pub type DeadEnds { entries: List<DeadEnd>, pub readonly added_count: Int = 0 }
 
 // Whether the rival's path goes through none of the dead ends.
 pub spec fn DeadEnds.are_off(self, path: [Step]) -> Bool {

@@ -55,7 +55,7 @@ pub fn Puzzle.is_minimal(self) -> Bool {
 
 // Searches for the fewest seeds that freeze the pond. Work is counted in spots looked at, and not
 // in time, so that the answer is the same on every machine.
-pub fn set(pond: Pond, work: Int) -> Puzzle {
+pub fn set(pond: Pond, work: Int) -> Puzzle uses nothing {
   claim result.pond == pond
 
   parts = split_check.split(pond)

@@ -61,6 +61,21 @@ test "a front may fill every slot" {
   expect seeds_by_sweeping(basin, each(Heading.all)) == 9
 }
 
+type Broad = Int where 13 <= it <= 15
+
+// Going east, the front has only 3 or 4 links.
+test "a broad front with currents and islands agrees with a narrow one" (
+  width: Broad,
+  is_deeper: Bool,
+  seed: Int,
+) {
+  set_time_limit(120s)
+  pond = model.random_pond(each(Mix.mixed, :islands), 3 + Int(is_deeper), width, seed)
+  for basin in basin.split(pond).basins {
+    expect seeds_by_sweeping(basin, :south) == seeds_by_sweeping(basin, :east)
+  }
+}
+
 test "a placement that fails its trial leaves a pocket, which the next one touches" {
   pond = Pond.parse(".11\n...\n...\n111\n111")
   basin = basin.split(pond).basins[0]
@@ -73,4 +88,40 @@ test "a placement that fails its trial leaves a pocket, which the next one touch
   full.pocket_count = most_pockets
   full.advance(basin, no_limit, no_limit)
   expect full.has_given_up and full.solution is none and full.floor() <= sweep.floor()
+}
+
+fn seeds_by_search(basin: Basin) -> Int {
+  var search = Search.new(basin)
+  search.advance(basin, no_limit, no_limit)
+  search.floor
+}
+
+// Returns a drawing's only basin, and a finished sweep down it.
+fn swept(drawing: Str) -> (Basin, Sweep) {
+  [basin] =
+    basin.split(Pond.parse(drawing.replace("/", "\n"))).basins else panic("it has one basin")
+  var sweep = sweep_of(basin, :south)
+  sweep.advance(basin, no_limit, no_limit)
+  (basin, sweep)
+}
+
+test "a sweep that learns many pockets still finds the fewest seeds" {
+  (drawing, pocket_count) = each(
+    ("11~~.~/1~1~.~/....../~11~.1/11~.1./1.~111/.~.~~~/1.1~~.", 4),
+    (".11..1/....../..1.../111.../..1.1./1.1.../....11/......", 6),
+    ("......./.1...../....1../11...../111..1./..1..../......1/1....../.......", 12),
+    ("...../..1.1/.11../.11../.1.../1.11./...1./...../.1.../.11../...../.....", 26),
+  )
+  (basin, sweep) = swept(drawing)
+  seeds = sweep.solution else []
+  expect sweep.pocket_count == pocket_count and Water.after(basin, seeds).is_gone()
+  expect seeds.size == sweep.floor() == seeds_by_search(basin)
+}
+
+test "a sweep that overfills its table of dead ends still finds the fewest seeds" {
+  set_time_limit(120s)
+  (basin, sweep) = swept("1.11.1./....1../.1....1/1.....1/......1/1....1./.1.1.../..1.1../.....11")
+  seeds = sweep.solution else []
+  expect sweep.dead_ends.added_count > 2 * 16_384 and Water.after(basin, seeds).is_gone()
+  expect seeds.size == sweep.floor() == seeds_by_search(basin)
 }

@@ -10,6 +10,7 @@ import /src/route { Heading, Route }
 import /src/split_check { split }
 import /src/sweep { Sweep }
 import /src/sweeps { Sweeps }
+import /src/water { Water }
 
 const no_limit = 1 << 60
 const mixes = [".", "~", "...~", "#.....~~", "#1..~~4", "#.......", "1..."]
@@ -60,6 +61,45 @@ fn headings_agree(pond: Pond) -> Bool {
 
     most_floor <= least_solution
   })
+}
+
+// Sweeps a large pond from each side that it's narrow enough for, and replants it. Returns none if
+// a solution is wrong or beats a floor, and otherwise whether the sweeps settled every basin.
+fn is_settled(pond: Pond) -> Bool? {
+  var is_all_settled = true
+  for basin in split(pond).basins {
+    var planter = Planter.new(basin), most_floor = 0, is_solved = false
+    planter.improve(basin, 1, 100_000)
+    var least_solution = planter.best.size
+    for heading in Heading.all {
+      var sweep = Sweep.new(basin, Route.new(basin, heading) else continue)
+      sweep.advance(basin, no_limit, 100_000)
+      most_floor = max(most_floor, sweep.floor())
+      seeds = sweep.solution else continue
+      if seeds.size != sweep.floor() or not Water.after(basin, seeds).is_gone() { return none }
+      (least_solution, is_solved) = (min(least_solution, seeds.size), true)
+    }
+
+    if most_floor > least_solution { return none }
+    is_all_settled = is_all_settled and is_solved
+  }
+
+  is_all_settled
+}
+
+// Checks ponds of one shape. A floor is only put to the test by a best solution, so enough of them
+// have to be settled.
+fn check_shape(name: Str, drawings: [Text], least_settled: Int) -> Bool {
+  verdicts =
+    parallel.map(drawings, drawing => is_settled(Pond.parse(drawing) catch _ { return none }))
+  if verdicts.find_where(verdict => verdict is none) is some(at) {
+    Console.print("the searches disagree about this pond:\n{drawings[at]}")
+    return false
+  }
+
+  settled_count = verdicts.count(verdict => verdict == true)
+  Console.print("{settled_count} of {drawings.size} {name} ponds were settled")
+  settled_count >= least_settled
 }
 
 fn fewest_by_planting(pond: Pond) -> Int {
@@ -146,5 +186,7 @@ fn main() -> u8 {
     return 1
   }
 
-  0
+  broad = List.filled_by(420, seed => random_drawing(seed, 5 + seed % 11, 13 + seed % 3))
+  long = List.filled_by(210, seed => random_drawing(seed, 40 + 2 * seed, 3 + seed % 6))
+  if check_shape("broad", broad, 350) and check_shape("long", long, 130) { 0 } else { 1 }
 }

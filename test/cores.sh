@@ -1,0 +1,39 @@
+#!/bin/sh
+# Checks that the number of cores doesn't change a puzzle whose effort runs out, when each search
+# is stopped partway and any difference in their turns would show.
+set -eu
+
+# Prints a drawing with the given number of rows and columns, from a mix of symbols.
+draw() {
+  awk -v rows="$1" -v columns="$2" -v mix="$3" -v state="$4" 'BEGIN {
+    for (row = 0; row < rows; row++) {
+      for (column = 0; column < columns; column++) {
+        state = state * 16807 % 2147483647
+        printf "%s", substr(mix, 1 + state % length(mix), 1)
+      }
+      print ""
+    }
+  }'
+}
+
+# Beside the planter and the exhaustive search, these have two sweeps, one and none.
+draw 15 15 '1.....~~~~' 1 > square
+draw 60 14 '.......~~#' 2 > long
+draw 25 25 '.......~~#' 3 > wide
+
+# Here the basins share their turns.
+{ cat square; echo; cat long; echo; cat wide; } > chain
+
+for effort in 1 2; do
+  for pond in square long wide chain; do
+    STET_CORES=1 "$PROGRAM" set "$pond" --effort "$effort" > "$pond.out"
+    head -n 1 "$pond.out" | grep -q 'best found'
+    for cores in 2 3 8; do
+      STET_CORES=$cores "$PROGRAM" set "$pond" --effort "$effort" | cmp - "$pond.out"
+    done
+  done
+done
+
+# In a book, the ponds share the cores too.
+"$PROGRAM" set square long wide chain --effort 2 > book
+{ cat square.out; echo; cat long.out; echo; cat wide.out; echo; cat chain.out; } | cmp - book
