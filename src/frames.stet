@@ -8,7 +8,7 @@ import ./dead_ends { Burden, DeadEnds, PocketSet, Position, Slots }
 import ./outlook { Move, Outlook, Shelf, Tolls, plain_tolls }
 import ./pond { Threshold }
 import ./route { Route, Slot, Stop, side_slot, slot_count }
-import ./steps { Step, is_path }
+import ./steps { Step, is_enough, is_path }
 import ./trials { at_least }
 
 const side: Slots = 1 << side_slot

@@ -64,12 +64,14 @@ pub proof fn Step.bears_less_than(self, other: Step, burden: Burden) {
 
 pub spec fn Step.help(self) -> Int { help_of(@stop, @queue, @side) }
 
-pub spec fn Step.is_enough(self, move: Move) -> Bool {
+pub spec fn is_enough(stop: Stop, help: Int, move: Move) -> Bool {
   move is :seed
-    or ((@stop.has_down or not move.promises_down)
-      and (@stop.has_right or not move.promises_right)
-      and @help() + Int(move.promises_down) + Int(move.promises_right) >= @stop.need)
+    or ((stop.has_down or not move.promises_down)
+      and (stop.has_right or not move.promises_right)
+      and help + Int(move.promises_down) + Int(move.promises_right) >= stop.need)
 }
+
+pub spec fn Step.is_enough(self, move: Move) -> Bool { is_enough(@stop, @help(), move) }
 
 pub spec fn Step.is_free(self, move: Move) -> Bool { @is_enough(move) and move.toll(@tolls) == 0 }
 

@@ -4,13 +4,6 @@ part of frames
 
 spec fn has_move(moves: Moves, move: Move) -> Bool { has_bit(moves, Int(move)) }
 
-spec fn is_enough(stop: Stop, help: Int, move: Move) -> Bool {
-  move is :seed
-    or ((stop.has_down or not move.promises_down)
-      and (stop.has_right or not move.promises_right)
-      and help + Int(move.promises_down) + Int(move.promises_right) >= stop.need)
-}
-
 spec fn enough_for(stop: Stop, help: Int) -> Int {
   Int(is_enough(stop, help, :wait))
     + 2 * Int(is_enough(stop, help, :down))
