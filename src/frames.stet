@@ -271,13 +271,11 @@ inline fn Frame.arrive(
     }
 
     (@blame, @untried) = (Burden { stuck: blame }, 0)
+    spec helper = if up_stuck & owed != 0 { Int(@links.up_slot) } else { side_slot }
     proof if is_rival {
-      no_helper_waits(
-        path[at],
-        @blame,
-        if up_stuck & owed != 0 { @links.up_slot } else { side_slot },
-        owed,
-      )
+      prove has_bit(helping, helper) and @burden.stuck[helper] & owed != 0
+      prove @blame.stuck[helper] == @burden.stuck[helper] & owed
+      no_helper_waits(path[at], @blame, helper, owed)
     }
 
     prove @blame.is_part_of(@burden)

@@ -76,13 +76,15 @@ pub proof fn ice_stays(pond: Pond, seeds: [Cell], early: Int, late: Int, row: In
 
 // A pocket is a set of water cells, each of which has too few neighbors outside it to freeze.
 pub spec fn is_pocket(pond: Pond, cells: [Cell]) -> Bool {
-  every cell in cells {
-    water_outside = Int(is_water_outside(pond, cells, cell.row - 1, cell.column))
-      + Int(is_water_outside(pond, cells, cell.row + 1, cell.column))
-      + Int(is_water_outside(pond, cells, cell.row, cell.column - 1))
-      + Int(is_water_outside(pond, cells, cell.row, cell.column + 1))
-    water_outside < threshold_at(pond, cell.row, cell.column)
-  }
+  every cell in cells { resists(pond, cells, cell) }
+}
+
+pub spec fn resists(pond: Pond, cells: [Cell], cell: Cell) -> Bool {
+  water_outside = Int(is_water_outside(pond, cells, cell.row - 1, cell.column))
+    + Int(is_water_outside(pond, cells, cell.row + 1, cell.column))
+    + Int(is_water_outside(pond, cells, cell.row, cell.column - 1))
+    + Int(is_water_outside(pond, cells, cell.row, cell.column + 1))
+  water_outside < threshold_at(pond, cell.row, cell.column)
 }
 
 pub spec fn is_water_outside(pond: Pond, cells: [Cell], row: Int, column: Int) -> Bool {

@@ -1,6 +1,6 @@
 // Explains why some seeds fail, by finding pockets that they missed.
 import ./basin
-import ./game { are_apart, is_frozen, is_pocket }
+import ./game { are_apart, is_among, is_frozen, is_pocket, resists }
 import ./pockets
 import ./pond { Cell, Pond }
 import ./water { Water }
@@ -60,13 +60,15 @@ fn check_pocket(pond: Pond, cells: [Cell]) -> Bool {
   claim if result { cells.size > 0 and is_pocket(pond, cells) }
 
   members = Set.of(cells)
-  for cell in cells {
-    var water_outside = 0
-    for other in cell.neighbors() {
-      water_outside += Int(pond.is_water(other) and not members.has(other))
-    }
+  for at, cell in cells {
+    invariant every i in 0..at { resists(pond, cells, cells[i]) }
 
+    water_outside = cell.neighbors().count(other => pond.is_water(other) and not members.has(other))
     if water_outside >= pond.threshold(cell.row, cell.column) { return false }
+    prove every side in 0..4 {
+      other = cell.neighbors()[side]
+      members.has(other) == is_among(cells, other.row, other.column)
+    }
   }
 
   not cells.is_empty()
