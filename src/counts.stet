@@ -70,6 +70,7 @@ pub proof fn a_promise_adds_little(stops: [Stop], at: Int, passing: Int) {
     count_after(stops, at, passing, true, true),
   )
 
+  // Each pair of moves differs only by its own promises.
   none_are_extra(passing, stops[at].passing)
   compare_moves(stops, at, passing, passing, false, false, true, false)
   compare_moves(stops, at, passing, passing, true, false, false, false)

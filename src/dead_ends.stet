@@ -25,13 +25,7 @@ inline fn Burden.includes(self, other: Burden) -> Bool {
   claim if result { other.is_part_of(self) }
 
   var lacking: Slots = 0
-  for slot in 0..slot_count {
-    invariant if lacking == 0 {
-      every done in 0..slot { other.stuck[done] & ~@stuck[done] == 0 }
-    }
-
-    lacking |= other.stuck[slot] & ~@stuck[slot]
-  }
+  for slot in 0..slot_count { lacking |= other.stuck[slot] & ~@stuck[slot] }
 
   (lacking == 0) & (other.untouched & ~@untouched == 0)
 }
@@ -74,11 +68,6 @@ pub proof fn DeadEnds.stay_off(self, path: [Step], later: [Step]) {
   require @are_off(path), later.size == path.size
   require every at in 0..path.size { later[at].has_touched_more_than(path[at]) }
   claim @are_off(later)
-
-  prove every entry in @entries { is_off(later, entry.position, entry.blame) } by {
-    at = entry.position.at
-    if at < path.size { later[at].bears_less_than(path[at], entry.blame) }
-  }
 }
 
 pub fn DeadEnds.new() -> DeadEnds { DeadEnds { entries: List.filled(first_size, vacant) } }

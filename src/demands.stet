@@ -38,6 +38,7 @@ pub type Demands {
   debt: Int = 0,
   open: List<OpenPocket> = [],
   members: List<Spot> = [],
+  // The rival's seeds in its water, for the proof.
   pub readonly rival_seeds: ProofOnly<List<Int>> = proof_only([]),
   // In units that take about as long as those of Trials.
   pub readonly work: Int = 0,
@@ -136,14 +137,7 @@ fn Demands.open_pocket(edit self, known: Size) {
   claim if (old self).is_met() and has_any(@known[known].spots, @rival_seeds) { @is_met() }
 
   start = @members.size
-  for at, spot in @known[known].spots {
-    invariant @members.size >= start and @members[..start] == old @members
-    invariant every i in 0..at {
-      if @needs[@known[known].spots[i]] != 0 {
-        any j in start..@members.size { @members[j] == @known[known].spots[i] }
-      }
-    }
-
+  for spot in @known[known].spots {
     if @needs[spot] != 0 { @members.push(spot) }
   }
 
@@ -219,13 +213,9 @@ pub fn Demands.bound(self) -> Bound {
   var total = debt_price * @debt, earnings = @needs.map(need => debt_price * need)
   proof if @is_met() { debt_is_earned(@needs, seeds, earnings, debt_price, @debt) }
   for open in @open {
-    invariant earnings.size == @needs.size
-    invariant if @is_met() { total <= seeds.sum(seed => earned(earnings, seed)) }
-
     price = whole_price(@known[open.known].price)
     total += price
     for at, spot in @members[open.start..open.end] {
-      invariant earnings.size == @needs.size
       invariant if @is_met() {
         is_paid = any i in open.start..open.start + at { seeds.has(@members[i]) }
         total - (if is_paid { 0 } else { price }) <= seeds.sum(seed => earned(earnings, seed))

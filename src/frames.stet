@@ -100,12 +100,6 @@ pub proof fn new_frames_lie_along(frames: [Frame], outlook: Outlook, stops: [Sto
 
   prove every at in 0..path.size { frames[at].links.is_at(outlook, path[at]) } by {
     prove path[at].is_legal()
-    outlook.shelf_has_tolls(
-      stops,
-      frames[at].links.shelf,
-      at,
-      passing_of(stops[at], path[at].queue),
-    )
   }
 }
 
@@ -186,7 +180,6 @@ pub simd fn place(
     steps_left -= 1
     frames[at].arrive(at, outlook, dead_ends, path)
     while frames[at].untried == 0 {
-      invariant have_same_stops(frames, old frames) and at + 1 < frames.size
       invariant if was_sound {
         dead_ends.are_off(path) and keep_rival(frames, at, path) and frames[at].is_open(path[at])
       }
@@ -205,7 +198,6 @@ pub simd fn place(
       }
 
       if (frames[at].untried == 0) & is_remembered(at) {
-        proof if was_sound { dead_end_is_true(frames[at], path[at]) }
         dead_ends.add(frames[at].position(at), frames[at].blame, path)
       }
     }
@@ -279,13 +271,11 @@ inline fn Frame.arrive(
     }
 
     prove @blame.is_part_of(@burden)
-    proof if at < path.size { unfold @is_open(path[at]) }
     return
   }
 
   if is_remembered(at) and dead_ends.blame(@position(at), @burden, path) is some(blame) {
     (@blame, @untried) = (blame, 0)
-    proof if at < path.size { unfold @is_open(path[at]) }
     return
   }
 
@@ -300,10 +290,7 @@ inline fn Frame.arrive(
   proof if is_rival {
     prove tolls == path[at].tolls and enough == @links.enough[path[at].help()]
     moves_are_right(path[at], enough, @spare)
-    prove @is_ready(path[at])
   }
-
-  proof if at < path.size { unfold @is_open(path[at]) }
 }
 
 // Makes the next move, and writes the position after it.
@@ -350,7 +337,6 @@ inline fn Frame.take_blame(edit self, later: Burden) {
   (kept, owed) = (@kept_stuck(), @owed)
   var blame = @blame.stuck, passed_on: Slots = 0
   for slot in 0..slot_count {
-    invariant every i in slot..slot_count { blame[i] == @blame.stuck[i] }
     invariant every i in 0..slot { blame[i] == @blame.stuck[i] | @kept_blame(later, i) }
     invariant every i in 0..slot { @gained(later, i) & ~passed_on == 0 }
 

@@ -65,10 +65,6 @@ fn check_pocket(pond: Pond, cells: [Cell]) -> Bool {
 
     water_outside = cell.neighbors().count(other => pond.is_water(other) and not members.has(other))
     if water_outside >= pond.threshold(cell.row, cell.column) { return false }
-    prove every side in 0..4 {
-      other = cell.neighbors()[side]
-      members.has(other) == is_among(cells, other.row, other.column)
-    }
   }
 
   not cells.is_empty()

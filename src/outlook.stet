@@ -89,12 +89,6 @@ pub spec fn Outlook.is_shelf_of(self, shelf: Shelf, at: Int) -> Bool {
   @starts.get(at / 2) is some(start) and shelf.start == start and shelf.shift == 4 * (at % 2)
 }
 
-pub proof fn Outlook.shelf_has_tolls(self, stops: [Stop], shelf: Shelf, at: Int, passing: Int) {
-  require @is_for(stops), 0 <= at < stops.size, @is_shelf_of(shelf, at)
-  require 0 <= passing < 1 << stops[at].passing
-  claim @tolls_on(shelf, passing) == plain_tolls(stops, at, passing)
-}
-
 pub fn Outlook.shelf(self, at: Size) -> Shelf {
   claim @is_shelf_of(result, at)
 
@@ -114,7 +108,6 @@ pub fn Outlook.new(route: Route) -> Outlook {
   (starts, size, broadest) = lay_out(route.stops)
   var tolls = List.filled(size + block, u8(0))
   var later = List.filled(4 * broadest, u8(0)), sooner = List.filled(4 * broadest, u8(0)), floor = 0
-  proof nothing_is_left(stops, later, tolls, starts)
   for at, stop in reverse route.stops {
     invariant if is_chained(stops) {
       floor == count(stops, at, 0, false)
@@ -182,8 +175,6 @@ simd fn step_back(stop: Stop, later: [u8], edit sooner: [u8], edit tolls: [u8], 
   )
   for first in 0..breadth by block {
     invariant first % block == 0 and (breadth <= block or breadth % block == 0)
-    invariant has_stepped_counts(stop, later, sooner, min(first, breadth))
-    invariant has_stepped_tolls(stop, later, old tolls, tolls, is_odd, min(first, breadth))
 
     wait = load(later, first)
     down = load(later, first + down_at)
@@ -205,12 +196,10 @@ simd fn step_back(stop: Stop, later: [u8], edit sooner: [u8], edit tolls: [u8], 
       found[k] = twice[k] | none_is_free
     }
 
-    proof block_is_read(stop, later, first, wait, down, right, both, twice, found)
     add_tolls(stop, proof_only(later), proof_only(old tolls), edit tolls, first, twice, is_odd)
     (all, fewer) = (counts(wait, found, with_all), counts(wait, found, with_fewer))
     proof block_is_counted(stop, later, first, wait, found, most_help, with_all, all)
     proof block_is_counted(stop, later, first, wait, found, most_help - 1, with_fewer, fewer)
-    spec before = sooner
     if stop.has_up {
       store_mixed(edit sooner, 2 * first, all, fewer)
       if stop.has_left {
@@ -221,16 +210,6 @@ simd fn step_back(stop: Stop, later: [u8], edit sooner: [u8], edit tolls: [u8], 
     } else {
       store(edit sooner, first, all)
       if stop.has_left { store(edit sooner, half + first, fewer) }
-    }
-
-    prove every passing in 0..first { has_stepped_count(stop, later, sooner, passing) } by {
-      prove has_stepped_count(stop, later, before, passing)
-    }
-
-    prove every passing in first..min(first + block, breadth) {
-      has_stepped_count(stop, later, sooner, passing)
-    } by {
-      prove all[passing - first] == byte_count(stop, later, passing, most_help)
     }
   }
 }

@@ -155,14 +155,7 @@ fn widest(pond: Pond, label: fn(Cell) -> Label, column_count: Size) -> Size {
       }
     }
 
-    spec (number_before, letters_before) = (most_number, most_letters)
     for column, threshold in thresholds {
-      invariant most_number >= number_before and most_letters >= letters_before
-      invariant every c in 0..column {
-        thresholds[c] == land
-          or is_at_most(label(Cell { row, column: c }), most_number, most_letters)
-      }
-
       if threshold == land { continue }
       match label(Cell { row, column }) {
         :own_symbol | :mark(_) => {}
@@ -210,7 +203,6 @@ inline fn write_number(edit out: [u8], end: Size, number: Size) {
 
   var at = end, rest = number
   loop {
-    invariant at <= end and is_kept(old out, out, at, end)
     invariant (at == end or end <= out.size)
       and signed_decimal(number) == signed_decimal(rest) + tail_of(out, at, end)
 
@@ -227,7 +219,6 @@ fn write_letters(edit out: [u8], end: Size, column: Size, first: u8) {
 
   var at = end, rest: Int = column
   while rest >= 0 {
-    invariant at <= end and is_kept(old out, out, at, end)
     invariant ((at == end and rest == column) or end <= out.size)
       and letters(column, first) == letters(rest, first) + tail_of(out, at, end)
 

@@ -66,5 +66,4 @@ pub proof fn no_plan_beats_the_rival(basin: Basin, times: [Int]) {
   claim fewest_seeds(basin) <= times.count(time => time == 0)
 
   best_from_is_best(basin, [], end_of_time - 1, times)
-  unfold rival(basin)
 }

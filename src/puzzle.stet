@@ -62,7 +62,6 @@ pub fn set(pond: Pond, work: Int) -> Puzzle uses nothing {
   var seeds = copy parts.forced_seeds, attempts = List<Attempt>(), room = sweep_room
   var floor = parts.forced_seeds.size
   for at, basin in parts.basins {
-    invariant every attempt in attempts { attempt.is_sound_in(parts.basins) }
     invariant floor + fewest_in(parts.basins, attempts)
       <= parts.forced_seeds.size + parts.basins[..at].sum(done => fewest_seeds(done))
 
@@ -119,8 +118,8 @@ fn take_turns(basins: [Basin], edit attempts: [Attempt], work: Int) {
   }
 }
 
-// The search isn't trusted, so its seeds are played out again here. Each has to be a different cell
-// of water.
+// Only the searches' floors are proved, so their seeds are played out again here. Each has to be a
+// different cell of water.
 fn Puzzle.check(pond: Pond, seeds: [Cell], floor: Int) -> Puzzle? {
   proved require takes_at_least(pond, floor)
   claim if result is some(puzzle) { puzzle.pond == pond }

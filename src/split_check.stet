@@ -69,8 +69,6 @@ fn check_needs(pond: Pond, basin: Basin) -> Bool {
   }
 
   for spot, cell in basin.cells {
-    invariant every done in 0..spot { is_no_harder(pond, basin, done) }
-
     [up, left, right, down] = basin.neighbors[spot]
     help = unlinked_water(pond, basin, up, cell.row - 1, cell.column)
       + unlinked_water(pond, basin, left, cell.row, cell.column - 1)
@@ -96,7 +94,6 @@ fn check_distinct(pond: Pond, cells: [Cell]) -> Bool {
 
   var unclaimed = copy pond
   for at, cell in cells {
-    invariant cells[..at].all_distinct(each => each)
     invariant every i in 0..at { threshold_at(unclaimed, cells[i].row, cells[i].column) == 0 }
 
     if not unclaimed.is_water(cell) { return false }

@@ -55,13 +55,6 @@ pub spec fn Step.has_touched_more_than(self, other: Step) -> Bool {
   self == Step { ..other, untouched: @untouched } and @untouched & ~other.untouched == 0
 }
 
-pub proof fn Step.bears_less_than(self, other: Step, burden: Burden) {
-  require @has_touched_more_than(other)
-  claim if @bears(burden) { other.bears(burden) }
-
-  within_is_transitive(burden.untouched, @untouched, other.untouched)
-}
-
 pub spec fn Step.help(self) -> Int { help_of(@stop, @queue, @side) }
 
 pub spec fn is_enough(stop: Stop, help: Int, move: Move) -> Bool {

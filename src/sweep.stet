@@ -11,7 +11,8 @@
 //   that stays water in such a trial is waiting for the promised spot, and so can't help that one.
 //
 // Neither rejects a real solution. Put its spots in the order that they freeze, with the seeds
-// first, and make a promise wherever the spot ahead comes sooner.
+// first, and make a promise wherever the spot ahead comes sooner. steps.stet does that with the
+// rival, which is a best solution, and the proofs show that it's never rejected.
 part proofs/sweep
 
 import ./basin { Basin, Spot }
@@ -42,6 +43,7 @@ pub type Sweep {
   pocket_count: Size = 0,
   // A sweep gives up if it has more pockets or spare seeds than it has bits for.
   has_given_up: Bool = false,
+  // The rival's steps along the route, for the proof.
   path: ProofOnly<List<Step>>,
 }
 
@@ -170,7 +172,6 @@ fn Sweep.learn(edit self, basin: Basin, pocket: Water) {
   bit = PocketSet(1) << @pocket_count
   var last = 0
   for at, stop in @route.stops {
-    invariant has_pocket(@frames, before.frames, bit, -1)
     invariant if touched_at < at {
       touched_at <= last and @frames[touched_at].pockets & bit == bit
     }

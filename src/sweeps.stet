@@ -76,9 +76,6 @@ pub fn Sweeps.advance(edit self, basin: Basin, goal: Int, work: Int) {
 
     (floor, turn) = (@floor(), min(max(shortest_turn, @work_done / 8), work_limit - @work_done))
     @running.parallel_each((_, edit sweep) => {
-      invariant every each in @running { each.is_sound(basin) }
-
-      prove floor <= fewest_seeds(basin)
       prove sweep.is_sound(basin)
       sweep.raise_floor(floor)
       sweep.advance(basin, goal, turn)

@@ -97,16 +97,6 @@ pub fn Water.spots(self) -> List<Spot> {
   var spots = List.filled(@size + 1, Spot(0)), count = 0
   for spot, need in @needs {
     invariant 0 <= count <= spots.size
-    invariant every i in 0..count { spots[i] < spot and @holds(spots[i]) }
-    invariant every j in 0..count {
-      every i in 0..j { spots[i] < spots[j] }
-    }
-
-    invariant every done in 0..spot {
-      if @holds(done) {
-        any i in 0..count { spots[i] == done }
-      }
-    }
 
     spots[count] = Spot(spot)
     count += Int(need != 0)
@@ -165,8 +155,6 @@ pub fn Water.debt(self, basin: Basin) -> Int {
 
   var debt = 0
   for spot, [_, _, right, down] in basin.neighbors {
-    invariant debt == range_list(0, spot).sum(done => @debt_of(basin, done))
-
     if @needs[spot] != 0 {
       debt += Int(@needs[spot]) - Int(@has(right)) - Int(@has(down))
     }

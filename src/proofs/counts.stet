@@ -25,10 +25,7 @@ proof fn extra_on_top(a: Int, b: Int, size: Int, on_a: Bool, on_b: Bool) {
   ) == extra(a, b, size) + Int(on_b and not on_a)
   decreases size
 
-  if size > 0 {
-    prove 1 << size == 2 * (1 << (size - 1))
-    extra_on_top(a / 2, b / 2, size - 1, on_a, on_b)
-  }
+  if size > 0 { extra_on_top(a / 2, b / 2, size - 1, on_a, on_b) }
 }
 
 proof fn compare_fronts(stops: [Stop], at: Int, a: Int, side_a: Bool, b: Int, side_b: Bool) {
@@ -45,16 +42,19 @@ proof fn compare_fronts(stops: [Stop], at: Int, a: Int, side_a: Bool, b: Int, si
 
   (from_a, from_b) = (passing_of(stops[at], a), passing_of(stops[at], b))
   unfold count(stops, at, a, side_a)
-  unfold count(stops, at, b, side_b)
 
   // With as much help, b can make the move that a does. With less, it can take a seed.
-  compare_moves(stops, at, from_a, from_b, false, false, false, false)
-  compare_moves(stops, at, from_a, from_b, true, false, true, false)
-  compare_moves(stops, at, from_a, from_b, false, true, false, true)
-  compare_moves(stops, at, from_a, from_b, true, true, true, true)
-  compare_moves(stops, at, from_a, from_b, true, false, false, false)
-  compare_moves(stops, at, from_a, from_b, false, true, false, false)
-  compare_moves(stops, at, from_a, from_b, true, true, false, false)
+  prove every down in 0..2 {
+    every right in 0..2 {
+      after_a = count_after(stops, at, from_a, down == 1, right == 1)
+        + extra(from_a, from_b, stops[at].passing)
+      count_after(stops, at, from_b, down == 1, right == 1) <= after_a
+        and count_after(stops, at, from_b, false, false) <= after_a
+    }
+  } by {
+    compare_moves(stops, at, from_a, from_b, down == 1, right == 1, down == 1, right == 1)
+    compare_moves(stops, at, from_a, from_b, down == 1, right == 1, false, false)
+  }
 }
 
 proof fn compare_moves(
@@ -86,8 +86,5 @@ proof fn compare_moves(
   if at + 1 < stops.size {
     extra_on_top(a, b, stop.passing, down_a, down_b)
     compare_fronts(stops, at + 1, queue_a, side_a, queue_b, side_b)
-  } else {
-    unfold count(stops, at + 1, queue_a, side_a)
-    unfold count(stops, at + 1, queue_b, side_b)
   }
 }

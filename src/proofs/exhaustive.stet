@@ -88,12 +88,6 @@ proof fn narrowing_keeps_rival(basin: Basin, floor: Int, levels: [Level], narrow
   }
 
   claim are_sound(basin, floor, levels.with_item_at(depth, narrow))
-
-  prove every at in 0..levels.size {
-    if is_in_reach(basin, floor, levels.with_item_at(depth, narrow), at) {
-      is_in_reach(basin, floor, levels, at)
-    }
-  }
 }
 
 // If the last seed had frozen one of the rival's, the rival would still have been in reach.
@@ -112,16 +106,10 @@ proof fn retreat_keeps_rival(basin: Basin, floor: Int, levels: [Level], narrow: 
   claim are_sound(basin, floor, levels[..depth] + [narrow])
 
   rest = levels[..depth + 1]
-  prove every at in 0..rest.size {
-    if is_in_reach(basin, floor, rest, at) { is_in_reach(basin, floor, levels, at) }
-  }
 
-  prove are_sound(basin, floor, rest)
   if is_in_reach(basin, floor, rest, depth) {
-    prove failed.rival_count(basin) >= narrow.rival_count(basin)
     pigeonhole(failed.water.rival_seeds(basin), spot => spot, narrow.water.rival_seeds(basin))
   }
 
   narrowing_keeps_rival(basin, floor, rest, narrow)
-  prove rest.with_item_at(depth, narrow) == levels[..depth] + [narrow]
 }

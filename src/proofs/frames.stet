@@ -159,14 +159,6 @@ spec fn Frame.is_trying(self, step: Step, burden: Burden, promises: Slots, spare
 proof fn less_is_borne(step: Step, part: Burden, whole: Burden) {
   require part.is_part_of(whole), step.bears(whole)
   claim step.bears(part)
-
-  prove every slot in 0..slot_count {
-    every trial in 0..slot_count {
-      if has_bit(part.stuck[slot], trial) { has_bit(whole.stuck[slot], trial) }
-    }
-  } by {
-    bit_is_within(part.stuck[slot], whole.stuck[slot], trial)
-  }
 }
 
 proof fn bit_is_within(part: Slots, whole: Slots, bit: Int) {
@@ -208,21 +200,13 @@ proof fn masks_are_right(links: Links, step: Step, promises: Slots, owed: Slots,
     and (promises & side) == (if step.side { side } else { 0 })
 }
 
+// A helper freezes no later than the spot, so it can't be waiting for it.
 proof fn no_helper_waits(step: Step, blame: Burden, helper: Int, owed: Slots) {
   require step.is_legal(), step.is_ending(helper), not step.is_owed(helper)
   require owed
     == slots_of(step.is_owed(step.stop.up_slot), step.stop.up_slot, step.is_owed(side_slot))
   require blame.stuck[helper] & owed != 0
   claim not step.bears(blame)
-
-  trial = shared_bit(blame.stuck[helper], owed)
-  slots_are_those(
-    step.is_owed(step.stop.up_slot),
-    step.stop.up_slot,
-    step.is_owed(side_slot),
-    trial,
-  )
-  prove step.is_legal_in(helper) and step.is_legal_in(trial)
 }
 
 proof fn moves_are_right(step: Step, enough: Moves, spare: u16) {
@@ -234,7 +218,6 @@ proof fn moves_are_right(step: Step, enough: Moves, spare: u16) {
       and (step.move is not :seed or has_move(seed_only & affordable, step.move))
   }
 
-  affordable_is_right(0, step.tolls)
   affordable_is_right(min(spare + step.least_toll(), 2), step.tolls)
 }
 
@@ -246,27 +229,18 @@ proof fn affordable_is_right(most: Int, tolls: Tolls) {
       + 4 * Int(Move.right.toll(tolls) <= most)
       + 8 * Int(Move.both.toll(tolls) <= most)
       + 16 * Int(most >= 1)
-
-  cases most, tolls
 }
 
 proof fn dead_end_is_true(frame: Frame, step: Step) {
   require frame.is_open(step), frame.untried == 0
   claim not step.is_like(frame.promises, frame.spare, frame.blame)
   claim not step.is_like(frame.promises, frame.spare, frame.burden)
-
-  unfold frame.is_open(step)
-  if step.bears(frame.burden) { less_is_borne(step, frame.blame, frame.burden) }
 }
 
 proof fn move_is_tried(before: Frame, frame: Frame, next: Frame, step: Step) {
   require before.is_open(step), before.untried != 0, frame.has_made_move(before)
   require frame.leads_to(next.burden, next.promises, next.spare)
   claim frame.is_trying(step, next.burden, next.promises, next.spare)
-
-  unfold before.is_open(step)
-  unfold frame.is_trying(step, next.burden, next.promises, next.spare)
-  prove Move.all.has(step.move)
 }
 
 // The frame has made the rival's move in the rival's position, and the rival bears its blame.
@@ -323,8 +297,6 @@ proof fn spot_really_waits(frame: Frame, step: Step, next: Step, trial: Int) {
     a_helper_is_stuck(frame, step, trial)
     slots_are_the_rivals(frame, step, helper)
     prove has_bit(frame.ending_stuck(helper), trial)
-    prove step.is_legal_in(helper)
-      and step.time >= step.time_behind(helper) > step.time_ahead(trial)
   }
 }
 
@@ -337,9 +309,7 @@ proof fn a_helper_is_stuck(frame: Frame, step: Step, trial: Int) {
       and has_bit(frame.stuck_in(step.stop.up_slot), trial))
     or (step.stop.has_left and not step.side and has_bit(frame.stuck_in(side_slot), trial))
 
-  bits_combine(frame.up_ice, frame.left_ice, trial)
   bits_combine(frame.stuck_in(step.stop.up_slot), 0, trial)
-  bits_combine(frame.stuck_in(side_slot), 0, trial)
 }
 
 proof fn link_really_waits(
@@ -359,20 +329,16 @@ proof fn link_really_waits(
   slots_are_the_rivals(frame, step, slot)
   slots_are_the_rivals(frame, step, trial)
   prove step.leads_in(next, slot) and step.is_legal_in(slot)
-  prove step.leads_in(next, trial) and step.is_legal_in(trial)
   prove frame.kept_blame(later, slot) & ~blame == 0
-  bits_combine(later.stuck[slot], frame.carried(later, slot), trial)
   if has_bit(frame.carried(later, slot), trial) {
-    prove has_bit(blame, trial) and kept != 0 and not has_bit(frame.owed, trial)
+    // The link was already waiting before this spot.
     prove step.time_behind(slot) > step.time_ahead(trial)
   } else {
+    // Otherwise this spot is waiting, and the link either starts here or waits for it.
     prove has_bit(frame.gained(later, slot), trial)
-    prove not has_bit(kept & ~frame.owed, trial)
-    prove has_bit(frame.own_stuck(), trial)
     prove every other in 0..slot_count {
       if has_bit(frame.ending_stuck(other), trial) { has_bit(frame.blame.stuck[other], trial) }
     } by {
-      bits_combine(frame.gained(later, slot), frame.ending_stuck(other), trial)
       bit_is_within(
         frame.gained(later, slot) & frame.ending_stuck(other),
         frame.blame.stuck[other],
@@ -385,9 +351,6 @@ proof fn link_really_waits(
       owed = shared_bit(kept, frame.owed)
       slots_are_the_rivals(frame, step, owed)
       prove step.is_legal_in(owed) and has_bit(blame, owed)
-      prove step.time_behind(slot) > step.time
-    } else {
-      prove step.is_starting(slot)
     }
   }
 }
@@ -399,7 +362,6 @@ proof fn promises_are_the_rivals(frame: Frame, step: Step, next: Step) {
       | (frame.links.queued & promise_slots(frame.move))
 
   passing = Slots(passing_of(step.stop, step.queue))
-  prove frame.promises & 0x7fff == step.queue
   prove (frame.promises & 0x7fff) >> frame.links.has_up == passing
   promises_add_up(passing, step.stop.passing, step.move)
 }
@@ -410,8 +372,6 @@ proof fn promises_add_up(passing: Slots, size: Slot, move: Move) {
     == passing
       + (if move.promises_down { 1 << size } else { 0 })
       + (if move.promises_right { 1 << side_slot } else { 0 })
-
-  cases move, size
 }
 
 // If the rival bore all of a frame's blame, its move would have led to the next frame's dead end.
@@ -438,14 +398,12 @@ proof fn blame_is_true(
   claim frame.is_open(step)
 
   unfold before.is_trying(step, next.burden, next.promises, next.spare)
-  unfold next.is_open(next_step)
   unfold frame.is_open(step)
   prove next.blame.untouched & ~frame.burden.untouched == 0
   prove frame.is_ready(step)
   if step.is_like(frame.promises, frame.spare, frame.blame)
       and not has_move(frame.untried, step.move) {
     less_is_borne(step, before.blame, frame.blame)
-    prove frame.is_rival(step)
     promises_are_the_rivals(frame, step, next_step)
     prove every slot in 0..slot_count {
       every trial in 0..slot_count {

@@ -63,33 +63,6 @@ spec fn is_found(
   }
 }
 
-proof fn block_is_read(
-  stop: Stop,
-  later: [u8],
-  first: Int,
-  wait: [u8; block],
-  down: [u8; block],
-  right: [u8; block],
-  both: [u8; block],
-  twice: [u8; block],
-  found: [u8; block],
-) {
-  require every k in 0..block {
-    wait[k] == byte_at(later, first + k)
-      and down[k] == byte_after(stop, later, first + k, true, false)
-      and right[k] == byte_after(stop, later, first + k, false, true)
-      and both[k] == byte_after(stop, later, first + k, true, true)
-      and twice[k] == 17 * tolls_in(wait[k], down[k], right[k], both[k])
-      and found[k] == twice[k] | none_is_free
-  }
-
-  claim every k in 0..block { twice[k] == 17 * byte_tolls(stop, later, first + k) } by {
-    unfold byte_tolls(stop, later, first + k)
-  }
-
-  claim is_found(stop, later, first, wait, found)
-}
-
 proof fn ways_out_are_free(stop: Stop, help: Int, wait: u8, tolls: Tolls) {
   require -1 <= help <= 2
   claim count_in(stop, help, wait, tolls)
@@ -118,7 +91,6 @@ proof fn block_is_counted(
   }
 
   claim every k in 0..block { row[k] == byte_count(stop, later, first + k, help) } by {
-    unfold byte_count(stop, later, first + k, help)
     ways_out_are_free(stop, help, wait[k], byte_tolls(stop, later, first + k))
   }
 }
@@ -130,10 +102,6 @@ proof fn low_bytes_are_enough(stop: Stop, help: Int, wait: Int, down: Int, right
   claim tolls_in(u8(wait % 256), u8(down % 256), u8(right % 256), u8(both % 256)) == tolls
   claim count_in(stop, help, u8(wait % 256), tolls)
     == cheapest(stop, help, wait, down, right, both) % 256
-
-  prove (tolls & down_is_free != 0) == (down == wait)
-  prove (tolls & right_is_free != 0) == (right == wait)
-  prove (tolls & both_are_free != 0) == (both == wait)
 }
 
 // Whether `sooner` has the counts of the fronts whose passing promises are below `done`.
@@ -224,13 +192,6 @@ spec fn is_filled_from(tolls: [u8], starts: [Size], stops: [Stop], first: Int) -
   }
 }
 
-proof fn nothing_is_left(stops: [Stop], later: [u8], tolls: [u8], starts: [Size]) {
-  require every byte in later { byte == 0 }, every byte in tolls { byte == 0 }
-  claim count(stops, stops.size, 0, false) == 0 and is_filled_from(tolls, starts, stops, stops.size)
-
-  unfold count(stops, stops.size, 0, false)
-}
-
 proof fn byte_after_is_count(
   stops: [Stop],
   at: Int,
@@ -243,15 +204,6 @@ proof fn byte_after_is_count(
   require 0 <= passing < 1 << stops[at].passing
   claim byte_after(stops[at], later, passing, down, right)
     == count_after(stops, at, passing, down, right) % 256
-
-  stop = stops[at]
-  queue = plain.queue_after(stop, passing, down)
-  if at + 1 == stops.size {
-    unfold count(stops, at + 1, queue, right and stop.has_right)
-  } else {
-    prove 1 << (stops[at + 1].passing + Int(stops[at + 1].has_up))
-      == if stop.has_down { 2 * (1 << stop.passing) } else { 1 << stop.passing }
-  }
 }
 
 proof fn bytes_are_enough(stops: [Stop], at: Int, later: [u8], passing: Int, help: Int) {
@@ -273,9 +225,6 @@ proof fn bytes_are_enough(stops: [Stop], at: Int, later: [u8], passing: Int, hel
 
   plain.a_promise_adds_little(stops, at, passing)
   byte_after_is_count(stops, at, later, passing, false, false)
-  byte_after_is_count(stops, at, later, passing, true, false)
-  byte_after_is_count(stops, at, later, passing, false, true)
-  byte_after_is_count(stops, at, later, passing, true, true)
   low_bytes_are_enough(
     stops[at],
     help,
@@ -284,8 +233,6 @@ proof fn bytes_are_enough(stops: [Stop], at: Int, later: [u8], passing: Int, hel
     count_after(stops, at, passing, false, true),
     count_after(stops, at, passing, true, true),
   )
-  unfold byte_tolls(stops[at], later, passing)
-  unfold byte_count(stops[at], later, passing, help)
 }
 
 proof fn front_steps_back(
@@ -307,10 +254,7 @@ proof fn front_steps_back(
     byte_at(sooner, if side { half + queue } else { queue }) == count(stops, at, queue, side) % 256
   }
 
-  prove half == if stop.has_up { 2 * (1 << stop.passing) } else { 1 << stop.passing }
-  prove has_stepped_count(stop, later, sooner, passing_of(stop, queue))
   bytes_are_enough(stops, at, later, passing_of(stop, queue), help_of(stop, queue, side))
-  unfold count(stops, at, queue, side)
 }
 
 proof fn counts_step_back(stops: [Stop], at: Int, later: [u8], sooner: [u8]) {
@@ -334,9 +278,7 @@ proof fn counts_step_back(stops: [Stop], at: Int, later: [u8], sooner: [u8]) {
     front_steps_back(stops, at, later, sooner, queue, true)
   }
 
-  front_steps_back(stops, at, later, sooner, 0, false)
   bytes_are_enough(stops, at, later, 0, help_of(stop, 0, false))
-  unfold count(stops, at, 0, false)
 }
 
 proof fn halves_are_apart(byte: u8, tolls: Tolls) {
@@ -370,20 +312,7 @@ proof fn one_toll_steps_back(
   i = starts[other / 2] + passing
   if other / 2 == at / 2 {
     halves_are_apart(byte_at(before, i), byte_tolls(stops[at], later, passing))
-    if i < after.size {
-      prove after[i] == after[starts[at / 2]..][passing]
-        and before[i] == before[starts[at / 2]..][passing]
-    }
-  } else if other < at {
-    prove i < starts[at / 2]
-    prove after[..starts[at / 2]][i] == before[..starts[at / 2]][i]
-  } else {
-    prove i >= starts[at / 2] + (1 << stops[at].passing)
-    if i < after.size {
-      prove after[starts[at / 2]..][i - starts[at / 2]]
-        == before[starts[at / 2]..][i - starts[at / 2]]
-    }
-  }
+  } else if other < at {}
 }
 
 spec fn is_written(

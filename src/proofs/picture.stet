@@ -53,18 +53,7 @@ proof fn label_fits(label: Label, threshold: Threshold, most_number: Size, most_
   claim text_of(label, threshold).size
     <= max(signed_decimal(most_number).size, letters(most_letters, 'A').size)
 
-  digits_grow(0, most_number)
   if threshold != land and label is :number(number) { digits_grow(number, most_number) }
-  if threshold != land and label is :letters(number) { letters_grow(number, 'a', most_letters) }
-}
-
-proof fn text_is_added(before: [u8], after: [u8], end: Int, start: [u8], text: [u8], width: Int) {
-  require is_written(before, end - width, start),
-    is_put(before, after, end, text),
-    text.size <= width
-  claim is_written(after, end, start + padded(text, width))
-
-  prove every i in end - text.size..end { after[i] == text[i - (end - text.size)] }
 }
 
 proof fn field_is_added(
@@ -80,9 +69,6 @@ proof fn field_is_added(
   require is_written(before, end - step, start + fields(texts[..at], step)),
     is_put(before, after, end, texts[at])
   claim is_written(after, end, start + fields(texts[..at + 1], step))
-
-  text_is_added(before, after, end, start + fields(texts[..at], step), texts[at], step)
-  prove fields(texts[..at + 1], step) == fields(texts[..at], step) + padded(texts[at], step)
 }
 
 proof fn grid_is_whole(out: [u8], column_count: Int, texts: [[[u8]]], step: Int) {
@@ -91,8 +77,6 @@ proof fn grid_is_whole(out: [u8], column_count: Int, texts: [[[u8]]], step: Int)
   require are_narrower(column_names(column_count), step),
     every row in texts { are_narrower(row, step) }
   claim is_grid(out, column_count, texts)
-
-  unfold is_grid(out, column_count, texts)
 }
 
 // The grid as far as the end of this row's number.
@@ -122,12 +106,4 @@ proof fn row_is_started(
   claim is_written(after, end, row_start(column_count, texts, step, row))
 
   digits_grow(row + 1, texts.size)
-  text_is_added(
-    before,
-    after,
-    end,
-    grid(column_count, texts, step, row) + ['\n'],
-    signed_decimal(row + 1),
-    margin,
-  )
 }

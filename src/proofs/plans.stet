@@ -25,15 +25,12 @@ proof fn best_from_is_best(basin: Basin, chosen: [Int], latest: Int, times: [Int
   claim cost(basin, best_from(basin, chosen, latest)) <= cost(basin, times)
   decreases (max(basin.cells.size - chosen.size, 0), max(latest, 0))
 
-  unfold best_from(basin, chosen, latest)
   if chosen.size < times.size {
     if times[chosen.size] == latest {
       best_from_is_best(basin, chosen + [latest], end_of_time - 1, times)
     } else {
       best_from_is_best(basin, chosen, latest - 1, times)
     }
-  } else {
-    prove chosen == times
   }
 }
 

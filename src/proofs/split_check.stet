@@ -54,7 +54,6 @@ proof fn first_round_is_first(
   decreases round
 
   if early < round {
-    game.ice_stays(pond, seeds, early, round - 1, row, column)
     first_round_is_first(pond, seeds, round - 1, early, row, column)
   }
 }
@@ -76,7 +75,6 @@ proof fn spot_is_helped(pond: Pond, seeds: [Cell], round: Size, basin: Basin, sp
 
   Cell { row, column } = basin.cells[spot]
   time = first_round(pond, seeds, round, row, column)
-  prove is_ice(pond, seeds, round, row, column)
   if time > 0 {
     first_round_is_first(pond, seeds, round, time - 1, row - 1, column)
     first_round_is_first(pond, seeds, round, time - 1, row, column - 1)

@@ -71,7 +71,6 @@ proof fn queue_is_short(basin: Basin, heading: Heading, front: Front, slot: Int,
   claim 0 <= queue_in(basin, heading, front, slot, size) < 1 << size
   decreases size
 
-  unfold queue_in(basin, heading, front, slot, size)
   if size > 0 {
     queue_is_short(basin, heading, front, (slot + 1) % side_slot, size - 1)
   }
@@ -99,15 +98,8 @@ proof fn queue_grows(
 
   decreases size
 
-  unfold queue_in(basin, heading, front, slot, size)
-  unfold queue_in(basin, heading, next, slot, size)
-  unfold queue_in(basin, heading, next, slot, size + 1)
   if size > 0 {
-    prove 1 << size == 2 * (1 << (size - 1))
-    prove next[slot] == front[slot]
     queue_grows(basin, heading, front, next, (slot + 1) % side_slot, size - 1)
-  } else {
-    unfold queue_in(basin, heading, next, (slot + 1) % side_slot, 0)
   }
 }
 
@@ -126,8 +118,6 @@ proof fn sides_are_opposite(basin: Basin, heading: Heading, spot: Int) {
         + Int(is_earlier(rival(basin), beside(basin, spot, heading.right), spot))
         + Int(is_earlier(rival(basin), beside(basin, spot, heading.down), spot))
       >= basin.needs[spot]
-
-  cases heading
 }
 
 // All that makes a step legal, but for its slack.
@@ -145,8 +135,6 @@ proof fn step_fits(basin: Basin, route: Route, at: Int) {
   prove route_check.fits(basin, heading, front, stop)
   sides_are_opposite(basin, heading, stop.spot)
   queue_is_short(basin, heading, front, stop.up_slot, size)
-  unfold queue_in(basin, heading, front, stop.up_slot, size)
-  queue_is_short(basin, heading, front, (stop.up_slot + 1) % side_slot, stop.passing)
   prove if stop.has_up {
     (step.queue % 2 == 1) == (ahead_of(basin, heading, front, stop.up_slot) != end_of_time)
   }
@@ -166,7 +154,6 @@ proof fn promises_lead_on(basin: Basin, route: Route, at: Int) {
     (route.heading, front_at(route.stops, at), front_at(route.stops, at + 1))
   head = route_check.next_up_slot(stop)
   prove route_check.fits(basin, heading, front, stop) and route.stops[at + 1].up_slot == head
-  unfold queue_in(basin, heading, front, stop.up_slot, stop.passing + Int(stop.has_up))
   queue_is_short(basin, heading, front, head, stop.passing)
   prove passing_of(stop, step.queue) == queue_in(basin, heading, front, head, stop.passing)
   prove stop.down_slot == (head + stop.passing) % side_slot
@@ -187,10 +174,6 @@ proof fn tolls_are_exact(step: Step, wait: Int, down: Int, right: Int, both: Int
   }
 
   claim if step.is_enough(step.move) { step.spent() >= 0 }
-
-  prove Move.down.toll(step.tolls) == down - wait
-  prove Move.right.toll(step.tolls) == right - wait
-  prove Move.both.toll(step.tolls) == both - wait
 }
 
 proof fn slack_is_spent(basin: Basin, route: Route, at: Int) {
@@ -212,19 +195,8 @@ proof fn slack_is_spent(basin: Basin, route: Route, at: Int) {
     count_after(stops, at, passing, false, true),
     count_after(stops, at, passing, true, true),
   )
-  unfold count(stops, at, step.queue, step.side)
-  prove stops[at..] == [stops[at]] + stops[at + 1..]
   prove seeds_from(basin, stops, at) == Int(step.move is :seed) + seeds_from(basin, stops, at + 1)
-  if at + 1 < stops.size {
-    promises_lead_on(basin, route, at)
-  } else {
-    unfold count(
-      stops,
-      at + 1,
-      queue_after(step.stop, passing, step.move.promises_down),
-      step.move.promises_right,
-    )
-  }
+  if at + 1 < stops.size { promises_lead_on(basin, route, at) }
 }
 
 proof fn slack_is_left(basin: Basin, route: Route, at: Int) {
@@ -243,7 +215,6 @@ proof fn step_is_legal(basin: Basin, route: Route, at: Int) {
   require is_linked(basin), is_route_of(basin, route), 0 <= at < route.stops.size
   claim step_at(basin, route, at).is_legal() and step_at(basin, route, at).slack >= 0
 
-  unfold step_at(basin, route, at)
   step_fits(basin, route, at)
   slack_is_left(basin, route, at)
 }
@@ -252,8 +223,6 @@ proof fn step_leads_on(basin: Basin, route: Route, at: Int) {
   require is_linked(basin), is_route_of(basin, route), 0 <= at, at + 1 < route.stops.size
   claim step_at(basin, route, at).leads_to(step_at(basin, route, at + 1))
 
-  unfold step_at(basin, route, at)
-  unfold step_at(basin, route, at + 1)
   promises_lead_on(basin, route, at)
   slack_is_spent(basin, route, at)
 }
@@ -265,10 +234,6 @@ proof fn route_has_no_more_seeds(basin: Basin, route: Route) {
   claim first.queue == 0 and not first.side
   claim seeds_from(basin, route.stops, 0) <= fewest_seeds(basin)
 
-  (stop, front) = (route.stops[0], front_at(route.stops, 0))
-  prove route_check.fits(basin, route.heading, front, stop)
-  unfold queue_in(basin, route.heading, front, stop.up_slot, 0)
-  prove every each in route.stops { each.spot < basin.cells.size }
   stops_have_no_more_seeds(basin, route.stops)
 }
 
@@ -278,7 +243,6 @@ proof fn stops_have_no_more_seeds(basin: Basin, stops: [Stop]) {
   claim stops.count(stop => time_of(basin, stop.spot) == 0) <= fewest_seeds(basin)
 
   seeds = range_list(0, basin.cells.size).filter(spot => rival(basin)[spot] == 0)
-  prove seeds.size == fewest_seeds(basin)
   seeded = stops.filter(stop => time_of(basin, stop.spot) == 0)
   prove seeded.all_distinct(stop => Int(stop.spot))
   prove every stop in seeded { seeds.has(Int(stop.spot)) } by {
@@ -286,8 +250,4 @@ proof fn stops_have_no_more_seeds(basin: Basin, stops: [Stop]) {
   }
 
   pigeonhole(seeded, stop => Int(stop.spot), seeds)
-}
-
-proof fn within_is_transitive(a: PocketSet, b: PocketSet, c: PocketSet) {
-  claim if a & ~b == 0 and b & ~c == 0 { a & ~c == 0 }
 }

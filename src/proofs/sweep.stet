@@ -64,7 +64,6 @@ proof fn route_meets_pocket(basin: Basin, route: Route, pocket: Water) {
 
   pocket.takes_a_seed(basin)
   seed = pocket.rival_seeds(basin)[0]
-  prove every stop in route.stops { stop.spot < basin.cells.size }
   pigeonhole_in_range(route.stops, stop => Int(stop.spot), 0, basin.cells.size)
   prove any stop in route.stops { Int(stop.spot) == seed }
 }
@@ -122,7 +121,6 @@ proof fn pocket_is_touched(
     still_leads(path[at - 1], later[at - 1].untouched, path[at], later[at].untouched)
   }
 
-  prove lie_along(after.frames, after.outlook, later)
   touches_stay(before.frames, after.frames, path, bit, touched_at, last)
   prove every at in 0..path.size { later[at].has_touched_more_than(path[at]) }
   before.dead_ends.stay_off(path, later)

@@ -116,15 +116,6 @@ proof fn help_is_given(water: Water, basin: Basin, side: Int) {
       == spots.sum(other => water.help_between(basin, side, spot, other))
   } by {
     sum_of_one(basin.cells.size, beside(basin, spot, side), water.help_from(basin, spot, side))
-    sum_same(
-      spots,
-      other => water.help_between(basin, side, spot, other),
-      other => if other == beside(basin, spot, side) {
-        water.help_from(basin, spot, side)
-      } else {
-        0
-      },
-    )
   }
 
   prove every other in spots {
