@@ -11,8 +11,8 @@
 2. Every printed solution freezes the whole pond, with as many seeds as its par.
 3. Each cell's time is the first round when its threshold was met.
 4. Par is called minimal only when every smaller set of seeds has been ruled out. Nobody ever beats a "minimal" or an "at least".
-5. A pocket never freezes from outside: it stays water unless a seed is put in it.
-6. The same drawing and options always give the same puzzle.
+5. A pocket never freezes from outside: it stays water unless a seed is put in it. The pockets that `play` marks share no cell, so it takes at least as many more seeds as it says.
+6. The same drawing and options always give the same puzzle, on any number of cores.
 
 ## Other rules that a user would notice
 - Seeds have time 0, and all cells freeze at once in each round, so new ice only counts in the next.

@@ -68,8 +68,10 @@ very regular, its par is far from its floor.
 | File in src/ | What it does |
 |-|-|
 | game.stet | States the rules, for the proofs |
+| plans.stet, counts.stet, steps.stet | Describe a basin's best solution, and how a sweep would see it, for the proofs |
 | growth.stet | Plays the rounds, for every map that's printed |
 | basin.stet, water.stet | Plant the forced seeds, and split the rest into separate basins |
+| split_check.stet, route_check.stet | Check a split and a route, which the proofs of the floors start from |
 | trials.stet | Grows 64 trials at once, one in each bit of a word |
 | pockets.stet, hints.stet | Shrink leftover water into pockets |
 | sweeps.stet, sweep.stet | Settle a narrow basin, by placing seeds a line at a time to touch every pocket |
@@ -80,24 +82,45 @@ very regular, its par is far from its floor.
 | puzzle.stet | Runs the sweeps, then all of the searches until they meet, and checks the answer |
 
 ## What's proved
+The proofs start from a pond that has been read, and end at the text that src/report.stet returns.
+They cover every run that prints an answer, and don't show that a run ends or never panics.
+
+- **Nobody beats a "minimal" or an "at least" of `set`,** on any pond and at any effort. That covers
+  the sweep, with its counts, pruning, blame, dead ends and pockets, the exhaustive search and its
+  floor, adding up the basins, and the words in the heading. It leans on the three checks of the
+  search that are listed below. It doesn't say that a floor is close, or that a par is low.
 - Each cell's time is the first round when its threshold was met, and a cell with no time never
   freezes.
+- A map is, byte for byte, the grid of those times, with each in its own row and column.
 - Adding a seed never leaves less ice, and never makes a cell freeze later.
 - No cell of a pocket ever freezes unless a seed is in that pocket.
+- A pond takes at least as many more seeds as `play` says, given the check of its pockets.
 - The bit-sliced count of four neighbors is right in all 64 trials. The rest of a trial is only
-  tested.
+  tested, and no floor depends on it.
+
+The proofs of the floors follow one best solution of each basin, called the rival, and show that no
+search ever rejects it. They start in src/plans.stet, and their lemmas are in src/proofs/.
 
 ## What's checked on every run
-The searches aren't trusted. If one of these checks failed, the program would stop with a panic
-before it printed that answer.
+If one of these checks failed, the program would stop with a panic before it printed that answer.
+Each is proved to let nothing wrong through, apart from the count of different seeds.
 - A solution is played out by the proved growth. It has to freeze the whole pond, with par different
-  seeds.
-- Each pocket that `play` marks has to be a pocket, with no seed in it.
+  seeds, and par can't be below the floor.
+- The pockets that `play` marks have to be pockets, hold no seed and share no cell.
+- Three parts of the search are checked, and not proved:
+  - Each forced seed has to be needed, the basins can't overlap, and no cell of one can need more
+    than it does in the pond.
+  - A sweep's route has to pass each cell of its basin once, and keep track of every link.
+  - A pocket that a search learns can't be empty.
 
 ## What's only tested
-- That nothing beats a "minimal" or an "at least". The sweep and the exhaustive search are compared
-  with trying every set on ponds of up to 24 cells, and with each other and the best that replanting
-  finds on ponds of up to 56. Sweeps from all four sides are compared on ponds of up to 108, and the
-  book's 60 pars with those that replanting found.
-- That the pockets that `play` marks share no cell.
-- Reading drawings and seeds, laying out the text, and giving the same puzzle each time.
+- That those checks pass, and that the searches find a best solution. The sweep and the exhaustive
+  search are compared with trying every set on ponds of up to 24 cells, and with each other and the
+  best that replanting finds on ponds of up to 56. Sweeps from different sides are compared on ponds
+  up to 15 across and up to 458 long. Some learn up to 26 pockets, or overfill their table of dead
+  ends. The book's 60 pars are compared with those that replanting found.
+- That the same drawing gives the same puzzle, on 1 to 8 cores, even when the effort runs out. The
+  compiler does check that the search uses no clock, no outside random numbers and no other input.
+- Reading drawings and seeds, and how src/main.stet passes the answers on and prints them.
+- The rest of the text: the drawing of the bare pond, the seeds' names, the letters on the pockets,
+  and the counts of seeds, rounds and water around a map.

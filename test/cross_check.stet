@@ -1,6 +1,6 @@
 // Checks the exhaustive search and the sweep on more and larger ponds than the unit tests have time
 // for. They run with no solution to stop at, so a size that's wrongly ruled out shows as a larger
-// answer.
+// answer. The floors are proved, so this mostly shows that solutions are found and no check fails.
 import parallel
 import random
 import /src/exhaustive { Search }
