@@ -119,8 +119,8 @@ Each is proved to let nothing wrong through, apart from the count of different s
   best that replanting finds on ponds of up to 56. Sweeps from different sides are compared on ponds
   up to 15 across and up to 458 long. Some learn up to 26 pockets, or overfill their table of dead
   ends. The book's 60 pars are compared with those that replanting found.
-- That the same drawing gives the same puzzle, on 1 to 8 cores, even when the effort runs out. The
-  compiler does check that the search uses no clock, no outside random numbers and no other input.
+- That the same drawing gives the same puzzle, on one core or several, even if the effort runs out.
+  The compiler does check that the search uses no clock, outside random numbers or other input.
 - Reading drawings and seeds, and how src/main.stet passes the answers on and prints them.
 - The rest of the text: the drawing of the bare pond, the seeds' names, the letters on the pockets,
   and the counts of seeds, rounds and water around a map.
