@@ -1,5 +1,6 @@
 import ./basin
 import ./model { Mix, Side }
+import ./pond { Pond }
 
 test "planting freezes every basin, with no seed twice" (
   mix: Mix,
@@ -16,6 +17,19 @@ test "planting freezes every basin, with no seed twice" (
 test "a square of still water takes about a seed for each row" {
   square = basin.split(model.random_pond(:still, 30, 30, 0)).basins[0]
   expect Planter.new(square).best.size <= 31
+}
+
+// --effort doesn't limit the first planting, so its work has to be in proportion to the pond.
+fn expect_quick_planting(pond: Pond) {
+  for basin in basin.split(pond).basins {
+    expect Planter.new(basin).work() <= 1000 * (basin.size() + 200)
+  }
+}
+
+test "a shore of currents is planted quickly, though a seed near it would flood the lake" {
+  shore = "{"~".repeat(1000)}\n".repeat(10)
+  lake = "{"1".repeat(1000)}\n".repeat(10)
+  expect_quick_planting(Pond.parse(shore + lake))
 }
 
 test "replanting keeps a solution, and never makes it larger" (mix: Mix, side: Side, seed: Int) {
