@@ -12,6 +12,8 @@ pub table Mix | thresholds: List<Threshold> {
   mixed       | [2, 2, 2, 3]
   islands     | [0, 2, 2, 2, 2, 2, 3, 3]
   anything    | [0, 1, 2, 2, 3, 3, 4]
+  ones        | [1]
+  some_ones   | [1, 2, 2, 2]
 }
 
 pub fn random_pond(mix: Mix, height: Size, width: Size, seed: Int) -> Pond {

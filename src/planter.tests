@@ -32,6 +32,12 @@ test "a shore of currents is planted quickly, though a seed near it would flood 
   expect_quick_planting(Pond.parse(shore + lake))
 }
 
+test "a long pond is planted quickly, whatever lies beside what" (mix: Mix, side: Side, seed: Int) {
+  upper = model.random_pond(mix, side, 600, seed)
+  lower = model.random_pond(each(Mix.all), side, 600, seed)
+  expect_quick_planting(Pond { rows: upper.rows + lower.rows })
+}
+
 test "replanting keeps a solution, and never makes it larger" (mix: Mix, side: Side, seed: Int) {
   for basin in basin.split(model.random_pond(mix, side, 8, seed)).basins {
     var planter = Planter.new(basin)
