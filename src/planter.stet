@@ -8,6 +8,11 @@ import ./water { Water }
 // This weight makes paying off debt count for more than freezing many spots.
 const debt_first: u16 = 1024
 
+// The first planting may do this much work for each spot that it has frozen, and for `spare_spots`
+// more, before it stops putting debt first. An ordinary pond takes less.
+const work_per_spot = 512
+const spare_spots = 256
+
 // A move pulls up at most this many seeds.
 const most_pulled = 4
 
@@ -34,8 +39,12 @@ pub fn Planter.new(basin: Basin) -> Planter {
   var water = Water.new(basin), seeds = List<Spot>()
   for spot in Water.new(basin).spots() {
     while water.has(spot) {
+      // Putting debt first can mean trying the same wide flood for seed after seed, and never
+      // taking it. The trial that freezes the most earns more allowance than all 64 of them cost.
+      allowance = work_per_spot * (basin.size() - water.size + spare_spots)
+      debt_weight = if planter.work() <= allowance { debt_first } else { 0 }
       planter.gather(basin, water, spot)
-      seeds.push(planter.plant_best(basin, edit water, debt_first))
+      seeds.push(planter.plant_best(basin, edit water, debt_weight))
     }
   }
 

@@ -29,6 +29,11 @@ code=0
 [ "$code" = 1 ]
 tail -n 1 out | grep -q '^Each needs a seed of its own'
 
+# Nearly every seed on this shore has a trial that floods the lake.
+{ draw 10 50000 '~'; draw 10 50000 1; } > shore
+"$PROGRAM" set shore --effort 0 > out
+tail -n 1 out | grep -q '^The whole pond is frozen'
+
 # The two searches run on separate cores, and that mustn't change the answer.
 draw 40 40 '.......~~#' > lake
 "$PROGRAM" set lake --effort 2 > first
