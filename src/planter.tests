@@ -58,3 +58,15 @@ test "replanting finds the best solution for 8 by 8 currents" {
   planter.improve(square, 28 - corners, 4_000_000)
   expect planter.best.size + corners == 28
 }
+
+test "a move that overruns its work is paid for before the next" {
+  square = basin.split(model.random_pond(:mixed, 20, 20, 0)).basins[0]
+  var planter = Planter.new(square)
+  planted = planter.work()
+  planter.improve(square, 1, 1)
+  spent = planter.work() - planted
+  planter.improve(square, 1, spent - 1)
+  expect planter.work() == planted + spent
+  planter.improve(square, 1, 1)
+  expect planter.work() > planted + spent
+}
