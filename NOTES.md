@@ -21,6 +21,7 @@
 - A drawing may have CR LF line ends and a byte-order mark. `2` and `3` are printed back as `.` and `~`, and a space as `#`.
 - `set` reads every drawing before it prints any, so one bad drawing means no output. Small ponds are then set side by side, and printed in order, about 16,000 cells at a time.
 - Effort is counted in work and not by the clock, so a slower machine takes longer and gives the same puzzle. A narrow basin's sweep gets a head start on top of that, of at most as much again. `--effort 0` prints the first solution that's found.
+- Effort doesn't count reading a pond, finding that first solution or printing it, which take time in proportion to the pond's size. After that, each search can go over the effort by about one step, and a step may pass over the whole pond.
 - A puzzle may have other solutions with the same par. Only one is printed.
 - `play` takes seeds in either case, counts a repeated one once, and refuses one that isn't on water.
 - `play` looks for small pockets for a second or two. In a very large pond, it then marks the rest of the water as large ones, so its "at least" is true but low.

@@ -23,6 +23,7 @@ pub type Planter {
   current: List<Spot> = [],
   trials: Trials,
   regrowth_work: Int = 0,
+  work_limit: Int = 0,
   rng: random.Rng,
   // Scratch space for `gather`.
   candidates: List<Spot> = [],
@@ -50,16 +51,18 @@ pub fn Planter.new(basin: Basin) -> Planter {
 
   planter.current = seeds
   planter.best = seeds
+  planter.work_limit = planter.work()
   planter
 }
 
 pub fn Planter.work(self) -> Int { @trials.work + @regrowth_work }
 
 // Looks for a smaller solution, until it has done this much more work or has one as small as
-// `goal`.
+// `goal`. One move in a large basin can overrun the work, and then the excess is taken from later
+// calls.
 pub fn Planter.improve(edit self, basin: Basin, goal: Int, work: Int) {
-  work_limit = @work() + work
-  while @best.size > goal and @work() < work_limit {
+  @work_limit += work
+  while @best.size > goal and @work() < @work_limit {
     @replant(basin)
     if @current.size < @best.size { @best = @current }
   }

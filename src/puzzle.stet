@@ -108,12 +108,12 @@ fn take_turns(basins: [Basin], edit attempts: [Attempt], work: Int) {
 
     // The basins that are still open share each turn by their sizes. The turns grow, so an easy
     // pond is done in the first few.
-    spent = min(turn, work_left)
+    work_per_spot = min(turn, work_left).ceil_div(open_size)
     attempts.parallel_each((_, edit attempt) => {
-      attempt.advance(basins[attempt.basin_at], spent.ceil_div(open_size) * attempt.open_size())
+      attempt.advance(basins[attempt.basin_at], work_per_spot * attempt.open_size())
     })
 
-    work_left -= spent
+    work_left -= work_per_spot * open_size
     turn = min(2 * turn, longest_turn)
   }
 }
