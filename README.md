@@ -54,14 +54,15 @@ of cells that can never freeze from outside. With no seeds, it shows pockets of 
 
     Each needs a seed of its own, so it takes at least 2 more seeds.
 
-The exit code is 0 for success, 1 if `play` leaves water, 2 for a bad drawing, seed or option, and
-3 if output was lost.
+The exit code is 0 for success, 1 if `play` leaves water, 2 for a bad drawing, seed or option,
+3 if output was lost, and 141 if its reader went away, as `head` does.
 
-A lake that's at most 15 cells across one way is usually settled in well under a millisecond, and the
-book of 60 in test/book.txt takes about 3 ms and 4 MB on four cores. A wider or much longer one
-needs a slower search, and from about 200 cells it often isn't settled by the default effort. There's
-no limit on size. A million cells take up to about 10 seconds and 150 MB, but unless such a pond is
-very regular, its par is far from its floor.
+A lake of up to about 12 by 12 is usually settled within a millisecond, and the book of 60 in
+test/book.txt takes about 3 ms and 4 MB on four cores. With scattered currents, one of 15 by 15 takes
+more like 10 ms, and one of 15 by 30 often isn't settled by the default effort. Nor is one that's
+more than 15 across both ways, from about 200 cells. There's no limit on size. A million cells take
+up to about 10 seconds and usually under 200 MB, but unless such a pond is very regular, its par is
+far from its floor.
 
 ## How it works
 
@@ -94,7 +95,8 @@ They cover every run that prints an answer, and don't show that a run ends or ne
 - A map is, byte for byte, the grid of those times, with each in its own row and column.
 - Adding a seed never leaves less ice, and never makes a cell freeze later.
 - No cell of a pocket ever freezes unless a seed is in that pocket.
-- A pond takes at least as many more seeds as `play` says, given the check of its pockets.
+- A pond takes at least as many more seeds as `play` says, given the check of its pockets. It may
+  take far more: on 100 by 100 still water, which takes 100, `play` says 25.
 - The bit-sliced count of four neighbors is right in all 64 trials. The rest of a trial is only
   tested, and no floor depends on it.
 
@@ -119,8 +121,11 @@ Each is proved to let nothing wrong through, apart from the count of different s
   best that replanting finds on ponds of up to 56. Sweeps from different sides are compared on ponds
   up to 15 across and up to 458 long. Some learn up to 26 pockets, or overfill their table of dead
   ends. The book's 60 pars are compared with those that replanting found.
+- That `play` finds a pocket whenever water is left.
+- That the first solution takes work in proportion to the pond, and that the planter and the
+  exhaustive search keep to the effort.
 - That the same drawing gives the same puzzle, on one core or several, even if the effort runs out.
   The compiler does check that the search uses no clock, outside random numbers or other input.
 - Reading drawings and seeds, and how src/main.stet passes the answers on and prints them.
 - The rest of the text: the drawing of the bare pond, the seeds' names, the letters on the pockets,
-  and the counts of seeds, rounds and water around a map.
+  the counts of seeds and rounds around a map, and the line below it that says whether water is left.
