@@ -15,6 +15,8 @@ pub type Basin {
   pub readonly neighbors: List<[Spot; 4]>,
   // How many more frozen neighbors each spot needs. The outside has 0.
   pub readonly needs: List<Threshold>,
+  // Whether each spot is reeds, which take no seed. The others are plain.
+  pub readonly is_reed: List<Bool>,
 }
 
 pub data Parts { forced_seeds: List<Cell>, basins: List<Basin>, spot_count: Int }
@@ -70,7 +72,7 @@ fn Basin.of_all_water(pond: Pond) -> Basin {
   }
 
   neighbors.truncate(size)
-  Basin { cells, neighbors, needs }
+  Basin { is_reed: cells.map(cell => pond.is_reed(cell)), cells, neighbors, needs }
 }
 
 // Returns the connected pieces of the water, in the order of their first spots.
@@ -85,6 +87,7 @@ fn divide(take whole: Basin, water: Water) -> List<Basin> {
     renumbered[spot] = Spot(basin.cells.size)
     basin.cells.push(cell)
     basin.needs.push(water.needs[spot])
+    basin.is_reed.push(whole.is_reed[spot])
   }
 
   for spot, around in whole.neighbors {
@@ -103,10 +106,11 @@ fn divide(take whole: Basin, water: Water) -> List<Basin> {
 }
 
 fn Basin.with_room(size: Size) -> Basin {
-  var basin = Basin { cells: [], neighbors: [], needs: [] }
+  var basin = Basin { cells: [], neighbors: [], needs: [], is_reed: [] }
   basin.cells.reserve(size)
   basin.neighbors.reserve(size)
   basin.needs.reserve(size + 1)
+  basin.is_reed.reserve(size)
   basin
 }
 
@@ -137,6 +141,17 @@ fn find_pieces(whole: Basin, water: Water) -> (List<u32>, List<Size>) {
 }
 
 pub fn Basin.size(self) -> Size { @cells.size }
+
+// Returns the spots that can take a seed, in reading order.
+pub fn Basin.plain_spots(self) -> List<Spot> {
+  var spots = List<Spot>()
+  spots.reserve(@size())
+  for spot, is_reed in @is_reed {
+    if not is_reed { spots.push(Spot(spot)) }
+  }
+
+  spots
+}
 
 // Returns the square of the straight distance between two spots.
 pub fn Basin.distance(self, a: Spot, b: Spot) -> Int {

@@ -1,6 +1,6 @@
 import random
 import ./growth
-import ./model { Mix, Side }
+import ./model { Mix, Side, Tenths }
 
 fn names(cells: [Cell]) -> Text { cells.map(cell => cell.name()).join(" ") }
 
@@ -94,13 +94,14 @@ fn plain_basin(pond: Pond, times: growth.Times, take cells: List<Cell>) -> Basin
   }
 
   needs.push(0)
-  Basin { cells, neighbors, needs }
+  Basin { is_reed: cells.map(cell => pond.reeds.has(cell)), cells, neighbors, needs }
 }
 
 test "a ragged pond splits as it does the plain way" (
   mix: Mix,
   height: Side,
   width: Side,
+  tenths: Tenths,
   seed: Int,
 ) {
   var pond = model.random_pond(mix, height, 2 * width, seed), rng = random.new(seed)
@@ -108,5 +109,6 @@ test "a ragged pond splits as it does the plain way" (
     if rng.below(3) == 0 { row.truncate(rng.below(row.size)) }
   }
 
+  pond = model.with_reeds(pond, tenths, seed)
   expect split(pond) == plain_split(pond)
 }

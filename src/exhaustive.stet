@@ -74,8 +74,7 @@ pub fn Search.advance(edit self, basin: Basin, goal: Int, work: Int) {
     invariant @is_sound(basin)
 
     if @levels.is_empty() {
-      water = Water.new(basin)
-      @levels.push(Level { allowed: water.spots(), water })
+      @levels.push(Level { water: Water.new(basin), allowed: basin.plain_spots() })
 
       // Pockets that are found here serve the whole search, so it's worth looking for many.
       @looks_left = basin.size()
@@ -116,7 +115,7 @@ fn Search.back_up(edit self, basin: Basin, count: Int) {
   if @seeds.pop() is not none {
     @levels[@seeds.size].allowed.retain(spot => failed.water.has(spot))
     proof retreat_keeps_rival(basin, @floor, before.levels, @levels[@seeds.size])
-  } else if failed.allowed.size == basin.size() {
+  } else if failed.allowed == basin.plain_spots() {
     proof all_spots_let_rival(basin, failed)
     @floor = count
   } else {

@@ -1,5 +1,5 @@
 import ./basin
-import ./model { Mix, Side }
+import ./model { Mix, Side, Tenths }
 import ./planter { Planter }
 
 const no_limit = 1 << 60
@@ -10,11 +10,24 @@ fn solve(basin: Basin, piece: Int) -> List<Spot> {
   while search.solution is none { search.advance(basin, no_limit, piece) }
   solution = search.solution else []
   expect solution.size == search.floor and Water.after(basin, solution).is_gone()
+  expect solution.all(spot => not basin.is_reed[spot])
   solution
 }
 
 test "it needs as few seeds as trying every set does" (mix: Mix, seed: Int, piece: u8) {
   pond = model.random_pond(mix, 3, 3, seed)
+  parts = basin.split(pond)
+  found = parts.basins.sum(basin => solve(basin, 1 + Int(piece)).size)
+  expect parts.forced_seeds.size + found == model.fewest_seeds(pond)
+}
+
+test "among reeds, it needs as few seeds as trying every set does" (
+  mix: Mix,
+  tenths: Tenths,
+  seed: Int,
+  piece: u8,
+) {
+  pond = model.with_reeds(model.random_pond(mix, 3, 3, seed), tenths, seed)
   parts = basin.split(pond)
   found = parts.basins.sum(basin => solve(basin, 1 + Int(piece)).size)
   expect parts.forced_seeds.size + found == model.fewest_seeds(pond)

@@ -58,6 +58,7 @@ fn Links.new(stop: Stop, shelf: Shelf) -> Links {
   claim result.is_for(stop) and result.shelf == shelf
 
   enough = enough_moves[Int(stop.has_down)][Int(stop.has_right)]
+  seed = if stop.is_reed { Moves(0) } else { seed_only }
   Links {
     ending: only_if(stop.has_up, 1 << stop.up_slot) | only_if(stop.has_left, side),
     starting: only_if(stop.has_down, 1 << stop.down_slot) | only_if(stop.has_right, side),
@@ -66,9 +67,9 @@ fn Links.new(stop: Stop, shelf: Shelf) -> Links {
     up_slot: stop.up_slot,
     need: stop.need,
     enough: [
-      enough[stop.need],
-      enough[max(Int(stop.need) - 1, 0)],
-      enough[max(Int(stop.need) - 2, 0)],
+      seed | enough[stop.need],
+      seed | enough[max(Int(stop.need) - 1, 0)],
+      seed | enough[max(Int(stop.need) - 2, 0)],
     ],
     shelf,
   }
@@ -285,7 +286,7 @@ inline fn Frame.arrive(
   least_toll = u8(enough & affordable_moves[0][tolls] == 0)
   last_chance = @burden.untouched & @last_of
   (@tolls, @least_toll, @blame) = (tolls, least_toll, Burden { untouched: last_chance })
-  @untried = (if last_chance == 0 { enough } else { seed_only })
+  @untried = (if last_chance == 0 { enough } else { enough & seed_only })
     & affordable_moves[min(Int(@spare) + least_toll, 2)][tolls]
   proof if is_rival {
     prove tolls == path[at].tolls and enough == @links.enough[path[at].help()]
@@ -413,13 +414,14 @@ fn moves_where(test: fn(Move) -> Bool) -> Moves {
   Moves(Move.all.sum(move => Int(test(move)) << Int(move)))
 }
 
-// By whether there are links down and to the right, and by how many more neighbors a spot needs.
+// The moves other than a seed, by whether there are links down and to the right, and by how many
+// more neighbors a spot needs.
 const enough_moves: [[[Moves; 5]; 2]; 2] = {
   var moves = [[[Moves(0); 5]; 2]; 2]
   for downs in 0..2 {
     for rights in 0..2 {
       for short in 0..5 {
-        moves[downs][rights][short] = seed_only | moves_where(move => {
+        moves[downs][rights][short] = ~seed_only & moves_where(move => {
           (down, right) = (Int(move.promises_down), Int(move.promises_right))
           down <= downs and right <= rights and down + right >= short
         })

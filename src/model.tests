@@ -27,6 +27,19 @@ pub fn random_pond(mix: Mix, height: Size, width: Size, seed: Int) -> Pond {
   }
 }
 
+pub type Tenths = Int where 0 <= it <= 9
+
+// Turns about this much of the water into reeds, and then clears reeds until the pond can freeze.
+pub fn with_reeds(take pond: Pond, tenths: Tenths, seed: Int) -> Pond {
+  var rng = random.stream(seed, 2)
+  pond.reeds = Set.of(water(pond).filter(_ => rng.below(10) < tenths))
+  loop {
+    frozen = times(pond, plain_water(pond))
+    stuck = rng.choice(water(pond).filter(cell => not frozen.has(cell))) else return pond
+    pond.reeds.swap_remove(stuck)
+  }
+}
+
 pub fn threshold(pond: Pond, cell: Cell) -> Int {
   row = pond.rows.get(cell.row) else return 0
   row.get(cell.column) else 0
@@ -39,6 +52,10 @@ pub fn water(pond: Pond) -> List<Cell> {
   }
 
   cells.filter(cell => threshold(pond, cell) > 0)
+}
+
+pub fn plain_water(pond: Pond) -> List<Cell> {
+  water(pond).filter(cell => not pond.reeds.has(cell))
 }
 
 pub fn neighbors(cell: Cell) -> List<Cell> {
@@ -67,10 +84,10 @@ pub fn freezes_all(pond: Pond, seeds: [Cell]) -> Bool {
   times(pond, seeds).size == water(pond).size
 }
 
-// Returns about one water cell in `one_in`.
+// Returns about one cell of plain water in `one_in`.
 pub fn random_seeds(pond: Pond, one_in: Int, seed: Int) -> List<Cell> {
   var rng = random.stream(seed, 1)
-  water(pond).filter(_ => rng.below(one_in) == 0)
+  plain_water(pond).filter(_ => rng.below(one_in) == 0)
 }
 
 // Whether some `count` more cells out of `choices` freeze the pond. It tries every combination.
@@ -85,6 +102,6 @@ pub fn can_freeze(pond: Pond, seeds: [Cell], choices: [Cell], count: Int) -> Boo
 
 pub fn fewest_seeds(pond: Pond) -> Int {
   var count = 0
-  while not can_freeze(pond, [], water(pond), count) { count += 1 }
+  while not can_freeze(pond, [], plain_water(pond), count) { count += 1 }
   count
 }

@@ -37,8 +37,9 @@ pub fn Planter.new(basin: Basin) -> Planter {
     is_candidate: List.filled(basin.size() + 1, false),
   }
 
+  // Once all of the plain water is ice, so are the reeds.
   var water = Water.new(basin), seeds = List<Spot>()
-  for spot in Water.new(basin).spots() {
+  for spot in basin.plain_spots() {
     while water.has(spot) {
       // Putting debt first can mean trying the same wide flood for seed after seed, and never
       // taking it. The trial that freezes the most earns more allowance than all 64 of them cost.
@@ -138,7 +139,7 @@ fn Planter.plant_best(edit self, basin: Basin, edit water: Water, debt_weight: u
 }
 
 // Makes the candidates the spots of water that are the fewest steps from `center`, one for each
-// trial, with `center` first.
+// trial, with `center` first. Reeds are passed through, and then left out.
 fn Planter.gather(edit self, basin: Basin, water: Water, center: Spot) {
   @candidates.clear()
   @candidates.push(center)
@@ -156,5 +157,6 @@ fn Planter.gather(edit self, basin: Basin, water: Water, center: Spot) {
   }
 
   for spot in @candidates { @is_candidate[spot] = false }
+  @candidates.retain(spot => not basin.is_reed[spot])
   @candidates.truncate(lane_count)
 }

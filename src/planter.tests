@@ -1,5 +1,5 @@
 import ./basin
-import ./model { Mix, Side }
+import ./model { Mix, Side, Tenths }
 import ./pond { Pond }
 
 test "planting freezes every basin, with no seed twice" (
@@ -46,6 +46,16 @@ test "replanting keeps a solution, and never makes it larger" (mix: Mix, side: S
     expect planter.best.size <= first_size
     expect Water.after(basin, planter.best).is_gone()
       and Water.after(basin, planter.current).is_gone()
+  }
+}
+
+test "planting and replanting keep off reeds" (mix: Mix, side: Side, tenths: Tenths, seed: Int) {
+  pond = model.with_reeds(model.random_pond(mix, side, 8, seed), tenths, seed)
+  for basin in basin.split(pond).basins {
+    var planter = Planter.new(basin)
+    planter.improve(basin, 1, each(0, 5000))
+    expect Water.after(basin, planter.best).is_gone()
+    expect planter.best.all(spot => not basin.is_reed[spot])
   }
 }
 

@@ -8,8 +8,8 @@ pub const land: Threshold = 0
 // Rows and columns count from 0, at the top left.
 pub data Cell { row: Int, column: Int }
 
-// Rows can differ in length. Everything outside them is land.
-pub data Pond { rows: List<List<Threshold>> }
+// Rows can differ in length. Everything outside them is land. Reeds are water that takes no seed.
+pub data Pond { rows: List<List<Threshold>>, reeds: Set<Cell> = Set() }
 
 pub type DrawingError = unknown_symbol(Cell) | no_water
 
@@ -57,6 +57,8 @@ pub fn Pond.threshold(self, row: Int, column: Int) -> Threshold {
 }
 
 pub fn Pond.is_water(self, cell: Cell) -> Bool { @threshold(cell.row, cell.column) != land }
+
+pub fn Pond.is_reed(self, cell: Cell) -> Bool { not @reeds.is_empty() and @reeds.has(cell) }
 
 pub fn Pond.water_count(self) -> Int { @rows.sum(row => row.count(threshold => threshold != land)) }
 

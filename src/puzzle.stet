@@ -119,11 +119,12 @@ fn take_turns(basins: [Basin], edit attempts: [Attempt], work: Int) {
 }
 
 // Only the searches' floors are proved, so their seeds are played out again here. Each has to be a
-// different cell of water.
+// different cell of plain water.
 fn Puzzle.check(pond: Pond, seeds: [Cell], floor: Int) -> Puzzle? {
   proved require takes_at_least(pond, floor)
   claim if result is some(puzzle) { puzzle.pond == pond }
 
+  if seeds.any(seed => pond.is_reed(seed)) { return none }
   times = growth.grow(pond, seeds)
   if not times.covers(pond) or floor > seeds.size { return none }
   if times.tally(pond).seed_count != seeds.size { return none }

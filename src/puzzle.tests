@@ -1,7 +1,7 @@
 import ./basin
-import ./model { Mix, Side }
+import ./model { Mix, Side, Tenths }
 
-test "the check refuses seeds that leave water, repeat, lie on land or beat the floor" {
+test "the check refuses seeds that leave water, repeat, lie on land or reeds, or beat the floor" {
   pond = Pond.parse("..#\n..")
   (a1, b2, c1) =
     (Cell { row: 0, column: 0 }, Cell { row: 1, column: 1 }, Cell { row: 0, column: 2 })
@@ -10,6 +10,7 @@ test "the check refuses seeds that leave water, repeat, lie on land or beat the 
   expect Puzzle.check(pond, [a1], 1) is none
   expect Puzzle.check(pond, [a1, b2, b2], 1) is none
   expect Puzzle.check(pond, [a1, b2, c1], 1) is none
+  expect Puzzle.check(Pond { ..pond, reeds: Set.of([b2]) }, [a1, b2], 1) is none
 }
 
 test "a puzzle's solution freezes its pond" (mix: Mix, height: Side, width: Side, seed: Int) {
@@ -21,6 +22,18 @@ test "nothing beats the floor, however little work is done" (mix: Mix, seed: Int
   pond = model.random_pond(mix, 2, 5, seed)
   puzzle = set(pond, work)
   expect puzzle.floor <= model.fewest_seeds(pond) <= puzzle.par()
+}
+
+test "a solution keeps off the reeds, and nobody who does beats the floor" (
+  mix: Mix,
+  tenths: Tenths,
+  seed: Int,
+  work: u8,
+) {
+  pond = model.with_reeds(model.random_pond(mix, 2, 5, seed), tenths, seed)
+  puzzle = set(pond, work)
+  expect puzzle.floor <= model.fewest_seeds(pond) <= puzzle.par()
+  expect model.freezes_all(pond, puzzle.seeds) and not pond.reeds.has_any(Set.of(puzzle.seeds))
 }
 
 test "with enough work, a small pond's par is minimal, and the same each time" (

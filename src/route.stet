@@ -17,6 +17,7 @@ pub type Slot = u8 where it < slot_count
 pub data Stop {
   spot: Spot,
   need: Threshold,
+  is_reed: Bool,
   has_up: Bool,
   has_left: Bool,
   has_right: Bool,
@@ -107,6 +108,7 @@ pub fn Route.new(basin: Basin, heading: Heading) -> Route? {
     stops.push(Stop {
       spot,
       need: basin.needs[spot],
+      is_reed: basin.is_reed[spot],
       has_up,
       has_left: around[heading.left] != outside,
       has_right: around[heading.right] != outside,

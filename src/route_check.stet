@@ -39,6 +39,7 @@ pub spec fn fits(basin: Basin, heading: Heading, front: Front, stop: Stop) -> Bo
   queued = stop.passing + Int(stop.has_up)
   spot < outside
     and basin.needs.get(spot) == stop.need
+    and basin.is_reed.get(spot) == stop.is_reed
     and stop.has_up == (beside(basin, spot, heading.up) != outside)
     and stop.has_left == (beside(basin, spot, heading.left) != outside)
     and stop.has_right == (beside(basin, spot, heading.right) != outside)
@@ -90,6 +91,7 @@ inline fn check_stop(basin: Basin, heading: Heading, front: Front, stop: Stop) -
   is_down_slot_free =
     (front[stop.down_slot] == outside) | (stop.has_up & (stop.down_slot == stop.up_slot))
   (stop.need == basin.needs[stop.spot])
+    & (stop.is_reed == basin.is_reed[stop.spot])
     & (stop.has_up == (up != outside))
     & (stop.has_left == (left != outside))
     & (stop.has_right == (around[heading.right] != outside))

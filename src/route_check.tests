@@ -12,7 +12,7 @@ test "a route is refused if any part of a stop is wrong" (seed: Int, heading: He
   basin = basin.split(model.random_pond(:still, 4, 5, 0)).basins[0]
   var route = Route.new(basin, heading) else panic("the basin is narrow"), rng = random.new(seed)
   edit stop = route.stops[rng.below(route.stops.size)]
-  match each(0..9) {
+  match each(0..10) {
     0 => stop.spot += 1
     1 => stop.need += 1
     2 => stop.has_up = not stop.has_up
@@ -21,6 +21,7 @@ test "a route is refused if any part of a stop is wrong" (seed: Int, heading: He
     5 => stop.has_down = not stop.has_down
     6 => stop.up_slot += 1
     7 => stop.down_slot += 1
+    8 => stop.is_reed = true
     else => stop.passing += 1
   }
 

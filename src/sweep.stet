@@ -148,7 +148,7 @@ fn Sweep.try_placement(edit self, basin: Basin, work_limit: Int) -> Int {
     @has_given_up = true
   } else {
     water = Water.after(basin, seeds)
-    @learn(basin, pockets.shrink(basin, copy water, water.spots(), edit trials, work_limit))
+    @learn(basin, pockets.shrink(basin, water, basin.plain_spots(), edit trials, work_limit))
   }
 
   trials.work
@@ -176,7 +176,7 @@ fn Sweep.learn(edit self, basin: Basin, pocket: Water) {
       touched_at <= last and @frames[touched_at].pockets & bit == bit
     }
 
-    if pocket.has(stop.spot) {
+    if pocket.has(stop.spot) and not stop.is_reed {
       @frames[at].pockets |= bit
       last = at
     }

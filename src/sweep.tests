@@ -1,6 +1,6 @@
 import ./basin
 import ./exhaustive { Search }
-import ./model { Mix, Side }
+import ./model { Mix, Side, Tenths }
 import ./pond { Pond }
 import ./route { Heading }
 
@@ -20,6 +20,7 @@ fn seeds_by_sweeping(basin: Basin, heading: Heading, piece: Int = 50) -> Int {
 
   seeds = sweep.solution else []
   expect seeds.size == sweep.floor() and Water.after(basin, seeds).is_gone()
+  expect seeds.all(spot => not basin.is_reed[spot])
   seeds.size
 }
 
@@ -40,6 +41,19 @@ test "it agrees with the search for wide basins" (
     var search = Search.new(basin)
     search.advance(basin, no_limit, no_limit)
     expect seeds_by_sweeping(basin, heading) == search.floor
+  }
+}
+
+test "it agrees with that search among reeds" (
+  mix: Mix,
+  side: Side,
+  tenths: Tenths,
+  seed: Int,
+  heading: Heading,
+) {
+  pond = model.with_reeds(model.random_pond(mix, side, 4, seed), tenths, seed)
+  for basin in basin.split(pond).basins {
+    expect seeds_by_sweeping(basin, heading) == seeds_by_search(basin)
   }
 }
 
