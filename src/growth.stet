@@ -40,6 +40,11 @@ pub fn Times.covers(self, pond: Pond) -> Bool {
   true
 }
 
+// Returns the first water cell in reading order that has no time.
+pub fn Times.first_left(self, pond: Pond) -> Cell? {
+  pond.water().first_where(cell => @of(cell) is none)
+}
+
 // `left_count` is the number of water cells that never freeze.
 pub data Tally { seed_count: Int, left_count: Int, last_round: Size }
 

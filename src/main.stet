@@ -15,7 +15,8 @@ import ./report
 //
 // Draw a pond with a character for each cell: . is still water, which freezes beside 2 frozen
 // cells, ~ is a current, which needs 3, a digit from 1 to 4 needs that many, and # or a space is
-// land. A FILE of - is standard input.
+// land. Reeds freeze like any water, but take no seed: ! , = and $ are reeds that need 1, 2, 3
+// and 4. A FILE of - is standard input.
 type Command =
   // print each pond as a puzzle, with its par, a solution and a map of freezing times
   | set(files: Files, SetOptions)
@@ -46,13 +47,28 @@ type BadInput { message: Text }
 
 fn read_pond(file: cli.FileOrDash) -> Pond {
   drawing = io.reader_or_stdin(file.path()).read_all() catch e { fail BadInput { message: "{e}" } }
-  Pond.parse(drawing.utf8_lossy()) catch e { fail BadInput { message: "{file.text()}: {e}" } }
+  pond = Pond.parse(drawing.utf8_lossy()) catch e {
+    fail BadInput { message: "{file.text()}: {e}" }
+  }
+
+  if not pond.reeds.is_empty()
+      and growth.grow(pond, pond.plain_water()).first_left(pond) is some(cell) {
+    fail BadInput {
+      message: "{file.text()}: {cell.name()} never freezes, even with a seed on all of the plain water",
+    }
+  }
+
+  pond
 }
 
 fn read_seed(pond: Pond, name: Str) -> Cell {
   cell = Cell.from_name(name)
     else fail BadInput { message: "{name} isn't a cell's name, such as B3" }
   if not pond.is_water(cell) { fail BadInput { message: "{cell.name()} isn't water" } }
+  if pond.is_reed(cell) {
+    fail BadInput { message: "{cell.name()} is reeds, where no seed may go" }
+  }
+
   cell
 }
 

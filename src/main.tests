@@ -1,9 +1,15 @@
 // These tests run the real main on a simulated machine.
 import server/scenarios { CommandResult, run_command, start_command }
-import ./model { Mix, Side }
+import ./model { Mix, Side, Tenths }
 
 fn with_tool(scene: fn()) {
-  files = [("square", "...\n...\n...\n"), ("brook", "..~#\n.~..\n"), ("bad", "..\n.x\n")]
+  files = [
+    ("square", "...\n...\n...\n"),
+    ("brook", "..~#\n.~..\n"),
+    ("bad", "..\n.x\n"),
+    ("marsh.txt", "!~..\n,..,\n.$=,\n,...\n"),
+    ("stuck.txt", "..#\n.,,\n#,,\n"),
+  ]
   scenarios.run(main, autostart: false, files: files.map(x => (x.0, x.1.bytes)), scene)
 }
 
@@ -100,7 +106,7 @@ test "bad input is refused, with the reason" with scenarios {
   with_tool(() => {
     expect run_command("play x") == refusal("\"x\": no such file or folder")
     expect run_command("play bad")
-      == refusal("bad: line 2, column 2: expected . ~ # 1 2 3 4 or a space")
+      == refusal("bad: line 2, column 2: expected . ~ # 1 2 3 4 or a space, or ! , = $ for reeds")
     expect run_command("play -", input: "##") == refusal("-: the drawing has no water")
     expect run_command("play -", input: [255]).exit_code == 2
     expect run_command("play brook 1A") == refusal("1A isn't a cell's name, such as B3")
@@ -109,6 +115,48 @@ test "bad input is refused, with the reason" with scenarios {
     expect run_command("set square x") == refusal("\"x\": no such file or folder")
     expect run_command("set").exit_code == 2
     expect run_command("thaw").exit_code == 2
+  })
+}
+
+test "set shows the reeds, and keeps its solution off them" with scenarios {
+  expected = """
+    marsh.txt: par 5 (minimal)
+        A B C D
+      1 ! ~ . .
+      2 , . . ,
+      3 . $ = ,
+      4 , . . .
+
+    Solution: B1 D1 A3 B4 D4
+    Freezing times for 5 seeds (*):
+        A B C D
+      1 1 * 1 *
+      2 2 3 4 5
+      3 * 8 7 6
+      4 1 * 1 *
+
+    The whole pond is frozen after 8 rounds.
+
+    """
+  with_tool(() => {
+    expect run_command("set marsh.txt") == CommandResult { stdout: expected }
+  })
+}
+
+test "play shows reeds by their pocket's letter, or else by their own symbol" with scenarios {
+  with_tool(() => {
+    expect run_command("play - A1", input: ".,.!").stdout.contains("  1 . a a !\n")
+  })
+}
+
+test "a seed on reeds is refused, and so is a pond that can't freeze" with scenarios {
+  stuck = refusal("stuck.txt: C2 never freezes, even with a seed on all of the plain water")
+  with_tool(() => {
+    expect run_command("play marsh.txt B1 d2") == refusal("D2 is reeds, where no seed may go")
+    expect run_command("set marsh.txt stuck.txt") == stuck
+    expect run_command("play stuck.txt A1") == stuck
+    expect run_command("set -", input: "#!")
+      == refusal("-: B1 never freezes, even with a seed on all of the plain water")
   })
 }
 
@@ -121,7 +169,17 @@ test "a reader that goes away ends the tool with 141" with scenarios {
 }
 
 fn drawing_of(pond: Pond) -> Text {
-  pond.rows.map(row => row.map(need => if need == 0 { "#" } else { "{need}" }).join("")).join("\n")
+  var drawing = ""
+  for row, needs in pond.rows {
+    for column, need in needs {
+      symbols = if pond.reeds.has(Cell { row, column }) { "#!,=$" } else { "#1234" }
+      drawing.push(symbols[need])
+    }
+
+    drawing.push('\n')
+  }
+
+  drawing
 }
 
 // Reads the grid that's printed below the first line that starts with `heading`.
@@ -159,15 +217,17 @@ test "a printed solution has par seeds, and its map is the model's" (
   mix: Mix,
   height: Side,
   width: Side,
+  tenths: Tenths,
   seed: Int,
 ) with scenarios {
-  pond = model.random_pond(mix, height, width + 3, seed)
+  pond = model.with_reeds(model.random_pond(mix, height, width + 3, seed), tenths, seed)
   if model.water(pond).is_empty() { return }
   with_tool(() => {
     output = run_command("set - --effort 0", input: drawing_of(pond)).stdout
     names = output.lines().filter_map(line => line.strip_prefix("Solution: "))[0]
     seeds = names.words().map(name => Cell.from_name(name) else panic("a seed has a name"))
     expect output.starts_with("Pond: par {seeds.size} (") and model.freezes_all(pond, seeds)
+    expect seeds.all(cell => not pond.reeds.has(cell))
     expect_true_map(output, pond, seeds)
   })
 }
@@ -176,9 +236,10 @@ test "play marks as many pockets as it counts, and each resists freezing" (
   mix: Mix,
   height: Side,
   width: Side,
+  tenths: Tenths,
   seed: Int,
 ) with scenarios {
-  pond = model.random_pond(mix, height, width, seed)
+  pond = model.with_reeds(model.random_pond(mix, height, width, seed), tenths, seed)
   (water, seeds) = (model.water(pond), model.random_seeds(pond, 3, seed))
   if water.is_empty() { return }
   with_tool(() => {

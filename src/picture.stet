@@ -10,9 +10,9 @@ pub type Label =
   | number(Size)
   | letters(Size)  // A column's name, in lower case.
 
-pub spec fn text_of(label: Label, threshold: Threshold) -> [u8] {
+pub spec fn text_of(label: Label, threshold: Threshold, is_reed: Bool) -> [u8] {
   match if threshold == land { Label.own_symbol } else { label } {
-    :own_symbol => ["#1.~4"[threshold]]
+    :own_symbol => [if is_reed { "#!,=$"[threshold] } else { "#1.~4"[threshold] }]
     :mark(character) => [character]
     :number(number) => signed_decimal(number)
     :letters(number) => letters(number, 'a')
@@ -21,10 +21,10 @@ pub spec fn text_of(label: Label, threshold: Threshold) -> [u8] {
 
 // Returns what's shown in each cell, laid out like the pond's rows.
 pub spec fn texts_of(pond: Pond, label: fn(Cell) -> Label) -> [[[u8]]] {
-  range_list(0, pond.rows.size).map(
-    row => range_list(0, pond.rows[row].size)
-      .map(column => text_of(label(Cell { row, column }), pond.rows[row][column]))
-  )
+  range_list(0, pond.rows.size).map(row => range_list(0, pond.rows[row].size).map(column => {
+    cell = Cell { row, column }
+    text_of(label(cell), pond.rows[row][column], pond.reeds.has(cell))
+  }))
 }
 
 // Whether this is a grid of these texts, in columns that are wide enough to keep them apart.
@@ -120,7 +120,7 @@ pub fn draw(pond: Pond, label: fn(Cell) -> Label) -> Text {
       spec before = out
       end += step
       shown = if threshold == land { Label.own_symbol } else { label(Cell { row, column }) }
-      write_label(edit out, end, shown, threshold)
+      write_label(edit out, end, shown, threshold, pond.is_reed(Cell { row, column }))
       proof {
         texts = texts_of(pond, label)
         field_is_added(
@@ -172,7 +172,8 @@ fn widest(pond: Pond, label: fn(Cell) -> Label, column_count: Size) -> Size {
 
   prove every row in 0..pond.rows.size {
     every column in 0..pond.rows[row].size {
-      text_of(label(Cell { row, column }), pond.rows[row][column]).size <= width
+      cell = Cell { row, column }
+      text_of(label(cell), pond.rows[row][column], pond.reeds.has(cell)).size <= width
     }
   } by {
     label_fits(label(Cell { row, column }), pond.rows[row][column], most_number, most_letters)
@@ -184,13 +185,19 @@ fn widest(pond: Pond, label: fn(Cell) -> Label, column_count: Size) -> Size {
 fn digit_count(number: Size) -> Size { "{number}".size }
 
 // Writes a label just before `end`.
-inline fn write_label(edit out: [u8], end: Size, label: Label, threshold: Threshold) {
+inline fn write_label(
+  edit out: [u8],
+  end: Size,
+  label: Label,
+  threshold: Threshold,
+  is_reed: Bool,
+) {
   claim if threshold != land or label is :own_symbol {
-    is_put(old out, out, end, text_of(label, threshold))
+    is_put(old out, out, end, text_of(label, threshold, is_reed))
   }
 
   match label {
-    :own_symbol => out[end - 1] = symbol_of(threshold)
+    :own_symbol => out[end - 1] = symbol_of(threshold, is_reed)
     :mark(character) => out[end - 1] = character
     :number(number) => write_number(edit out, end, number)
     :letters(number) => write_letters(edit out, end, number, 'a')

@@ -3,6 +3,7 @@ import ./model { Mix, Side }
 
 test "a pond is drawn with its symbols" {
   expect draw(Pond.parse(" .3\n14"), _ => :own_symbol) == "    A B C\n  1 # . ~\n  2 1 4\n"
+  expect draw(Pond.parse("!,=$"), _ => :own_symbol) == "    A B C D\n  1 ! , = $\n"
 }
 
 test "every column is as wide as the widest label" {
@@ -27,7 +28,9 @@ fn plain_draw(pond: Pond, label: fn(Cell) -> Text?) -> Text {
     for column, threshold in thresholds {
       cell = Cell { row, column }
       text = if pond.is_water(cell) { label(cell) } else { none }
-      out.add(" {(text else "{Char(symbol_of(threshold))}").pad_start(width)}")
+      out.add(
+        " {(text else "{Char(symbol_of(threshold, pond.reeds.has(cell)))}").pad_start(width)}"
+      )
     }
   }
 

@@ -13,41 +13,45 @@ pub data Pond { rows: List<List<Threshold>>, reeds: Set<Cell> = Set() }
 
 pub type DrawingError = unknown_symbol(Cell) | no_water
 
+const symbols = ". ~ # 1 2 3 4 or a space, or ! , = $ for reeds"
+
 DrawingError is Shown {
   fn text(self) -> Text {
     match self {
-      :unknown_symbol(cell) =>
-        "line {cell.row + 1}, column {cell.column + 1}: expected . ~ # 1 2 3 4 or a space"
+      :unknown_symbol(cell) => "line {cell.row + 1}, column {cell.column + 1}: expected {symbols}"
       :no_water => "the drawing has no water"
     }
   }
 }
 
 table threshold_of(symbol: u8) -> Threshold? {
-  '#' or ' ' => land
-  '1'        => 1
-  '.' or '2' => 2
-  '~' or '3' => 3
-  '4'        => 4
-  else       => none
+  '#' or ' '        => land
+  '1' or '!'        => 1
+  '.' or '2' or ',' => 2
+  '~' or '3' or '=' => 3
+  '4' or '$'        => 4
+  else              => none
 }
 
-pub fn symbol_of(threshold: Threshold) -> u8 { "#1.~4"[threshold] }
+pub fn symbol_of(threshold: Threshold, is_reed: Bool) -> u8 {
+  if is_reed { "#!,=$"[threshold] } else { "#1.~4"[threshold] }
+}
 
 // Reads a drawing that has a character for each cell.
 pub fn Pond.parse(drawing: Str) -> Pond {
-  var rows = List<List<Threshold>>()
+  var rows = List<List<Threshold>>(), reeds = Set<Cell>()
   for row, line in drawing.trim_prefix("\u{feff}").trim_end().lines() {
     var thresholds = List.filled(line.size, land)
     for column, symbol in line.bytes {
       thresholds[column] =
         threshold_of(symbol) else fail DrawingError.unknown_symbol(Cell { row, column })
+      if symbol is '!' | ',' | '=' | '$' { reeds.add(Cell { row, column }) }
     }
 
     rows.push(thresholds)
   }
 
-  pond = Pond { rows }
+  pond = Pond { rows, reeds }
   if pond.water_count() == 0 { fail DrawingError.no_water }
   pond
 }
@@ -80,6 +84,9 @@ pub fn Pond.water(self) -> List<Cell> {
 
   cells
 }
+
+// Returns the cells that can take a seed, in reading order.
+pub fn Pond.plain_water(self) -> List<Cell> { @water().filter(cell => not @is_reed(cell)) }
 
 // Returns the cells above, to the left, to the right and below, whether or not they're water.
 pub fn Cell.neighbors(self) -> [Cell; 4] {

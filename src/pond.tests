@@ -2,6 +2,13 @@ test "each symbol has its threshold" {
   expect Pond.parse(".~# 1234\n").rows == [[2, 3, 0, 0, 1, 2, 3, 4]]
 }
 
+test "reeds have thresholds too" {
+  pond = Pond.parse(".!,\n=$1")
+  expect pond.rows == [[2, 1, 2], [3, 4, 1]]
+  expect pond.reeds.map(cell => cell.name()) == ["B1", "C1", "A2", "B2"]
+  expect pond.plain_water().map(cell => cell.name()) == ["A1", "C2"]
+}
+
 test "whatever isn't drawn is land" {
   pond = Pond.parse("\u{feff}..\r\n\r\n ~\r\n\r\n")
   expect pond.rows == [[2, 2], [], [0, 3]]
@@ -17,8 +24,9 @@ test "a bad drawing is refused" {
   expect Pond.parse(each("", "\n", "## #")) fails :no_water
 }
 
-test "a printed threshold reads back" (threshold: Threshold) {
-  expect Pond.parse(".{Char(symbol_of(threshold))}").rows == [[2, threshold]]
+test "a printed threshold reads back" (threshold: Threshold, is_reed: Bool) {
+  pond = Pond.parse(".{Char(symbol_of(threshold, is_reed))}")
+  expect pond.rows == [[2, threshold]] and pond.reeds.size == Int(is_reed and threshold != land)
 }
 
 test "columns are named as in a spreadsheet" {

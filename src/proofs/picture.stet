@@ -50,8 +50,10 @@ proof fn letters_grow(small: Int, first: u8, large: Int) {
 
 proof fn label_fits(label: Label, threshold: Threshold, most_number: Size, most_letters: Size) {
   require threshold == land or is_at_most(label, most_number, most_letters)
-  claim text_of(label, threshold).size
-    <= max(signed_decimal(most_number).size, letters(most_letters, 'A').size)
+  claim every is_reed: Bool {
+    text_of(label, threshold, is_reed).size
+      <= max(signed_decimal(most_number).size, letters(most_letters, 'A').size)
+  }
 
   if threshold != land and label is :number(number) { digits_grow(number, most_number) }
 }
