@@ -21,14 +21,15 @@ pub type Basin {
 
 pub data Parts { forced_seeds: List<Cell>, basins: List<Basin>, spot_count: Int }
 
-pub fn split(pond: Pond) -> Parts {
+// The cells of `planted` are forced seeds too.
+pub fn split(pond: Pond, planted: Set<Cell> = Set()) -> Parts {
   whole = Basin.of_all_water(pond)
   outside = Spot(whole.size())
   var water = Water.new(whole), forced_seeds = List<Cell>()
   for spot, [up, left, right, down] in whole.neighbors {
     beside =
       Int(up != outside) + Int(left != outside) + Int(right != outside) + Int(down != outside)
-    if beside < whole.needs[spot] {
+    if beside < whole.needs[spot] or (not planted.is_empty() and planted.has(whole.cells[spot])) {
       forced_seeds.push(whole.cells[spot])
       water.seed(whole, Spot(spot))
     }

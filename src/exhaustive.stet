@@ -61,7 +61,7 @@ pub fn Search.new(basin: Basin) -> Search {
   Search { trials: Trials.new(basin), demands: Demands.new(basin), rng: random.new(2) }
 }
 
-fn Search.work(self) -> Int { @trials.work + @demands.work + @level_work }
+pub fn Search.work(self) -> Int { @trials.work + @demands.work + @level_work }
 
 // Searches until it has done this much more work, found a solution, or raised the floor to `goal`.
 // One step in a large basin can overrun the work, and then the excess is taken from later calls.

@@ -97,6 +97,12 @@ pub fn grow(pond: Pond, seeds: [Cell]) -> Times {
   times
 }
 
+// Returns the first cell in reading order that no seeds off the reeds can freeze.
+pub fn first_stuck(pond: Pond) -> Cell? {
+  if pond.reeds.is_empty() { return none }
+  grow(pond, pond.plain_water()).first_left(pond)
+}
+
 // Whatever a map shows as ice, the map with more seeds does too, and no later.
 pub proof fn a_seed_never_hurts(pond: Pond, seeds: [Cell], more: [Cell], cell: Cell) {
   require every seed in seeds { more.has(seed) }

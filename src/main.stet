@@ -51,8 +51,7 @@ fn read_pond(file: cli.FileOrDash) -> Pond {
     fail BadInput { message: "{file.text()}: {e}" }
   }
 
-  if not pond.reeds.is_empty()
-      and growth.grow(pond, pond.plain_water()).first_left(pond) is some(cell) {
+  if growth.first_stuck(pond) is some(cell) {
     fail BadInput {
       message: "{file.text()}: {cell.name()} never freezes, even with a seed on all of the plain water",
     }

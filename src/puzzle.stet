@@ -18,6 +18,9 @@ const longest_head_start = 400_000
 // The sweeps of one pond hold about this many bytes at most. Other basins do without.
 const sweep_room = 16 << 20
 
+// Taking a pond apart and playing it out are about this much work for each cell that's drawn.
+const work_per_cell = 12
+
 const first_turn = 10_000
 const longest_turn = 2_000_000
 
@@ -27,6 +30,8 @@ pub type Puzzle {
   pub readonly times: Times,
   // Every set with fewer seeds than this has been ruled out.
   pub readonly floor: Int,
+  // The work that it took to set.
+  pub readonly work: Int,
 }
   // The map is the one that these seeds make.
   claim every round: Size {
@@ -58,9 +63,34 @@ pub fn Puzzle.is_minimal(self) -> Bool {
 pub fn set(pond: Pond, work: Int) -> Puzzle uses nothing {
   claim result.pond == pond
 
-  parts = split_check.split(pond)
+  bounds = search(pond, Set(), none, work)
+  Puzzle.check(pond, bounds) else panic("the search's answer is wrong")
+}
+
+pub type Finding = found(List<Cell>) | ruled_out | out_of_work
+
+// Looks for a solution that has the planted seeds, and at most `most` in all. Unlike `set`, it's
+// made to be called many times, so all that it does is taken from the work that's left.
+pub fn find(pond: Pond, planted: [Cell], most: Int, edit work_left: Int) -> Finding uses nothing {
+  if work_left <= 0 { return :out_of_work }
+  work_left -= work_per_cell * (pond.rows.size + pond.rows.sum(row => row.size))
+  if growth.first_stuck(pond) is not none { return :ruled_out }
+  bounds = search(pond, Set.of(planted), most, max(work_left, 0))
+  work_left -= bounds.work
+  if bounds.floor > most { return :ruled_out }
+  if bounds.seeds.size > most { return :out_of_work }
+  if play_out(pond, bounds.seeds) is none { panic("the search's answer is wrong") }
+  :found(bounds.seeds)
+}
+
+// The best seeds that a search found, in reading order, its floor and the work that it did.
+data Bounds { seeds: List<Cell>, floor: Int, work: Int = 0 }
+
+// If there's a `most`, the search stops once it knows whether that many seeds are enough.
+fn search(pond: Pond, planted: Set<Cell>, most: Int?, work: Int) -> Bounds {
+  parts = split_check.split(pond, planted)
   var seeds = copy parts.forced_seeds, attempts = List<Attempt>(), room = sweep_room
-  var floor = parts.forced_seeds.size
+  var floor = parts.forced_seeds.size, work_done = 0
   for at, basin in parts.basins {
     invariant floor + fewest_in(parts.basins, attempts)
       <= parts.forced_seeds.size + parts.basins[..at].sum(done => fewest_seeds(done))
@@ -69,7 +99,9 @@ pub fn set(pond: Pond, work: Int) -> Puzzle uses nothing {
     var sweeps = Sweeps.new(basin, share, room)
     if edit sweeps is some(started) {
       alone = min(head_start * started.floor().pow(2), longest_head_start)
-      started.advance(basin, Int.max_value(), min(share, alone))
+      goal = if most is some(count) { count + 1 - floor } else { Int.max_value() }
+      started.advance(basin, goal, min(share, alone))
+      work_done += started.work()
       if started.solution() is some(solution) {
         for spot in solution { seeds.push(basin.cells[spot]) }
         floor += started.floor()
@@ -82,7 +114,8 @@ pub fn set(pond: Pond, work: Int) -> Puzzle uses nothing {
     attempts.push(Attempt.new(basin, at, sweeps))
   }
 
-  take_turns(parts.basins, edit attempts, work)
+  work_done += attempts.sum(attempt => attempt.planter.work() + attempt.search.work())
+  work_done += take_turns(parts.basins, edit attempts, work, most.map(count => count - floor))
   for at, attempt in attempts {
     invariant floor + fewest_in(parts.basins, attempts[at..])
       <= parts.forced_seeds.size + parts.basins.sum(each => fewest_seeds(each))
@@ -93,10 +126,16 @@ pub fn set(pond: Pond, work: Int) -> Puzzle uses nothing {
 
   width = pond.width()
   seeds.sort_by_int(cell => cell.row * width + cell.column)
-  Puzzle.check(pond, seeds, floor) else panic("the search's answer is wrong")
+  Bounds { seeds, floor, work: work_done }
 }
 
-fn take_turns(basins: [Basin], edit attempts: [Attempt], work: Int) {
+// Returns the work that was given out.
+fn take_turns(
+  basins: [Basin],
+  edit attempts: [Attempt],
+  work: Int,
+  most: Int? = none,
+) -> ignorable Int {
   proved require every attempt in attempts { attempt.is_sound_in(basins) }
   claim every attempt in attempts { attempt.is_sound_in(basins) }
   claim fewest_in(basins, attempts) == fewest_in(basins, old attempts)
@@ -104,7 +143,7 @@ fn take_turns(basins: [Basin], edit attempts: [Attempt], work: Int) {
   var work_left = work, turn = first_turn
   while work_left > 0 {
     open_size = attempts.sum(attempt => attempt.open_size())
-    if open_size == 0 { break }
+    if open_size == 0 or (most is some(count) and is_decided(attempts, count)) { break }
 
     // The basins that are still open share each turn by their sizes. The turns grow, so an easy
     // pond is done in the first few.
@@ -116,19 +155,32 @@ fn take_turns(basins: [Basin], edit attempts: [Attempt], work: Int) {
     work_left -= work_per_spot * open_size
     turn = min(2 * turn, longest_turn)
   }
+
+  work - work_left
+}
+
+// Whether it's known if this many seeds are enough for all of these basins.
+fn is_decided(attempts: [Attempt], count: Int) -> Bool {
+  attempts.sum(attempt => attempt.floor()) > count
+    or attempts.sum(attempt => attempt.best().size) <= count
+}
+
+fn Puzzle.check(pond: Pond, bounds: Bounds) -> Puzzle? {
+  proved require takes_at_least(pond, bounds.floor)
+  claim if result is some(puzzle) { puzzle.pond == pond }
+
+  if bounds.floor > bounds.seeds.size { return none }
+  times = try play_out(pond, bounds.seeds)
+  Puzzle { pond, seeds: bounds.seeds, times, floor: bounds.floor, work: bounds.work }
 }
 
 // Only the searches' floors are proved, so their seeds are played out again here. Each has to be a
 // different cell of plain water.
-fn Puzzle.check(pond: Pond, seeds: [Cell], floor: Int) -> Puzzle? {
-  proved require takes_at_least(pond, floor)
-  claim if result is some(puzzle) { puzzle.pond == pond }
-
+fn play_out(pond: Pond, seeds: [Cell]) -> Times? {
   if seeds.any(seed => pond.is_reed(seed)) { return none }
   times = growth.grow(pond, seeds)
-  if not times.covers(pond) or floor > seeds.size { return none }
-  if times.tally(pond).seed_count != seeds.size { return none }
-  Puzzle { pond, seeds, times, floor }
+  if not times.covers(pond) or times.tally(pond).seed_count != seeds.size { return none }
+  times
 }
 
 // The planter closes in on a basin's par from above, and the search and any sweeps from below.

@@ -5,12 +5,13 @@ test "the check refuses seeds that leave water, repeat, lie on land or reeds, or
   pond = Pond.parse("..#\n..")
   (a1, b2, c1) =
     (Cell { row: 0, column: 0 }, Cell { row: 1, column: 1 }, Cell { row: 0, column: 2 })
-  expect Puzzle.check(pond, [a1, b2], 1) is not none
-  expect Puzzle.check(pond, [a1, b2], 3) is none
-  expect Puzzle.check(pond, [a1], 1) is none
-  expect Puzzle.check(pond, [a1, b2, b2], 1) is none
-  expect Puzzle.check(pond, [a1, b2, c1], 1) is none
-  expect Puzzle.check(Pond { ..pond, reeds: Set.of([b2]) }, [a1, b2], 1) is none
+  expect Puzzle.check(pond, Bounds { seeds: [a1, b2], floor: 1 }) is not none
+  expect Puzzle.check(pond, Bounds { seeds: [a1, b2], floor: 3 }) is none
+  expect Puzzle.check(pond, Bounds { seeds: [a1], floor: 1 }) is none
+  expect Puzzle.check(pond, Bounds { seeds: [a1, b2, b2], floor: 1 }) is none
+  expect Puzzle.check(pond, Bounds { seeds: [a1, b2, c1], floor: 1 }) is none
+  expect Puzzle.check(Pond { ..pond, reeds: Set.of([b2]) }, Bounds { seeds: [a1, b2], floor: 1 })
+    is none
 }
 
 test "a puzzle's solution freezes its pond" (mix: Mix, height: Side, width: Side, seed: Int) {
@@ -43,6 +44,30 @@ test "with enough work, a small pond's par is minimal, and the same each time" (
   pond = model.random_pond(mix, 5, 5, seed)
   puzzle = set(pond, 1 << 40)
   expect puzzle.is_minimal() and set(pond, 1 << 40).seeds == puzzle.seeds
+}
+
+test "a solution with the planted seeds is found just when there's a small enough one" (
+  mix: Mix,
+  tenths: Tenths,
+  seed: Int,
+) {
+  pond = model.with_reeds(model.random_pond(mix, 2, 5, seed), tenths, seed)
+  planted = model.random_seeds(pond, 4, seed)
+  others = model.plain_water(pond).filter(cell => not planted.has(cell))
+  var more = 0, work_left = 1 << 40
+  while not model.can_freeze(pond, planted, others, more) { more += 1 }
+  most = planted.size + more
+  expect find(pond, planted, most - 1, edit work_left) is :ruled_out
+  expect find(pond, planted, most, edit work_left) is :found(seeds)
+    and seeds.size == most
+    and planted.all(cell => seeds.has(cell))
+    and model.freezes_all(pond, seeds)
+}
+
+test "a pond that can't freeze is ruled out, but nothing is without work" {
+  var work_left = 1
+  expect find(Pond.parse(".,"), [], 2, edit work_left) is :ruled_out
+  expect find(Pond.parse(".,"), [], 2, edit work_left) is :out_of_work
 }
 
 type BasinCount = Int where 1 <= it <= 40

@@ -7,13 +7,13 @@ import ./game { is_frozen, is_ice, takes_at_least, threshold_at }
 import ./plans { beside, fewest_seeds, is_linked, is_plan }
 import ./pond { Cell, Pond, land }
 
-// Splits a pond for the searches.
-pub fn split(pond: Pond) -> Parts {
+// Splits a pond for the searches, which will only look for solutions that have the planted seeds.
+pub fn split(pond: Pond, planted: Set<Cell> = Set()) -> Parts {
   // This holds because the parts are checked.
   claim are_fair(pond, result)
 
-  parts = basin.split(pond)
-  if not is_fair(pond, parts) { panic("the pond was split wrongly") }
+  parts = basin.split(pond, planted)
+  if not is_fair(pond, parts, planted) { panic("the pond was split wrongly") }
   parts
 }
 
@@ -25,10 +25,13 @@ pub spec fn are_fair(pond: Pond, parts: Parts) -> Bool {
     )
 }
 
-fn is_fair(pond: Pond, parts: Parts) -> Bool {
+fn is_fair(pond: Pond, parts: Parts, planted: Set<Cell> = Set()) -> Bool {
   claim if result { are_fair(pond, parts) }
 
-  if not parts.forced_seeds.all(cell => check_forced(pond, cell)) { return false }
+  if not parts.forced_seeds.all(cell => check_forced(pond, cell) or planted.has(cell)) {
+    return false
+  }
+
   if not parts.basins.all(basin => check_links(basin) and check_needs(pond, basin)) { return false }
   if not check_distinct(pond, parts.forced_seeds + parts.basins.flat_map(basin => basin.cells)) {
     return false

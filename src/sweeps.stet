@@ -18,6 +18,7 @@ pub type Sweeps {
   second_route: Route?,
   // About the most bytes that the sweeps will hold.
   pub readonly room: Int,
+  setup_work: Int,
   work_done: Int = 0,
 }
 
@@ -38,9 +39,17 @@ pub fn Sweeps.new(basin: Basin, work: Int, room: Int) -> Sweeps? {
     fits
   })
 
+  setup_work = routes.sum(route => route.breadth / breadth_per_work)
   second_route = if routes.size == 2 { routes.pop() } else { none }
-  Sweeps { running: [Sweep.new(basin, try routes.pop())], second_route, room: room_taken }
+  Sweeps {
+    running: [Sweep.new(basin, try routes.pop())],
+    second_route,
+    room: room_taken,
+    setup_work,
+  }
 }
+
+pub fn Sweeps.work(self) -> Int { @setup_work + @work_done }
 
 // No solution has fewer seeds than this.
 pub fn Sweeps.floor(self) -> Int {
