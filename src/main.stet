@@ -10,6 +10,7 @@ import ./hints
 import ./pond { Cell, Pond }
 import ./puzzle
 import ./report
+import ./uniqueness { Verdict }
 
 // Sets puzzles about freezing a pond with the fewest seeds.
 //
@@ -22,25 +23,39 @@ type Command =
   | set(files: Files, SetOptions)
   // show what seeds such as A1 C3 freeze, and the pockets that they miss
   | play(file: cli.FileOrDash, seeds: List<Text>)
+  // say whether each pond has only one solution at par, and show two if it has more
+  | check(files: Files, SearchOptions)
 
 type Files = List<cli.FileOrDash> where it.size > 0
 
 // The limit only keeps the work within an Int.
 type Effort = Int where 0 <= it <= 1_000_000_000
 
+const default_effort = 30
 const work_per_effort = 4_000_000
+
+// The exit code when a search ends without its answer.
+const out_of_effort: u8 = 4
 
 // Small ponds are set on all cores, in batches of about this many cells. A large one is set alone,
 // so that memory is only needed for one at a time.
 const batch_cells = 1 << 14
 
 data SetOptions {
-  effort: Effort = 30,  // how long to search each pond, in about tenths of a second
-  no_solution: Bool,    // leave out the solution and its map
+  effort: Effort = default_effort,  // how long to search each pond, in about tenths of a second
+  no_solution: Bool,                // leave out the solution and its map
+}
+
+data SearchOptions {
+  effort: Effort = default_effort,  // how long to search each pond, in about tenths of a second
 }
 
 Command is cli.Cli
 SetOptions is cli.Cli
+SearchOptions is cli.Cli
+
+// What's printed about one of several ponds.
+type Page { text: Text, exit_code: u8 = 0 }
 
 // A drawing or a seed that can't be used, with the message for the user.
 type BadInput { message: Text }
@@ -71,22 +86,25 @@ fn read_seed(pond: Pond, name: Str) -> Cell {
   cell
 }
 
-fn set(files: [cli.FileOrDash], options: SetOptions) -> u8 {
+// Solves each pond and prints its page, with a blank line between. Returns each one's exit code.
+fn print_pages(files: [cli.FileOrDash], page_of: pure fn(Str, Pond) -> Page) -> Set<u8> {
   // A mistake in the last drawing is reported before any time is spent on the first.
   ponds = files.map(file => read_pond(file))
   titles = files.map(file => title_of(file))
-  var first: Size = 0
+  var first: Size = 0, exit_codes = Set<u8>()
   while first < ponds.size {
     pages = parallel.filled_by(batch_size(ponds[first..]), offset => {
       at = first + offset
-      page(titles[at], ponds[at], options, is_first: at == 0)
+      page_of(titles[at], ponds[at])
     })
 
-    io.write_stdout(pages.join(""))
+    if first > 0 { io.write_stdout("\n") }
+    io.write_stdout(pages.map(page => page.text[..]).join("\n"))
+    for page in pages { exit_codes.add(page.exit_code) }
     first += pages.size
   }
 
-  0
+  exit_codes
 }
 
 fn title_of(file: cli.FileOrDash) -> Text {
@@ -104,12 +122,30 @@ fn batch_size(ponds: [Pond]) -> Size {
   ponds.size
 }
 
-fn page(title: Str, pond: Pond, options: SetOptions, is_first: Bool) -> Text {
-  puzzle = puzzle.set(pond, options.effort * work_per_effort)
-  var text = if is_first { "" } else { "\n" }
-  text.add(report.challenge(title, puzzle))
-  if not options.no_solution { text.add("\n{report.solution(puzzle)}\n") }
-  text
+fn set(files: [cli.FileOrDash], options: SetOptions) -> u8 {
+  _ = print_pages(files, (title, pond) => {
+    puzzle = puzzle.set(pond, options.effort * work_per_effort)
+    var text = report.challenge(title, puzzle)
+    if not options.no_solution { text.add("\n{report.solution(puzzle)}\n") }
+    Page { text }
+  })
+
+  0
+}
+
+fn check(files: [cli.FileOrDash], options: SearchOptions) -> u8 {
+  exit_codes = print_pages(files, (title, pond) => {
+    verdict = uniqueness.check(pond, options.effort * work_per_effort)
+    Page { text: report.check(title, verdict), exit_code: exit_code_of(verdict) }
+  })
+
+  if exit_codes.has(1) { 1 } else if exit_codes.has(out_of_effort) { out_of_effort } else { 0 }
+}
+
+table exit_code_of(verdict: Verdict) -> u8 {
+  :one(_)        => 0
+  :several(_, _) => 1
+  :not_settled   => out_of_effort
 }
 
 fn play(file: cli.FileOrDash, names: [Text]) -> u8 {
@@ -126,6 +162,7 @@ fn run(command: Command) -> u8 {
   match command {
     :set(files, options) => set(files, options)
     :play(file, seeds) => play(file, seeds)
+    :check(files, options) => check(files, options)
   }
 }
 

@@ -8,6 +8,7 @@ fn with_tool(scene: fn()) {
     ("brook", "..~#\n.~..\n"),
     ("bad", "..\n.x\n"),
     ("marsh.txt", "!~..\n,..,\n.$=,\n,...\n"),
+    ("ford.txt", ".,...\n,~,~,\n.....\n"),
     ("stuck.txt", "..#\n.,,\n#,,\n"),
   ]
   scenarios.run(main, autostart: false, files: files.map(x => (x.0, x.1.bytes)), scene)
@@ -155,8 +156,36 @@ test "a seed on reeds is refused, and so is a pond that can't freeze" with scena
     expect run_command("play marsh.txt B1 d2") == refusal("D2 is reeds, where no seed may go")
     expect run_command("set marsh.txt stuck.txt") == stuck
     expect run_command("play stuck.txt A1") == stuck
+    expect run_command("check marsh.txt stuck.txt") == stuck
     expect run_command("set -", input: "#!")
       == refusal("-: B1 never freezes, even with a seed on all of the plain water")
+  })
+}
+
+test "check prints the only solution, or two of several" with scenarios {
+  one = "marsh.txt: par 5, one solution\nSolution: B1 D1 A3 B4 D4\n"
+  several = """
+    ford.txt: par 4, more than one solution
+    Solution: A1 B2 D2 E3
+    Solution: E1 B2 D2 A3
+
+    """
+  with_tool(() => {
+    expect run_command("check marsh.txt") == CommandResult { stdout: one }
+    expect run_command("check marsh.txt ford.txt")
+      == CommandResult { exit_code: 1, stdout: "{one}\n{several}" }
+  })
+}
+
+test "check exits with 4 if a pond isn't settled, unless another has several solutions"
+    with scenarios {
+  set_time_limit(120s)
+  wide = "{"..~..~.".repeat(6)}\n".repeat(40)
+  with_tool(() => {
+    expect run_command("check - --effort 0", input: wide)
+      == CommandResult { exit_code: 4, stdout: "Pond: not settled\n" }
+    expect run_command("check marsh.txt - --effort 1", input: wide).exit_code == 4
+    expect run_command("check - ford.txt marsh.txt --effort 1", input: wide).exit_code == 1
   })
 }
 

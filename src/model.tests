@@ -100,6 +100,22 @@ pub fn can_freeze(pond: Pond, seeds: [Cell], choices: [Cell], count: Int) -> Boo
   false
 }
 
+// Returns every solution with just this many seeds. They're sorted by their seeds, in reading
+// order.
+pub fn solutions(pond: Pond, count: Int) -> List<List<Cell>> {
+  subsets(plain_water(pond), count).filter(seeds => freezes_all(pond, seeds))
+}
+
+fn subsets(cells: [Cell], count: Int) -> List<List<Cell>> {
+  if count == 0 { return [[]] }
+  var found = List<List<Cell>>()
+  for at, cell in cells {
+    for rest in subsets(cells[at + 1..], count - 1) { found.push([cell] + rest) }
+  }
+
+  found
+}
+
 pub fn fewest_seeds(pond: Pond) -> Int {
   var count = 0
   while not can_freeze(pond, [], plain_water(pond), count) { count += 1 }

@@ -64,6 +64,12 @@ pub fn Pond.is_water(self, cell: Cell) -> Bool { @threshold(cell.row, cell.colum
 
 pub fn Pond.is_reed(self, cell: Cell) -> Bool { not @reeds.is_empty() and @reeds.has(cell) }
 
+pub fn Pond.with_reed(self, cell: Cell) -> Pond {
+  var pond = copy self
+  pond.reeds.add(cell)
+  pond
+}
+
 pub fn Pond.water_count(self) -> Int { @rows.sum(row => row.count(threshold => threshold != land)) }
 
 pub fn Pond.width(self) -> Size {

@@ -4,6 +4,7 @@ import ./growth { Tally, Times }
 import ./picture { Label, is_grid }
 import ./pond { Cell, Pond, land }
 import ./puzzle { Puzzle }
+import ./uniqueness { Verdict }
 
 // The part that a player may see.
 pub fn challenge(title: Str, puzzle: Puzzle) -> Text {
@@ -24,14 +25,28 @@ fn standing(puzzle: Puzzle) -> Text {
 pub fn solution(puzzle: Puzzle) -> Text {
   claim result.ends_with(play(puzzle.pond, puzzle.times))
 
+  "{solution_line(puzzle.seeds)}{play(puzzle.pond, puzzle.times)}"
+}
+
+fn solution_line(seeds: [Cell]) -> Text {
   var text = "Solution:"
-  for cell in puzzle.seeds {
+  for cell in seeds {
     text.push(' ')
     cell.add_name(edit text)
   }
 
-  text.add("\n{play(puzzle.pond, puzzle.times)}")
-  text
+  text + "\n"
+}
+
+pub fn check(title: Str, verdict: Verdict) -> Text {
+  match verdict {
+    :one(seeds) => "{title}: par {seeds.size}, one solution\n{solution_line(seeds)}"
+    :several(first, second) => {
+      lines = solution_line(first) + solution_line(second)
+      "{title}: par {first.size}, more than one solution\n{lines}"
+    }
+    :not_settled => "{title}: not settled\n"
+  }
 }
 
 pub fn play(pond: Pond, times: Times) -> Text {

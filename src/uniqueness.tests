@@ -1,0 +1,36 @@
+import ./model { Mix, Tenths }
+
+const no_limit = 1 << 40
+
+// Whether the verdict is what trying every set shows.
+fn is_true(verdict: Verdict, pond: Pond) -> Bool {
+  all = model.solutions(pond, model.fewest_seeds(pond))
+  match verdict {
+    :one(seeds) => all == [seeds]
+    :several(first, second) => all.find(first) is some(a) and all.find(second) is some(b) and a < b
+    :not_settled => false
+  }
+}
+
+test "the verdict is that of trying every set" (mix: Mix, tenths: Tenths, seed: Int) {
+  pond = model.with_reeds(model.random_pond(mix, 3, 3, seed), tenths, seed)
+  expect is_true(check(pond, no_limit), pond)
+}
+
+test "a verdict is true however soon the work runs out" (
+  mix: Mix,
+  tenths: Tenths,
+  seed: Int,
+  work: u16,
+) {
+  pond = model.with_reeds(model.random_pond(mix, 2, 5, seed), tenths, seed)
+  verdict = check(pond, work / 8)
+  expect verdict is :not_settled or is_true(verdict, pond)
+}
+
+test "a second solution needn't be one move from the first" {
+  ring = Pond.parse("...\n.#.\n...")
+  expect check(ring, no_limit) is :several(first, second)
+    and first.map(cell => cell.name()) == ["A1", "C1", "A3", "C3"]
+    and second.map(cell => cell.name()) == ["B1", "A2", "C2", "B3"]
+}
