@@ -121,3 +121,14 @@ pub fn fewest_seeds(pond: Pond) -> Int {
   while not can_freeze(pond, [], plain_water(pond), count) { count += 1 }
   count
 }
+
+// Tries to drop each of a solution's seeds in turn.
+pub fn without_spare_seeds(pond: Pond, solution: [Cell]) -> List<Cell> {
+  var kept = copy solution
+  for seed in solution {
+    others = kept.filter(cell => cell != seed)
+    if freezes_all(pond, others) { kept = others }
+  }
+
+  kept
+}
