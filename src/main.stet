@@ -5,8 +5,10 @@ import io
 import parallel
 import printf
 import system
+import ./clues
 import ./growth
 import ./hints
+import ./needed
 import ./pond { Cell, Pond }
 import ./puzzle
 import ./report
@@ -25,6 +27,8 @@ type Command =
   | play(file: cli.FileOrDash, seeds: List<Text>)
   // say whether each pond has only one solution at par, and show two if it has more
   | check(files: Files, SearchOptions)
+  // print the drawing with reeds added, so that these seeds or set's are its only solution at par
+  | clue(file: cli.FileOrDash, seeds: List<Text>, SearchOptions)
 
 type Files = List<cli.FileOrDash> where it.size > 0
 
@@ -158,11 +162,44 @@ fn play(file: cli.FileOrDash, names: [Text]) -> u8 {
   1
 }
 
+fn clue(file: cli.FileOrDash, names: [Text], options: SearchOptions) -> u8 {
+  pond = read_pond(file)
+  work = options.effort * work_per_effort
+  seeds = if names.is_empty() {
+    needed.seeds(pond, puzzle.set(pond, work).seeds)
+  } else {
+    read_solution(pond, names)
+  }
+
+  clued = clues.add(pond, seeds, work)
+    else return io.report(out_of_effort, "pond: the effort ran out before there was a drawing")
+  io.write_stdout(clued.pond.drawing())
+  if clued.is_finished { return 0 }
+  io.report(out_of_effort, "pond: the effort ran out, so some of the reeds may be spare")
+}
+
+// Reads seeds that freeze the pond and are all needed, and returns them in reading order.
+fn read_solution(pond: Pond, names: [Text]) -> List<Cell> {
+  named = Set.of(names.map(name => read_seed(pond, name)))
+  seeds = named.keys().sorted_by(cell => (cell.row, cell.column))
+  if growth.grow(pond, seeds).first_left(pond) is some(cell) {
+    fail BadInput { message: "the seeds leave water, starting at {cell.name()}" }
+  }
+
+  kept = Set.of(needed.seeds(pond, seeds))
+  if seeds.first_where(cell => not kept.has(cell)) is some(cell) {
+    fail BadInput { message: "{cell.name()} isn't needed, since the other seeds freeze the pond" }
+  }
+
+  seeds
+}
+
 fn run(command: Command) -> u8 {
   match command {
     :set(files, options) => set(files, options)
     :play(file, seeds) => play(file, seeds)
     :check(files, options) => check(files, options)
+    :clue(file, seeds, options) => clue(file, seeds, options)
   }
 }
 

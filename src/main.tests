@@ -8,6 +8,7 @@ fn with_tool(scene: fn()) {
     ("brook", "..~#\n.~..\n"),
     ("bad", "..\n.x\n"),
     ("marsh.txt", "!~..\n,..,\n.$=,\n,...\n"),
+    ("cove.txt", ".~..\n~,..\n....\n"),
     ("ford.txt", ".,...\n,~,~,\n.....\n"),
     ("stuck.txt", "..#\n.,,\n#,,\n"),
   ]
@@ -156,6 +157,7 @@ test "a seed on reeds is refused, and so is a pond that can't freeze" with scena
     expect run_command("play marsh.txt B1 d2") == refusal("D2 is reeds, where no seed may go")
     expect run_command("set marsh.txt stuck.txt") == stuck
     expect run_command("play stuck.txt A1") == stuck
+    expect run_command("clue stuck.txt") == stuck
     expect run_command("check marsh.txt stuck.txt") == stuck
     expect run_command("set -", input: "#!")
       == refusal("-: B1 never freezes, even with a seed on all of the plain water")
@@ -186,6 +188,51 @@ test "check exits with 4 if a pond isn't settled, unless another has several sol
       == CommandResult { exit_code: 4, stdout: "Pond: not settled\n" }
     expect run_command("check marsh.txt - --effort 1", input: wide).exit_code == 4
     expect run_command("check - ford.txt marsh.txt --effort 1", input: wide).exit_code == 1
+  })
+}
+
+test "clue adds reeds until the seeds are the only solution" with scenarios {
+  with_tool(() => {
+    expect run_command("clue cove.txt a3 B1 A2 D2 B1")
+      == CommandResult { stdout: ".~.,\n~,..\n.,,,\n" }
+    expect run_command("clue - C1 D2 B3 C3", input: "1...\n.,~.\n.~..\n")
+      == CommandResult { stdout: "!,..\n,,=.\n.~.,\n" }
+    expect run_command("clue -", input: " ,,2\n#..,\n3.=.\n")
+      == CommandResult { stdout: "#,,.\n#..,\n~.=.\n" }
+  })
+}
+
+test "with no seeds, clue keeps the solution that set prints" with scenarios {
+  with_tool(() => {
+    name = each("square", "brook", "ford.txt")
+    solution = run_command("set {name}").stdout.lines().first_where(line => line.starts_with("Sol"))
+    checked = run_command("check -", input: run_command("clue {name}").stdout)
+    expect checked.exit_code == 0 and checked.stdout.lines()[1] == solution
+  })
+}
+
+test "clue refuses seeds that leave water, lie on reeds or aren't needed" with scenarios {
+  with_tool(() => {
+    expect run_command("clue square A1 B2") == refusal("the seeds leave water, starting at C1")
+    expect run_command("clue cove.txt A1 B2") == refusal("B2 is reeds, where no seed may go")
+    expect run_command("clue cove.txt C3 D2 A3 B1 A2 --effort {each(0, 30)}")
+      == refusal("A3 isn't needed, since the other seeds freeze the pond")
+  })
+}
+
+test "clue says when its effort runs out, and prints a drawing if it has one" with scenarios {
+  set_time_limit(120s)
+  wide = "{"..~..~.".repeat(3)}\n".repeat(20)
+  with_tool(() => {
+    expect run_command("clue square --effort 0") == CommandResult {
+      exit_code: 4,
+      stderr: "pond: the effort ran out before there was a drawing\n",
+    }
+
+    clued = run_command("clue - --effort 1", input: wide)
+    expect clued.exit_code == 4
+    expect clued.stderr == "pond: the effort ran out, so some of the reeds may be spare\n"
+    expect clued.stdout.contains(",") and clued.stdout.replace(",", ".").replace("=", "~") == wide
   })
 }
 

@@ -5,15 +5,15 @@ import ./water { Water }
 
 // Goes through a solution's seeds in reading order, and drops each one that the pond still freezes
 // without. Returns the rest. So the first that's dropped is the first that isn't needed.
-pub fn seeds(pond: Pond, solution: Set<Cell>) -> Set<Cell> {
-  parts = basin.split(pond)
+pub fn seeds(pond: Pond, solution: [Cell]) -> List<Cell> {
+  (parts, seeded) = (basin.split(pond), Set.of(solution))
   var kept = Set.of(parts.forced_seeds)
   for basin in parts.basins {
-    spots = basin.plain_spots().filter(spot => solution.has(basin.cells[spot]))
+    spots = basin.plain_spots().filter(spot => seeded.has(basin.cells[spot]))
     for spot in keep(basin, Water.new(basin), spots) { kept.add(basin.cells[spot]) }
   }
 
-  kept
+  solution.filter(cell => kept.has(cell))
 }
 
 // Does that for seeds that freeze this water. Taking them by halves saves growing all of the others

@@ -12,5 +12,5 @@ test "the needed seeds are those that are left after trying to drop each in turn
   some_seeds = model.random_seeds(pond, 2, seed)
   frozen = model.times(pond, some_seeds)
   solution = model.plain_water(pond).filter(cell => some_seeds.has(cell) or not frozen.has(cell))
-  expect seeds(pond, Set.of(solution)) == Set.of(model.without_spare_seeds(pond, solution))
+  expect seeds(pond, solution) == model.without_spare_seeds(pond, solution)
 }

@@ -56,6 +56,20 @@ pub fn Pond.parse(drawing: Str) -> Pond {
   pond
 }
 
+// Returns a drawing that reads back as this pond.
+pub fn Pond.drawing(self) -> Text {
+  var text = ""
+  for row, thresholds in @rows {
+    for column, threshold in thresholds {
+      text.push(symbol_of(threshold, @is_reed(Cell { row, column })))
+    }
+
+    text.push('\n')
+  }
+
+  text
+}
+
 pub fn Pond.threshold(self, row: Int, column: Int) -> Threshold {
   if 0 <= row < @rows.size and 0 <= column < @rows[row].size { @rows[row][column] } else { land }
 }
@@ -67,6 +81,12 @@ pub fn Pond.is_reed(self, cell: Cell) -> Bool { not @reeds.is_empty() and @reeds
 pub fn Pond.with_reed(self, cell: Cell) -> Pond {
   var pond = copy self
   pond.reeds.add(cell)
+  pond
+}
+
+pub fn Pond.without_reed(self, cell: Cell) -> Pond {
+  var pond = copy self
+  pond.reeds.swap_remove(cell)
   pond
 }
 

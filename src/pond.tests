@@ -29,6 +29,12 @@ test "a printed threshold reads back" (threshold: Threshold, is_reed: Bool) {
   expect pond.rows == [[2, threshold]] and pond.reeds.size == Int(is_reed and threshold != land)
 }
 
+test "a pond's drawing keeps each cell where it was" {
+  pond = Pond.parse("\u{feff}\r\n 23 \r\n\r\n14!,=$\n#\n \n")
+  expect pond.drawing() == "\n#.~#\n\n14!,=$\n#\n"
+  expect Pond.parse(pond.drawing()) == pond
+}
+
 test "columns are named as in a spreadsheet" {
   expect [0, 25, 26, 51, 701, 702].map(column_name) == ["A", "Z", "AA", "AZ", "ZZ", "AAA"]
 }
