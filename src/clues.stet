@@ -3,6 +3,8 @@
 // It starts with reeds on all of the other water, and tries to clear each in turn. Any solution
 // that this would let in has a seed on that cell, so one search tells. Clearing others never shuts
 // that solution out again, so a reed that has to stay is never spare.
+import ./basin
+import ./pieces { Piece }
 import ./pond { Cell, Pond }
 import ./puzzle
 import ./uniqueness
@@ -13,24 +15,48 @@ pub data Clued { pond: Pond, is_finished: Bool }
 // The seeds have to freeze the pond, and each has to be needed. Returns none if the work ran out
 // before any drawing was known to have no other solution.
 pub fn add(pond: Pond, seeds: [Cell], work: Int) -> Clued? uses nothing {
-  seeded = Set.of(seeds)
-  added = pond.plain_water().filter(cell => not seeded.has(cell))
-  var clued = copy pond, work_left = work
-  clued.reeds.extend(added)
-  match uniqueness.find_another(clued, seeds, edit work_left) {
-    :ruled_out => {}
-    :found(_) => panic("a seed isn't needed")
-    :out_of_work => return none
+  (parts, solution) = (basin.split(pond), Set.of(seeds))
+  var work_left = work, settled = List<Piece>()
+  for basin in parts.basins {
+    settled.push(try fill(Piece.of(basin, solution), edit work_left))
   }
 
-  for cell in added {
-    cleared = clued.without_reed(cell)
-    match puzzle.find(cleared, [cell], seeds.size, edit work_left) {
-      :ruled_out => clued = cleared
+  var clued = copy pond, is_finished = true
+  for edit piece in settled {
+    added = piece.pond.reeds.keys().filter(cell => not pond.is_reed(piece.outer(cell)))
+    is_finished = is_finished and clear(edit piece, added, edit work_left)
+    clued.reeds.extend(piece.pond.reeds.map(cell => piece.outer(cell)))
+  }
+
+  if puzzle.play_out(clued, seeds) is none
+      or not pieces.add_up(clued, seeds, parts.forced_seeds, settled) {
+    panic("the reeds are wrong")
+  }
+
+  Clued { pond: clued, is_finished }
+}
+
+// Puts reeds on all of the water but the seeds. Returns none if the work runs out.
+fn fill(take piece: Piece, edit work_left: Int) -> Piece? {
+  seeds = Set.of(piece.seeds)
+  piece.pond.reeds.extend(piece.pond.water().filter(cell => not seeds.has(cell)))
+  match uniqueness.find_another(piece.pond, piece.seeds, edit work_left) {
+    :ruled_out => piece
+    :found(_) => panic("a seed isn't needed")
+    :out_of_work => none
+  }
+}
+
+// Clears each of these reeds that lets in no other solution. Returns false if the work runs out.
+fn clear(edit piece: Piece, reeds: [Cell], edit work_left: Int) -> Bool {
+  for cell in reeds {
+    cleared = piece.pond.without_reed(cell)
+    match puzzle.find(cleared, [cell], piece.seeds.size, edit work_left) {
+      :ruled_out => piece.pond = cleared
       :found(_) => {}
-      :out_of_work => return Clued { pond: clued, is_finished: false }
+      :out_of_work => return false
     }
   }
 
-  Clued { pond: clued, is_finished: true }
+  true
 }

@@ -43,3 +43,11 @@ test "a drawing has only that solution however soon the work runs out" (
   seeds = random_solution(pond, seed)
   if add(pond, seeds, work / 4) is some(clued) { expect_true(clued, pond, seeds) }
 }
+
+test "each of many pools takes only its own work" {
+  pond = Pond.parse("{"..#".repeat(30)}\n{"..#".repeat(30)}\n\n".repeat(30))
+  seeds = pond.water().filter(cell => cell.row % 3 == cell.column % 3)
+  expect add(pond, seeds, 10_000_000) is some(clued)
+    and clued.is_finished
+    and clued.pond.reeds.size == 900
+}

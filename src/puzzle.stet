@@ -18,8 +18,8 @@ const longest_head_start = 400_000
 // The sweeps of one pond hold about this many bytes at most. Other basins do without.
 const sweep_room = 16 << 20
 
-// Taking a pond apart and playing it out are about this much work for each cell that's drawn.
-const work_per_cell = 12
+// Taking a pond apart and playing it out are about this much work for each cell of water.
+const work_per_cell = 8
 
 const first_turn = 10_000
 const longest_turn = 2_000_000
@@ -73,7 +73,7 @@ pub type Finding = found(List<Cell>) | ruled_out | out_of_work
 // made to be called many times, so all that it does is taken from the work that's left.
 pub fn find(pond: Pond, planted: [Cell], most: Int, edit work_left: Int) -> Finding uses nothing {
   if work_left <= 0 { return :out_of_work }
-  work_left -= work_per_cell * (pond.rows.size + pond.rows.sum(row => row.size))
+  work_left -= work_per_cell * pond.water_count() + pond.rows.sum(row => row.size)
   if growth.first_stuck(pond) is not none { return :ruled_out }
   bounds = search(pond, Set.of(planted), most, max(work_left, 0))
   work_left -= bounds.work
@@ -176,7 +176,7 @@ fn Puzzle.check(pond: Pond, bounds: Bounds) -> Puzzle? {
 
 // Only the searches' floors are proved, so their seeds are played out again here. Each has to be a
 // different cell of plain water.
-fn play_out(pond: Pond, seeds: [Cell]) -> Times? {
+pub fn play_out(pond: Pond, seeds: [Cell]) -> Times? {
   if seeds.any(seed => pond.is_reed(seed)) { return none }
   times = growth.grow(pond, seeds)
   if not times.covers(pond) or times.tally(pond).seed_count != seeds.size { return none }

@@ -41,7 +41,7 @@ fn is_fair(pond: Pond, parts: Parts, planted: Set<Cell> = Set()) -> Bool {
   true
 }
 
-fn check_forced(pond: Pond, cell: Cell) -> Bool {
+pub fn check_forced(pond: Pond, cell: Cell) -> Bool {
   claim if result { is_forced(pond, cell) }
 
   cell.neighbors().count(other => pond.is_water(other)) < pond.threshold(cell.row, cell.column)
@@ -92,7 +92,7 @@ inline fn unlinked_water(pond: Pond, basin: Basin, link: Size, row: Int, column:
   Int(not is_linked_to and pond.threshold(row, column) != land)
 }
 
-fn check_distinct(pond: Pond, cells: [Cell]) -> Bool {
+pub fn check_distinct(pond: Pond, cells: [Cell]) -> Bool {
   claim if result { cells.all_distinct(cell => cell) }
 
   var unclaimed = copy pond

@@ -2,6 +2,8 @@
 //
 // Any other that's no larger has to leave out one of its seeds. So for each seed, the searches are
 // asked for a solution that has all of the seeds before it, on a pond where it's reeds.
+import ./basin
+import ./pieces { Piece }
 import ./pond { Cell, Pond }
 import ./puzzle { Finding }
 
@@ -15,13 +17,30 @@ pub type Verdict =
 pub fn check(pond: Pond, work: Int) -> Verdict uses nothing {
   best = puzzle.set(pond, work)
   if not best.is_minimal() { return :not_settled }
-  var work_left = work - best.work
-  match find_another(pond, best.seeds, edit work_left) {
-    :ruled_out => :one(best.seeds)
-    :found(other) if comes_before(other, best.seeds) => :several(other, best.seeds)
-    :found(other) => :several(best.seeds, other)
-    :out_of_work => :not_settled
+  (parts, solution) = (basin.split(pond), Set.of(best.seeds))
+  var work_left = work - best.work, settled = List<Piece>()
+  for basin in parts.basins {
+    piece = Piece.of(basin, solution)
+    match find_another(piece.pond, piece.seeds, edit work_left) {
+      :ruled_out => settled.push(piece)
+      :found(others) => return both(pond, best.seeds, piece.replant(best.seeds, others))
+      :out_of_work => return :not_settled
+    }
   }
+
+  if not pieces.add_up(pond, best.seeds, parts.forced_seeds, settled) {
+    panic("the pond was cut up wrongly")
+  }
+
+  :one(best.seeds)
+}
+
+fn both(pond: Pond, seeds: [Cell], others: [Cell]) -> Verdict {
+  if puzzle.play_out(pond, others) is none or others.size != seeds.size or others == seeds {
+    panic("the second solution is wrong")
+  }
+
+  if comes_before(seeds, others) { :several(seeds, others) } else { :several(others, seeds) }
 }
 
 fn comes_before(seeds: [Cell], others: [Cell]) -> Bool {

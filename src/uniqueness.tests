@@ -34,3 +34,11 @@ test "a second solution needn't be one move from the first" {
     and first.map(cell => cell.name()) == ["A1", "C1", "A3", "C3"]
     and second.map(cell => cell.name()) == ["B1", "A2", "C2", "B3"]
 }
+
+test "each of many pools takes only its own work, and any one can have a second solution" {
+  pools = "{".,#".repeat(30)}\n{"..#".repeat(30)}\n\n".repeat(30)
+  expect check(Pond.parse(pools), 10_000_000) is :one(seeds) and seeds.size == 1800
+  expect check(Pond.parse("{pools}..\n.."), 10_000_000) is :several(first, second)
+    and first[..1800] == second[..1800]
+    and second[1800..].map(cell => cell.name()) == ["B91", "A92"]
+}
