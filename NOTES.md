@@ -29,6 +29,6 @@
 - A puzzle may have other solutions with the same par. `set` prints one, and `check` at most two.
 - `check` has one effort for each pond, which it spends first on the par and then on looking for a second solution.
 - `play` and `clue` take seeds in either case, count a repeated one once, and refuse one that's on reeds or isn't on water.
-- `clue` refuses seeds that leave water, and then seeds that aren't all needed, at any effort. From `set`'s solution, it drops those that aren't needed in reading order.
+- `clue` refuses seeds that leave water, and then seeds that aren't all needed, at any effort. From `set`'s solution, it drops those that aren't needed in reading order, which counts toward the effort for the reeds.
 - `clue` keeps short rows and blank lines as they are, so that every cell keeps its name. Its reeds needn't be the fewest possible.
 - `play` looks for small pockets for a second or two. In a very large pond, it then marks the rest of the water as large ones, so its "at least" is true but low.

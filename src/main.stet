@@ -164,18 +164,22 @@ fn play(file: cli.FileOrDash, names: [Text]) -> u8 {
 
 fn clue(file: cli.FileOrDash, names: [Text], options: SearchOptions) -> u8 {
   pond = read_pond(file)
-  work = options.effort * work_per_effort
+  var work_left = options.effort * work_per_effort
   seeds = if names.is_empty() {
-    needed.seeds(pond, puzzle.set(pond, work).seeds)
+    best = puzzle.set(pond, work_left)
+    needed.seeds(pond, best.seeds, edit work_left) else return report_no_drawing()
   } else {
     read_solution(pond, names)
   }
 
-  clued = clues.add(pond, seeds, work)
-    else return io.report(out_of_effort, "pond: the effort ran out before there was a drawing")
+  clued = clues.add(pond, seeds, work_left) else return report_no_drawing()
   io.write_stdout(clued.pond.drawing())
   if clued.is_finished { return 0 }
   io.report(out_of_effort, "pond: the effort ran out, so some of the reeds may be spare")
+}
+
+fn report_no_drawing() -> u8 {
+  io.report(out_of_effort, "pond: the effort ran out before there was a drawing")
 }
 
 // Reads seeds that freeze the pond and are all needed, and returns them in reading order.
@@ -186,7 +190,9 @@ fn read_solution(pond: Pond, names: [Text]) -> List<Cell> {
     fail BadInput { message: "the seeds leave water, starting at {cell.name()}" }
   }
 
-  kept = Set.of(needed.seeds(pond, seeds))
+  // What's refused doesn't depend on the effort.
+  var no_limit = Int.max_value()
+  kept = Set.of(needed.seeds(pond, seeds, edit no_limit) else panic("there's no limit"))
   if seeds.first_where(cell => not kept.has(cell)) is some(cell) {
     fail BadInput { message: "{cell.name()} isn't needed, since the other seeds freeze the pond" }
   }

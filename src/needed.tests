@@ -12,5 +12,13 @@ test "the needed seeds are those that are left after trying to drop each in turn
   some_seeds = model.random_seeds(pond, 2, seed)
   frozen = model.times(pond, some_seeds)
   solution = model.plain_water(pond).filter(cell => some_seeds.has(cell) or not frozen.has(cell))
-  expect seeds(pond, solution) == model.without_spare_seeds(pond, solution)
+  var work_left = 1 << 40
+  expect seeds(pond, solution, edit work_left) == model.without_spare_seeds(pond, solution)
+}
+
+test "it stops soon after the work runs out" {
+  pond = model.random_pond(:still, 30, 30, 0)
+  var work_left = 100
+  expect seeds(pond, pond.water().filter(cell => cell.row == cell.column), edit work_left) is none
+  expect -900 <= work_left <= 0
 }
