@@ -145,6 +145,11 @@ pub fn Basin.size(self) -> Size { @cells.size }
 
 // Returns the spots that can take a seed, in reading order.
 pub fn Basin.plain_spots(self) -> List<Spot> {
+  claim result.all_distinct(spot => spot) and every spot in result { spot < @is_reed.size }
+  claim every spot in 0..@is_reed.size {
+    @is_reed[spot] or any each in result { each == spot }
+  }
+
   var spots = List<Spot>()
   spots.reserve(@size())
   for spot, is_reed in @is_reed {

@@ -10,8 +10,8 @@ part proofs/exhaustive
 
 import random
 import ./basin { Basin, Spot }
-import ./demands { Demands, has_any, is_touched, lets_rival }
-import ./plans { fewest_seeds, is_linked }
+import ./demands { Demands, has_any, has_spot, is_touched, lets_rival }
+import ./plans { fewest_seeds, is_solvable }
 import ./pockets
 import ./trials { Trials }
 import ./water { Water }
@@ -55,9 +55,9 @@ pub spec fn Search.is_sound(self, basin: Basin) -> Bool {
 }
 
 pub fn Search.new(basin: Basin) -> Search {
-  claim if is_linked(basin) { result.is_sound(basin) }
+  claim if is_solvable(basin) { result.is_sound(basin) }
 
-  proof if is_linked(basin) { water.every_basin_takes_a_seed(basin) }
+  proof if is_solvable(basin) { water.every_basin_takes_a_seed(basin) }
   Search { trials: Trials.new(basin), demands: Demands.new(basin), rng: random.new(2) }
 }
 
@@ -116,7 +116,7 @@ fn Search.back_up(edit self, basin: Basin, count: Int) {
     @levels[@seeds.size].allowed.retain(spot => failed.water.has(spot))
     proof retreat_keeps_rival(basin, @floor, before.levels, @levels[@seeds.size])
   } else if failed.allowed == basin.plain_spots() {
-    proof all_spots_let_rival(basin, failed)
+    proof plain_spots_let_rival(basin, failed)
     @floor = count
   } else {
     // The spots were only ruled out for this size, so the count says nothing about larger ones.

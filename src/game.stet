@@ -34,13 +34,37 @@ pub spec fn is_frozen(pond: Pond, seeds: [Cell], round: Int) -> Bool {
   }
 }
 
-// No seeds that are fewer than `count` ever freeze the whole pond.
+// Whether these seeds keep off the reeds, and have frozen the whole pond by this round.
+pub spec fn is_solution(pond: Pond, seeds: [Cell], round: Int) -> Bool {
+  is_frozen(pond, seeds, round) and every seed in seeds { not pond.reeds.has(seed) }
+}
+
+pub spec fn can_freeze(pond: Pond) -> Bool {
+  any seeds: List<Cell> {
+    any round: Size { is_solution(pond, seeds, round) }
+  }
+}
+
+// No solution has fewer seeds than `count`.
 pub spec fn takes_at_least(pond: Pond, count: Int) -> Bool {
   every seeds: List<Cell> {
     every round: Size {
-      if is_frozen(pond, seeds, round) { seeds.size >= count }
+      if is_solution(pond, seeds, round) { seeds.size >= count }
     }
   }
+}
+
+// The same, for just the solutions that have all of the planted seeds.
+pub spec fn takes_at_least_with(pond: Pond, planted: [Cell], count: Int) -> Bool {
+  every seeds: List<Cell> {
+    every round: Size {
+      if is_solution(pond, seeds, round) and has_all(seeds, planted) { seeds.size >= count }
+    }
+  }
+}
+
+pub spec fn has_all(seeds: [Cell], some_cells: [Cell]) -> Bool {
+  every cell in some_cells { seeds.has(cell) }
 }
 
 // Adding seeds never leaves less ice, in any round.
@@ -52,7 +76,10 @@ pub proof fn more_seeds_keep_ice(
   row: Int,
   column: Int,
 ) {
-  require every seed in seeds { more.has(seed) }
+  require every seed in seeds {
+    more.has(seed) or threshold_at(pond, seed.row, seed.column) == 0
+  }
+
   claim if is_ice(pond, seeds, round, row, column) { is_ice(pond, more, round, row, column) }
   decreases max(round, 0)
 

@@ -2,7 +2,7 @@
 // here.
 part proofs/growth
 
-import ./game { is_among, is_ice, threshold_at }
+import ./game { can_freeze, is_among, is_frozen, is_ice, is_solution, threshold_at }
 import ./pond { Cell, Pond, land }
 
 // The round in which each cell froze, laid out like the pond's rows. It's none for land, and for
@@ -42,6 +42,16 @@ pub fn Times.covers(self, pond: Pond) -> Bool {
 
 // Returns the first water cell in reading order that has no time.
 pub fn Times.first_left(self, pond: Pond) -> Cell? {
+  claim if result is some(cell) {
+    pond.is_water(cell) and @time_at(cell.row, cell.column) is none
+  }
+
+  claim if result is none {
+    every cell: Cell {
+      if pond.is_water(cell) { @time_at(cell.row, cell.column) is not none }
+    }
+  }
+
   pond.water().first_where(cell => @of(cell) is none)
 }
 
@@ -99,8 +109,64 @@ pub fn grow(pond: Pond, seeds: [Cell]) -> Times {
 
 // Returns the first cell in reading order that no seeds off the reeds can freeze.
 pub fn first_stuck(pond: Pond) -> Cell? {
+  claim if result is none { pond.reeds.is_empty() or can_freeze(pond) }
+  claim if result is some(cell) {
+    pond.is_water(cell) and every seeds: List<Cell> {
+      every round: Size {
+        if every seed in seeds { not pond.reeds.has(seed) } {
+          not is_ice(pond, seeds, round, cell.row, cell.column)
+        }
+      }
+    }
+  }
+
   if pond.reeds.is_empty() { return none }
-  grow(pond, pond.plain_water()).first_left(pond)
+  plain = pond.plain_water()
+  times = grow(pond, plain)
+  stuck = times.first_left(pond)
+  proof if stuck is some(cell) {
+    prove every seeds: List<Cell> {
+      every round: Size {
+        if every seed in seeds { not pond.reeds.has(seed) } {
+          not is_ice(pond, seeds, round, cell.row, cell.column)
+        }
+      }
+    } by {
+      game.more_seeds_keep_ice(pond, seeds, plain, round, cell.row, cell.column)
+      prove not times.shows_ice(round, cell.row, cell.column)
+    }
+  } else {
+    full_map_is_frozen(times, pond, plain)
+    prove is_solution(pond, plain, forever)
+  }
+
+  stuck
+}
+
+// No time on a map is later than this.
+pub const forever: Size = Size.largest()
+
+// If the map of some seeds has a time for all of the water, they freeze the pond.
+pub proof fn full_map_is_frozen(times: Times, pond: Pond, seeds: [Cell]) {
+  require every cell: Cell {
+    times.shows_ice(forever, cell.row, cell.column)
+      == is_ice(pond, seeds, forever, cell.row, cell.column)
+  }
+
+  require every cell: Cell {
+    if threshold_at(pond, cell.row, cell.column) != 0 {
+      times.time_at(cell.row, cell.column) is not none
+    }
+  }
+
+  claim is_frozen(pond, seeds, forever)
+
+  prove every row in 0..pond.rows.size {
+    every column in 0..pond.rows[row].size {
+      cell = Cell { row, column }
+      pond.rows[row][column] == 0 or is_ice(pond, seeds, forever, cell.row, cell.column)
+    }
+  }
 }
 
 // Whatever a map shows as ice, the map with more seeds does too, and no later.

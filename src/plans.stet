@@ -12,6 +12,7 @@ pub spec fn is_linked(basin: Basin) -> Bool {
   size = basin.cells.size
   0 < size < 1 << 32
     and basin.neighbors.size == size
+    and basin.is_reed.size == size
     and basin.needs.size == size + 1
     and basin.needs[size] == 0
     and (every spot in 0..size { basin.needs[spot] > 0 })
@@ -50,6 +51,15 @@ pub spec fn is_earlier(times: [Int], a: Int, b: Int) -> Bool {
   0 <= a < times.size and 0 <= b < times.size and times[a] < times[b]
 }
 
+pub spec fn keeps_off_reeds(basin: Basin, times: [Int]) -> Bool {
+  every spot in 0..times.size { times[spot] != 0 or basin.is_reed.get(spot) != true }
+}
+
+// Whether a basin has a plan that keeps off its reeds, so that the rival does.
+pub spec fn is_solvable(basin: Basin) -> Bool {
+  is_linked(basin) and keeps_off_reeds(basin, rival(basin))
+}
+
 // The best plan, as trying every list of times would find it.
 pub spec fn rival(basin: Basin) -> [Int] {
   opaque
@@ -62,8 +72,9 @@ pub spec fn rival(basin: Basin) -> [Int] {
 pub spec fn fewest_seeds(basin: Basin) -> Int { rival(basin).count(time => time == 0) }
 
 pub proof fn no_plan_beats_the_rival(basin: Basin, times: [Int]) {
-  require is_plan(basin, times)
+  require is_plan(basin, times), keeps_off_reeds(basin, times)
   claim fewest_seeds(basin) <= times.count(time => time == 0)
+  claim keeps_off_reeds(basin, rival(basin))
 
   best_from_is_best(basin, [], end_of_time - 1, times)
 }

@@ -101,6 +101,8 @@ pub fn Pond.width(self) -> Size {
 
 // Returns the cells that are water, in reading order.
 pub fn Pond.water(self) -> List<Cell> {
+  claim every cell: Cell { result.has(cell) == @is_water(cell) }
+
   var cells = List<Cell>()
   for row, thresholds in @rows {
     for column, threshold in thresholds {
@@ -112,7 +114,13 @@ pub fn Pond.water(self) -> List<Cell> {
 }
 
 // Returns the cells that can take a seed, in reading order.
-pub fn Pond.plain_water(self) -> List<Cell> { @water().filter(cell => not @is_reed(cell)) }
+pub fn Pond.plain_water(self) -> List<Cell> {
+  claim every cell: Cell {
+    result.has(cell) == (@is_water(cell) and not @reeds.has(cell))
+  }
+
+  @water().filter(cell => not @is_reed(cell))
+}
 
 // Returns the cells above, to the left, to the right and below, whether or not they're water.
 pub fn Cell.neighbors(self) -> [Cell; 4] {

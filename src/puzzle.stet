@@ -2,9 +2,9 @@
 import parallel
 import ./basin { Basin, Spot }
 import ./exhaustive { Search }
-import ./game { is_ice, takes_at_least, threshold_at }
-import ./growth { Times }
-import ./plans { fewest_seeds, is_linked }
+import ./game { can_freeze, is_ice, is_solution, takes_at_least, takes_at_least_with, threshold_at }
+import ./growth { Times, forever }
+import ./plans { fewest_seeds, is_solvable }
 import ./planter { Planter }
 import ./pond { Cell, Pond }
 import ./split_check
@@ -47,6 +47,8 @@ pub type Puzzle {
         and is_ice(@pond, @seeds, time, cell.row, cell.column)
     }
   }
+  // None of them is on reeds, which is checked too.
+  claim is_solution(@pond, @seeds, forever)
   // Nobody beats the floor.
   claim takes_at_least(@pond, @floor)
 
@@ -58,12 +60,12 @@ pub fn Puzzle.is_minimal(self) -> Bool {
   @floor == @par()
 }
 
-// Searches for the fewest seeds that freeze the pond. Work is counted in spots looked at, and not
-// in time, so that the answer is the same on every machine.
+// Searches for the fewest seeds that freeze the pond, which has to have a solution. Work is counted
+// in spots looked at, and not in time, so that the answer is the same on every machine.
 pub fn set(pond: Pond, work: Int) -> Puzzle uses nothing {
   claim result.pond == pond
 
-  bounds = search(pond, Set(), none, work)
+  bounds = search(pond, [], none, work) else panic("the pond can't be frozen")
   Puzzle.check(pond, bounds) else panic("the search's answer is wrong")
 }
 
@@ -72,10 +74,11 @@ pub type Finding = found(List<Cell>) | ruled_out | out_of_work
 // Looks for a solution that has the planted seeds, and at most `most` in all. Unlike `set`, it's
 // made to be called many times, so all that it does is taken from the work that's left.
 pub fn find(pond: Pond, planted: [Cell], most: Int, edit work_left: Int) -> Finding uses nothing {
+  claim if result is :ruled_out { takes_at_least_with(pond, planted, most + 1) }
+
   if work_left <= 0 { return :out_of_work }
   work_left -= work_per_cell * pond.water_count() + pond.rows.sum(row => row.size)
-  if growth.first_stuck(pond) is not none { return :ruled_out }
-  bounds = search(pond, Set.of(planted), most, max(work_left, 0))
+  bounds = search(pond, planted, most, max(work_left, 0)) else return :ruled_out
   work_left -= bounds.work
   if bounds.floor > most { return :ruled_out }
   if bounds.seeds.size > most { return :out_of_work }
@@ -86,9 +89,16 @@ pub fn find(pond: Pond, planted: [Cell], most: Int, edit work_left: Int) -> Find
 // The best seeds that a search found, in reading order, its floor and the work that it did.
 data Bounds { seeds: List<Cell>, floor: Int, work: Int = 0 }
 
-// If there's a `most`, the search stops once it knows whether that many seeds are enough.
-fn search(pond: Pond, planted: Set<Cell>, most: Int?, work: Int) -> Bounds {
-  parts = split_check.split(pond, planted)
+// If there's a `most`, the search stops once it knows whether that many seeds are enough. Returns
+// none if the pond can't be frozen.
+fn search(pond: Pond, planted: [Cell], most: Int?, work: Int) -> Bounds? {
+  claim if result is some(bounds) {
+    takes_at_least_with(pond, planted, bounds.floor)
+  } else {
+    not can_freeze(pond)
+  }
+
+  parts = try split_check.split(pond, planted)
   var seeds = copy parts.forced_seeds, attempts = List<Attempt>(), room = sweep_room
   var floor = parts.forced_seeds.size, work_done = 0
   for at, basin in parts.basins {
@@ -177,9 +187,19 @@ fn Puzzle.check(pond: Pond, bounds: Bounds) -> Puzzle? {
 // Only the searches' floors are proved, so their seeds are played out again here. Each has to be a
 // different cell of plain water.
 pub fn play_out(pond: Pond, seeds: [Cell]) -> Times? {
+  claim if result is some(times) {
+    is_solution(pond, seeds, forever) and times.covers(pond) and every round: Size {
+      every cell: Cell {
+        times.shows_ice(round, cell.row, cell.column)
+          == is_ice(pond, seeds, round, cell.row, cell.column)
+      }
+    }
+  }
+
   if seeds.any(seed => pond.is_reed(seed)) { return none }
   times = growth.grow(pond, seeds)
   if not times.covers(pond) or times.tally(pond).seed_count != seeds.size { return none }
+  proof growth.full_map_is_frozen(times, pond, seeds)
   times
 }
 
@@ -203,7 +223,7 @@ spec fn fewest_in(basins: [Basin], attempts: [Attempt]) -> Int {
 }
 
 fn Attempt.new(basin: Basin, basin_at: Size, take sweeps: Sweeps?) -> Attempt {
-  proved require is_linked(basin), if sweeps is some(started) { started.are_sound(basin) }
+  proved require is_solvable(basin), if sweeps is some(started) { started.are_sound(basin) }
   claim result.is_sound(basin) and result.basin_at == basin_at
 
   var attempt = Attempt {

@@ -3,32 +3,39 @@
 part proofs/split_check
 
 import ./basin { Basin, Parts }
-import ./game { is_frozen, is_ice, takes_at_least, threshold_at }
-import ./plans { beside, fewest_seeds, is_linked, is_plan }
+import ./game {
+  can_freeze, has_all, is_frozen, is_ice, is_solution, takes_at_least_with, threshold_at,
+}
+import ./growth
+import ./plans { beside, fewest_seeds, is_linked, is_plan, is_solvable, keeps_off_reeds }
 import ./pond { Cell, Pond, land }
 
 // Splits a pond for the searches, which will only look for solutions that have the planted seeds.
-pub fn split(pond: Pond, planted: Set<Cell> = Set()) -> Parts {
+// Returns none if it can't be frozen.
+pub fn split(pond: Pond, planted: [Cell] = []) -> Parts? {
   // This holds because the parts are checked.
-  claim are_fair(pond, result)
+  claim if result is some(parts) { are_fair(pond, planted, parts) } else { not can_freeze(pond) }
 
-  parts = basin.split(pond, planted)
+  if growth.first_stuck(pond) is not none { return none }
+  parts = basin.split(pond, Set.of(planted))
   if not is_fair(pond, parts, planted) { panic("the pond was split wrongly") }
   parts
 }
 
-pub spec fn are_fair(pond: Pond, parts: Parts) -> Bool {
-  (every basin in parts.basins { is_linked(basin) })
-    and takes_at_least(
+pub spec fn are_fair(pond: Pond, planted: [Cell], parts: Parts) -> Bool {
+  (every basin in parts.basins { is_solvable(basin) })
+    and takes_at_least_with(
       pond,
+      planted,
       parts.forced_seeds.size + parts.basins.sum(basin => fewest_seeds(basin)),
     )
 }
 
-fn is_fair(pond: Pond, parts: Parts, planted: Set<Cell> = Set()) -> Bool {
-  claim if result { are_fair(pond, parts) }
+fn is_fair(pond: Pond, parts: Parts, planted: [Cell] = []) -> Bool {
+  claim if result and (pond.reeds.is_empty() or can_freeze(pond)) { are_fair(pond, planted, parts) }
 
-  if not parts.forced_seeds.all(cell => check_forced(pond, cell) or planted.has(cell)) {
+  given = Set.of(planted)
+  if not parts.forced_seeds.all(cell => check_forced(pond, cell) or given.has(cell)) {
     return false
   }
 
@@ -37,7 +44,11 @@ fn is_fair(pond: Pond, parts: Parts, planted: Set<Cell> = Set()) -> Bool {
     return false
   }
 
-  proof parts_add_up(pond, parts.forced_seeds, parts.basins)
+  proof parts_add_up(pond, planted, parts.forced_seeds, parts.basins)
+  proof if pond.reeds.is_empty() or can_freeze(pond) {
+    prove every basin in parts.basins { is_solvable(basin) } by { basin_is_solvable(pond, basin) }
+  }
+
   true
 }
 
@@ -51,7 +62,10 @@ fn check_links(basin: Basin) -> Bool {
   claim if result { is_linked(basin) }
 
   size = basin.size()
-  if not (0 < size < 1 << 32) or basin.neighbors.size != size { return false }
+  if not (0 < size < 1 << 32) or basin.neighbors.size != size or basin.is_reed.size != size {
+    return false
+  }
+
   if basin.needs.size != size + 1 or basin.needs[size] != 0 { return false }
   for spot, around in basin.neighbors {
     if basin.needs[spot] == 0 { return false }
@@ -65,7 +79,8 @@ fn check_links(basin: Basin) -> Bool {
   true
 }
 
-// A basin may treat the water around it as ice, but no spot can need more than that leaves.
+// A basin may treat the water around it as ice, but no spot can need more than that leaves, or have
+// reeds that the pond doesn't.
 fn check_needs(pond: Pond, basin: Basin) -> Bool {
   claim if result {
     every spot in 0..basin.cells.size { is_no_harder(pond, basin, spot) }
@@ -79,6 +94,7 @@ fn check_needs(pond: Pond, basin: Basin) -> Bool {
       + unlinked_water(pond, basin, down, cell.row + 1, cell.column)
     threshold = pond.threshold(cell.row, cell.column)
     if threshold == land or help + basin.needs[spot] > threshold { return false }
+    if basin.is_reed[spot] and not pond.is_reed(cell) { return false }
   }
 
   true

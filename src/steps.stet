@@ -8,7 +8,7 @@ import ./basin { Basin }
 import ./counts { count, count_after, help_of, passing_of, queue_after }
 import ./dead_ends { Burden, PocketSet }
 import ./outlook { Move, Tolls, plain_tolls }
-import ./plans { beside, end_of_time, fewest_seeds, is_earlier, is_linked, rival }
+import ./plans { beside, end_of_time, fewest_seeds, is_earlier, is_solvable, rival }
 import ./route { Heading, Route, Stop, side_slot, slot_count }
 import ./route_check { Front, front_at, is_route_of }
 
@@ -58,10 +58,10 @@ pub spec fn Step.has_touched_more_than(self, other: Step) -> Bool {
 pub spec fn Step.help(self) -> Int { help_of(@stop, @queue, @side) }
 
 pub spec fn is_enough(stop: Stop, help: Int, move: Move) -> Bool {
-  move is :seed
-    or ((stop.has_down or not move.promises_down)
-      and (stop.has_right or not move.promises_right)
-      and help + Int(move.promises_down) + Int(move.promises_right) >= stop.need)
+  if move is :seed { return not stop.is_reed }
+  (stop.has_down or not move.promises_down)
+    and (stop.has_right or not move.promises_right)
+    and help + Int(move.promises_down) + Int(move.promises_right) >= stop.need
 }
 
 pub spec fn Step.is_enough(self, move: Move) -> Bool { is_enough(@stop, @help(), move) }
@@ -143,7 +143,7 @@ pub spec fn path_along(basin: Basin, route: Route) -> List<Step> {
 }
 
 pub proof fn rival_has_a_path(basin: Basin, route: Route) {
-  require is_linked(basin), is_route_of(basin, route)
+  require is_solvable(basin), is_route_of(basin, route)
 
   spec path = path_along(basin, route)
   claim is_path(path) and path.size == route.stops.size

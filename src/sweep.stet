@@ -19,7 +19,7 @@ import ./basin { Basin, Spot }
 import ./dead_ends { DeadEnds, PocketSet }
 import ./frames { Frame, are_touched, keep_rival, lie_along }
 import ./outlook { Outlook }
-import ./plans { fewest_seeds, is_linked }
+import ./plans { fewest_seeds, is_solvable }
 import ./pockets
 import ./route { Route }
 import ./route_check
@@ -57,7 +57,7 @@ pub spec fn Sweep.is_sound(self, basin: Basin) -> Bool {
 }
 
 pub fn Sweep.new(basin: Basin, take route: Route) -> Sweep {
-  claim if is_linked(basin) { result.is_sound(basin) }
+  claim if is_solvable(basin) { result.is_sound(basin) }
 
   if not route_check.is_right(basin, route) { panic("a route doesn't fit its basin") }
   outlook = Outlook.new(route)
@@ -70,7 +70,7 @@ pub fn Sweep.new(basin: Basin, take route: Route) -> Sweep {
     outlook,
   }
 
-  proof if is_linked(basin) { new_sweep_follows_rival(sweep, basin) }
+  proof if is_solvable(basin) { new_sweep_follows_rival(sweep, basin) }
   sweep.start_over()
   sweep
 }

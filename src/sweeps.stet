@@ -2,7 +2,7 @@
 // than the other, and it's hard to tell which, so unless the likelier one is done at once, they
 // take turns.
 import ./basin { Basin, Spot }
-import ./plans { fewest_seeds, is_linked }
+import ./plans { fewest_seeds, is_solvable }
 import ./route { Route }
 import ./sweep { Sweep }
 
@@ -23,13 +23,13 @@ pub type Sweeps {
 }
 
 pub spec fn Sweeps.are_sound(self, basin: Basin) -> Bool {
-  is_linked(basin) and every sweep in @running { sweep.is_sound(basin) }
+  is_solvable(basin) and every sweep in @running { sweep.is_sound(basin) }
 }
 
 // Returns none if the basin is too wide, or if a sweep would take more than this work or room to
 // set up.
 pub fn Sweeps.new(basin: Basin, work: Int, room: Int) -> Sweeps? {
-  claim if is_linked(basin) and result is some(sweeps) { sweeps.are_sound(basin) }
+  claim if is_solvable(basin) and result is some(sweeps) { sweeps.are_sound(basin) }
 
   if work < basin.size() { return none }
   var routes = route.best_first(basin), room_taken = 0

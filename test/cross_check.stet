@@ -3,11 +3,13 @@
 // answer. The floors are proved, so this mostly shows that solutions are found and no check fails.
 import parallel
 import random
+import /src/basin { Parts }
 import /src/exhaustive { Search }
+import /src/plans { is_solvable }
 import /src/planter { Planter }
 import /src/pond { Pond }
 import /src/route { Heading, Route }
-import /src/split_check { split }
+import /src/split_check
 import /src/sweep { Sweep }
 import /src/sweeps { Sweeps }
 import /src/water { Water }
@@ -24,6 +26,12 @@ fn random_drawing(seed: Int, height: Size, width: Size) -> Text {
   }
 
   drawing
+}
+
+fn split(pond: Pond) -> Parts {
+  claim every basin in result.basins { is_solvable(basin) }
+
+  split_check.split(pond) else panic("the pond can be frozen")
 }
 
 fn fewest_by_search(pond: Pond) -> Int {

@@ -26,7 +26,7 @@ spec fn are_sound(basin: Basin, floor: Int, levels: [Level]) -> Bool {
 }
 
 spec fn Search.keeps_rival(self, basin: Basin) -> Bool {
-  is_linked(basin)
+  is_solvable(basin)
     and @demands.is_fair(basin)
     and @seeds.size == max(@levels.size - 1, 0)
     and are_sound(basin, @floor, @levels)
@@ -50,11 +50,10 @@ proof fn needs_are_at_most(basin: Basin, level: Level, most: Int) {
     <= most * level.rival_count(basin)
 }
 
-proof fn all_spots_let_rival(basin: Basin, level: Level) {
-  require level.is_tidy(basin), level.allowed.size == basin.cells.size
+proof fn plain_spots_let_rival(basin: Basin, level: Level) {
+  require is_solvable(basin)
+  require every spot in 0..basin.cells.size { basin.is_reed[spot] or has_spot(level.allowed, spot) }
   claim lets_rival(basin, level.water, level.allowed)
-
-  pigeonhole_in_range(level.allowed, spot => spot, 0, basin.cells.size)
 }
 
 proof fn descent_keeps_rival(basin: Basin, floor: Int, levels: [Level], next: Level) {

@@ -9,7 +9,7 @@ spec fn enough_for(stop: Stop, help: Int) -> Int {
     + 2 * Int(is_enough(stop, help, :down))
     + 4 * Int(is_enough(stop, help, :right))
     + 8 * Int(is_enough(stop, help, :both))
-    + 16
+    + 16 * Int(is_enough(stop, help, :seed))
 }
 
 spec fn slots_of(has_queued: Bool, slot: Slot, has_side: Bool) -> Slots {
@@ -215,7 +215,7 @@ proof fn moves_are_right(step: Step, enough: Moves, spare: u16) {
   claim if step.spent() <= spare {
     affordable = affordable_moves[min(spare + step.least_toll(), 2)][step.tolls]
     has_move(enough & affordable, step.move)
-      and (step.move is not :seed or has_move(seed_only & affordable, step.move))
+      and (step.move is not :seed or has_move(enough & seed_only & affordable, step.move))
   }
 
   affordable_is_right(min(spare + step.least_toll(), 2), step.tolls)

@@ -1,9 +1,10 @@
 // Why every basin has a best plan.
 part of plans
 
-// A list that isn't a plan costs more than any that is.
+// A plan with a seed on reeds costs more than any without, and a list that isn't a plan costs most.
 spec fn cost(basin: Basin, times: [Int]) -> Int {
-  if is_plan(basin, times) { times.count(time => time == 0) } else { basin.cells.size + 1 }
+  if not is_plan(basin, times) { return basin.cells.size + 2 }
+  if keeps_off_reeds(basin, times) { times.count(time => time == 0) } else { basin.cells.size + 1 }
 }
 
 // Returns the cheapest list that starts with `chosen`, and goes on with a time up to `latest`.

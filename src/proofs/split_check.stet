@@ -15,13 +15,16 @@ spec fn is_unlinked_water(pond: Pond, basin: Basin, link: Int, row: Int, column:
 }
 
 spec fn is_no_harder(pond: Pond, basin: Basin, spot: Int) -> Bool {
-  Cell { row, column } = basin.cells.get(spot) else return false
+  cell = basin.cells.get(spot) else return false
+  Cell { row, column } = cell
   help = Int(is_unlinked_water(pond, basin, beside(basin, spot, 0), row - 1, column))
     + Int(is_unlinked_water(pond, basin, beside(basin, spot, 1), row, column - 1))
     + Int(is_unlinked_water(pond, basin, beside(basin, spot, 2), row, column + 1))
     + Int(is_unlinked_water(pond, basin, beside(basin, spot, 3), row + 1, column))
   threshold = threshold_at(pond, row, column)
-  threshold != 0 and help + (basin.needs.get(spot) else 0) <= threshold
+  threshold != 0
+    and help + (basin.needs.get(spot) else 0) <= threshold
+    and (basin.is_reed.get(spot) != true or pond.reeds.has(cell))
 }
 
 // Returns the first round in which a cell is ice, if it's ice in this one.
@@ -84,9 +87,10 @@ proof fn spot_is_helped(pond: Pond, seeds: [Cell], round: Size, basin: Basin, sp
 }
 
 proof fn basin_holds_its_fewest(pond: Pond, seeds: [Cell], round: Size, basin: Basin) {
-  require is_frozen(pond, seeds, round)
+  require is_solution(pond, seeds, round)
   require every spot in 0..basin.cells.size { is_no_harder(pond, basin, spot) }
   claim fewest_seeds(basin) <= basin.cells.count(cell => seeds.has(cell))
+  claim keeps_off_reeds(basin, plans.rival(basin))
 
   times = times_in(pond, seeds, round, basin)
   prove every spot in 0..times.size {
@@ -102,6 +106,20 @@ proof fn basin_holds_its_fewest(pond: Pond, seeds: [Cell], round: Size, basin: B
   plans.no_plan_beats_the_rival(basin, times)
 }
 
+proof fn basin_is_solvable(pond: Pond, basin: Basin) {
+  require pond.reeds.is_empty() or can_freeze(pond), is_linked(basin)
+  require every spot in 0..basin.cells.size { is_no_harder(pond, basin, spot) }
+  claim is_solvable(basin)
+
+  prove every seeds: List<Cell> {
+    every round: Size {
+      if is_solution(pond, seeds, round) { is_solvable(basin) }
+    }
+  } by {
+    basin_holds_its_fewest(pond, seeds, round, basin)
+  }
+}
+
 proof fn forced_cell_is_a_seed(pond: Pond, seeds: [Cell], round: Int, cell: Cell) {
   require is_forced(pond, cell), is_frozen(pond, seeds, round)
   claim seeds.has(cell)
@@ -112,7 +130,7 @@ proof fn forced_cell_is_a_seed(pond: Pond, seeds: [Cell], round: Int, cell: Cell
 }
 
 proof fn basins_hold_their_fewest(pond: Pond, seeds: [Cell], round: Size, basins: [Basin]) {
-  require is_frozen(pond, seeds, round)
+  require is_solution(pond, seeds, round)
   require every basin in basins {
     every spot in 0..basin.cells.size { is_no_harder(pond, basin, spot) }
   }
@@ -127,25 +145,26 @@ proof fn basins_hold_their_fewest(pond: Pond, seeds: [Cell], round: Size, basins
   }
 }
 
-proof fn parts_add_up(pond: Pond, forced: [Cell], basins: [Basin]) {
+proof fn parts_add_up(pond: Pond, planted: [Cell], forced: [Cell], basins: [Basin]) {
   spec cells = forced + basins.flat_map(basin => basin.cells)
 
-  require cells.all_distinct(cell => cell), every cell in forced { is_forced(pond, cell) }
+  require cells.all_distinct(cell => cell),
+    every cell in forced { is_forced(pond, cell) or planted.has(cell) }
   require every basin in basins {
     every spot in 0..basin.cells.size { is_no_harder(pond, basin, spot) }
   }
 
-  claim takes_at_least(pond, forced.size + basins.sum(basin => fewest_seeds(basin)))
+  claim takes_at_least_with(pond, planted, forced.size + basins.sum(basin => fewest_seeds(basin)))
 
   prove every seeds: List<Cell> {
     every round: Size {
-      if is_frozen(pond, seeds, round) {
+      if is_solution(pond, seeds, round) and has_all(seeds, planted) {
         seeds.size >= forced.size + basins.sum(basin => fewest_seeds(basin))
       }
     }
   } by {
     prove every cell in forced { seeds.has(cell) } by {
-      forced_cell_is_a_seed(pond, seeds, round, cell)
+      if not planted.has(cell) { forced_cell_is_a_seed(pond, seeds, round, cell) }
     }
 
     basins_hold_their_fewest(pond, seeds, round, basins)

@@ -104,7 +104,7 @@ proof fn queue_grows(
 }
 
 proof fn sides_are_opposite(basin: Basin, heading: Heading, spot: Int) {
-  require is_linked(basin), 0 <= spot < basin.cells.size
+  require is_solvable(basin), 0 <= spot < basin.cells.size
 
   spec up = beside(basin, spot, heading.up)
   spec left = beside(basin, spot, heading.left)
@@ -122,7 +122,7 @@ proof fn sides_are_opposite(basin: Basin, heading: Heading, spot: Int) {
 
 // All that makes a step legal, but for its slack.
 proof fn step_fits(basin: Basin, route: Route, at: Int) {
-  require is_linked(basin), is_route_of(basin, route), 0 <= at < route.stops.size
+  require is_solvable(basin), is_route_of(basin, route), 0 <= at < route.stops.size
 
   spec step = plain_step(basin, route, at)
   spec stop = route.stops[at]
@@ -141,7 +141,7 @@ proof fn step_fits(basin: Basin, route: Route, at: Int) {
 }
 
 proof fn promises_lead_on(basin: Basin, route: Route, at: Int) {
-  require is_linked(basin), is_route_of(basin, route), 0 <= at, at + 1 < route.stops.size
+  require is_solvable(basin), is_route_of(basin, route), 0 <= at, at + 1 < route.stops.size
 
   spec step = plain_step(basin, route, at)
   spec next = plain_step(basin, route, at + 1)
@@ -177,7 +177,7 @@ proof fn tolls_are_exact(step: Step, wait: Int, down: Int, right: Int, both: Int
 }
 
 proof fn slack_is_spent(basin: Basin, route: Route, at: Int) {
-  require is_linked(basin), is_route_of(basin, route), 0 <= at < route.stops.size
+  require is_solvable(basin), is_route_of(basin, route), 0 <= at < route.stops.size
 
   spec step = plain_step(basin, route, at)
   spec stops = route.stops
@@ -200,7 +200,7 @@ proof fn slack_is_spent(basin: Basin, route: Route, at: Int) {
 }
 
 proof fn slack_is_left(basin: Basin, route: Route, at: Int) {
-  require is_linked(basin), is_route_of(basin, route), 0 <= at < route.stops.size
+  require is_solvable(basin), is_route_of(basin, route), 0 <= at < route.stops.size
 
   spec step = plain_step(basin, route, at)
   claim 0 <= step.spent() <= step.slack
@@ -212,7 +212,7 @@ proof fn slack_is_left(basin: Basin, route: Route, at: Int) {
 }
 
 proof fn step_is_legal(basin: Basin, route: Route, at: Int) {
-  require is_linked(basin), is_route_of(basin, route), 0 <= at < route.stops.size
+  require is_solvable(basin), is_route_of(basin, route), 0 <= at < route.stops.size
   claim step_at(basin, route, at).is_legal() and step_at(basin, route, at).slack >= 0
 
   step_fits(basin, route, at)
@@ -220,7 +220,7 @@ proof fn step_is_legal(basin: Basin, route: Route, at: Int) {
 }
 
 proof fn step_leads_on(basin: Basin, route: Route, at: Int) {
-  require is_linked(basin), is_route_of(basin, route), 0 <= at, at + 1 < route.stops.size
+  require is_solvable(basin), is_route_of(basin, route), 0 <= at, at + 1 < route.stops.size
   claim step_at(basin, route, at).leads_to(step_at(basin, route, at + 1))
 
   promises_lead_on(basin, route, at)
@@ -228,7 +228,7 @@ proof fn step_leads_on(basin: Basin, route: Route, at: Int) {
 }
 
 proof fn route_has_no_more_seeds(basin: Basin, route: Route) {
-  require is_linked(basin), is_route_of(basin, route)
+  require is_solvable(basin), is_route_of(basin, route)
 
   spec first = plain_step(basin, route, 0)
   claim first.queue == 0 and not first.side

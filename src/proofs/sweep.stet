@@ -2,7 +2,7 @@
 part of sweep
 
 spec fn Sweep.follows_rival(self, basin: Basin) -> Bool {
-  is_linked(basin)
+  is_solvable(basin)
     and route_check.is_route_of(basin, @route)
     and is_rivals_path(basin, @route, @path)
     and @outlook.floor + @path[0].slack <= fewest_seeds(basin)
@@ -29,7 +29,9 @@ spec fn Sweep.is_under_way(self) -> Bool {
 proof fn new_sweep_follows_rival(sweep: Sweep, basin: Basin) {
   spec stops = sweep.route.stops
 
-  require is_linked(basin), route_check.is_route_of(basin, sweep.route), sweep.outlook.is_for(stops)
+  require is_solvable(basin),
+    route_check.is_route_of(basin, sweep.route),
+    sweep.outlook.is_for(stops)
   require sweep.path == steps.path_along(basin, sweep.route), sweep.dead_ends.are_off(sweep.path)
   require sweep.frames.size == stops.size + 1
   require every at, stop in stops { sweep.frames[at].is_new(sweep.outlook, stop, at) }
