@@ -4,6 +4,7 @@
 // that this would let in has a seed on that cell, so one search tells. Clearing others never shuts
 // that solution out again, so a reed that has to stay is never spare.
 import ./basin
+import ./game { has_all, has_no_other, is_only_solution, is_solution, takes_at_least_with }
 import ./pieces { Piece }
 import ./pond { Cell, Pond }
 import ./puzzle
@@ -15,6 +16,13 @@ pub data Clued { pond: Pond, is_finished: Bool }
 // The seeds have to freeze the pond, and each has to be needed. Returns none if the work ran out
 // before any drawing was known to have no other solution.
 pub fn add(pond: Pond, seeds: [Cell], work: Int) -> Clued? uses nothing {
+  claim if result is some(clued) { is_only_solution(clued.pond, seeds) }
+
+  // The thresholds and the designer's reeds stay.
+  claim if result is some(clued) {
+    clued.pond.rows == pond.rows and every cell in pond.reeds { clued.pond.reeds.has(cell) }
+  }
+
   (parts, solution) = (basin.split(pond), Set.of(seeds))
   var work_left = work, settled = List<Piece>()
   for basin in parts.basins {
@@ -28,16 +36,15 @@ pub fn add(pond: Pond, seeds: [Cell], work: Int) -> Clued? uses nothing {
     clued.reeds.extend(piece.pond.reeds.map(cell => piece.outer(cell)))
   }
 
-  if puzzle.play_out(clued, seeds) is none
-      or not pieces.add_up(clued, seeds, parts.forced_seeds, settled) {
-    panic("the reeds are wrong")
-  }
+  if not pieces.add_up(clued, seeds, parts.forced_seeds, settled) { panic("the reeds are wrong") }
 
   Clued { pond: clued, is_finished }
 }
 
 // Puts reeds on all of the water but the seeds. Returns none if the work runs out.
 fn fill(take piece: Piece, edit work_left: Int) -> Piece? {
+  claim if result is some(filled) { filled.is_settled() }
+
   seeds = Set.of(piece.seeds)
   piece.pond.reeds.extend(piece.pond.water().filter(cell => not seeds.has(cell)))
   match uniqueness.find_another(piece.pond, piece.seeds, edit work_left) {
@@ -49,14 +56,41 @@ fn fill(take piece: Piece, edit work_left: Int) -> Piece? {
 
 // Clears each of these reeds that lets in no other solution. Returns false if the work runs out.
 fn clear(edit piece: Piece, reeds: [Cell], edit work_left: Int) -> Bool {
+  proved require piece.is_settled()
+  claim piece.is_settled()
+
   for cell in reeds {
+    invariant piece.is_settled()
+
     cleared = piece.pond.without_reed(cell)
     match puzzle.find(cleared, [cell], piece.seeds.size, edit work_left) {
-      :ruled_out => piece.pond = cleared
+      :ruled_out => {
+        proof reed_was_spare(piece.pond, cleared, piece.seeds, cell)
+        piece.pond = cleared
+      }
       :found(_) => {}
       :out_of_work => return false
     }
   }
 
   true
+}
+
+proof fn reed_was_spare(pond: Pond, cleared: Pond, seeds: [Cell], reed: Cell) {
+  require has_no_other(pond, seeds), takes_at_least_with(cleared, [reed], seeds.size + 1)
+  require cleared.rows == pond.rows,
+    every cell in pond.reeds { cell == reed or cleared.reeds.has(cell) }
+  claim has_no_other(cleared, seeds)
+
+  prove every others: List<Cell> {
+    every round: Size {
+      if is_solution(cleared, others, round) and others.size <= seeds.size {
+        has_all(others, seeds)
+      }
+    }
+  } by {
+    game.reeds_leave_the_ice(pond, cleared, others, round)
+    prove not has_all(others, [reed])
+    prove is_solution(pond, others, round)
+  }
 }

@@ -8,17 +8,17 @@ fn random_solution(pond: Pond, seed: Int) -> List<Cell> {
   model.without_spare_seeds(pond, cells).sorted_by(cell => (cell.row, cell.column))
 }
 
-fn is_only_solution(pond: Pond, seeds: [Cell]) -> Bool {
+fn stands_alone(pond: Pond, seeds: [Cell]) -> Bool {
   model.solutions(pond, seeds.size) == [seeds] and model.fewest_seeds(pond) == seeds.size
 }
 
 fn expect_true(clued: Clued, pond: Pond, seeds: [Cell]) {
   expect clued.pond.rows == pond.rows and clued.pond.reeds.has_all(pond.reeds)
-  expect is_only_solution(clued.pond, seeds)
+  expect stands_alone(clued.pond, seeds)
   if not clued.is_finished { return }
   for reed in clued.pond.reeds.difference(pond.reeds) {
     cleared = Pond { ..pond, reeds: clued.pond.reeds.filter(cell => cell != reed) }
-    expect not is_only_solution(cleared, seeds)
+    expect not stands_alone(cleared, seeds)
   }
 }
 

@@ -67,6 +67,61 @@ pub spec fn has_all(seeds: [Cell], some_cells: [Cell]) -> Bool {
   every cell in some_cells { seeds.has(cell) }
 }
 
+// Every solution with as many seeds as these, or fewer, has all of them.
+pub spec fn has_no_other(pond: Pond, seeds: [Cell]) -> Bool {
+  every others: List<Cell> {
+    every round: Size {
+      if is_solution(pond, others, round) and others.size <= seeds.size { has_all(others, seeds) }
+    }
+  }
+}
+
+// These seeds are a solution, and any with as many seeds or fewer has just the same cells.
+pub spec fn is_only_solution(pond: Pond, seeds: [Cell]) -> Bool {
+  (any round: Size { is_solution(pond, seeds, round) }) and every others: List<Cell> {
+    every round: Size {
+      if is_solution(pond, others, round) and others.size <= seeds.size {
+        has_all(others, seeds) and has_all(seeds, others)
+      }
+    }
+  }
+}
+
+// Reeds only say where seeds may go.
+pub proof fn reeds_leave_the_ice(pond: Pond, other: Pond, seeds: [Cell], round: Int) {
+  require pond.rows == other.rows
+  claim is_frozen(pond, seeds, round) == is_frozen(other, seeds, round)
+
+  prove every row in 0..pond.rows.size {
+    every column in 0..pond.rows[row].size {
+      is_ice(pond, seeds, round, row, column) == is_ice(other, seeds, round, row, column)
+    }
+  } by {
+    reeds_leave_a_cell(pond, other, seeds, round, row, column)
+  }
+}
+
+proof fn reeds_leave_a_cell(
+  pond: Pond,
+  other: Pond,
+  seeds: [Cell],
+  round: Int,
+  row: Int,
+  column: Int,
+) {
+  require pond.rows == other.rows
+  claim is_ice(pond, seeds, round, row, column) == is_ice(other, seeds, round, row, column)
+  decreases max(round, 0)
+
+  if round > 0 {
+    reeds_leave_a_cell(pond, other, seeds, round - 1, row, column)
+    reeds_leave_a_cell(pond, other, seeds, round - 1, row - 1, column)
+    reeds_leave_a_cell(pond, other, seeds, round - 1, row + 1, column)
+    reeds_leave_a_cell(pond, other, seeds, round - 1, row, column - 1)
+    reeds_leave_a_cell(pond, other, seeds, round - 1, row, column + 1)
+  }
+}
+
 // Adding seeds never leaves less ice, in any round.
 pub proof fn more_seeds_keep_ice(
   pond: Pond,

@@ -1,7 +1,11 @@
 // Makes each basin a small pond of its own, so that the many searches of `check` and `clue` only
 // take as long as that basin does. A pond has one solution if each of its pieces has.
+part proofs/pieces
+
 import ./basin { Basin }
+import ./game { has_all, has_no_other, is_ice, is_only_solution, is_solution, threshold_at }
 import ./pond { Cell, Pond, Threshold, land }
+import ./puzzle
 import ./split_check { check_distinct, check_forced }
 
 // The ice around the basin is land here, and the thresholds beside it are lower to match.
@@ -44,25 +48,48 @@ pub fn Piece.replant(self, solution: [Cell], others: [Cell]) -> List<Cell> {
   seeds.sorted_by(cell => (cell.row, cell.column))
 }
 
+pub spec fn Piece.is_settled(self) -> Bool { has_no_other(@pond, @seeds) }
+
 // Checks that these seeds are the pond's only solution, given that each piece has only its own.
 pub fn add_up(pond: Pond, seeds: [Cell], forced: [Cell], pieces: [Piece]) -> Bool {
+  proved require every piece in pieces { piece.is_settled() }
+  claim if result { is_only_solution(pond, seeds) }
+
   if not forced.all(cell => check_forced(pond, cell)) { return false }
-  if not pieces.all(piece => piece.check_needs(pond)) { return false }
-  cells = forced + pieces.flat_map(piece => piece.pond.water().map(cell => piece.outer(cell)))
-  found = forced + pieces.flat_map(piece => piece.seeds.map(cell => piece.outer(cell)))
-  check_distinct(pond, cells) and found.sorted_by(cell => (cell.row, cell.column)) == seeds
+  proof forced_seeds_are_settled(pond, forced)
+  var cells = copy forced, found = copy forced
+  for piece in pieces {
+    invariant is_settled_in(pond, cells, found)
+
+    inner = piece.pond.water()
+    if not inner.all(cell => piece.check_need(pond, cell)) { return false }
+    if not check_distinct(piece.pond, piece.seeds) { return false }
+    (outer, outer_seeds) =
+      (inner.map(cell => piece.outer(cell)), piece.seeds.map(cell => piece.outer(cell)))
+    proof piece_is_settled(piece, pond, inner, outer, outer_seeds)
+    proof settled_parts_add_up(pond, cells, found, outer, outer_seeds)
+    cells.extend(outer)
+    found.extend(outer_seeds)
+  }
+
+  found_set = Set.of(found)
+  if found.size != seeds.size or not seeds.all(cell => found_set.has(cell)) { return false }
+  if not check_distinct(pond, cells) or not check_distinct(pond, seeds) { return false }
+  proof whole_is_settled(pond, cells, found, seeds)
+  puzzle.play_out(pond, seeds) is not none
 }
 
 // No cell can need more than the ice around the piece leaves, or have reeds that the pond doesn't.
-fn Piece.check_needs(self, whole: Pond) -> Bool {
-  for cell in @pond.water() {
-    outer = @outer(cell)
-    help =
-      cell.neighbors().count(other => whole.is_water(@outer(other)) and not @pond.is_water(other))
-    need = @pond.threshold(cell.row, cell.column)
-    if need + help > whole.threshold(outer.row, outer.column) { return false }
-    if @pond.is_reed(cell) and not whole.is_reed(outer) { return false }
+fn Piece.check_need(self, whole: Pond, cell: Cell) -> Bool {
+  claim every outer: Cell {
+    if result and outer.row == cell.row + @top and outer.column == cell.column + @left {
+      @is_no_harder(whole, cell, outer)
+    }
   }
 
-  true
+  outer = @outer(cell)
+  help =
+    cell.neighbors().count(other => whole.is_water(@outer(other)) and not @pond.is_water(other))
+  @pond.threshold(cell.row, cell.column) + help <= whole.threshold(outer.row, outer.column)
+    and (whole.is_reed(outer) or not @pond.is_reed(cell))
 }

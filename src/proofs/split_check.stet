@@ -1,7 +1,7 @@
 // Why a solution of the pond holds all of the forced seeds, and a plan for each basin.
 part of split_check
 
-spec fn is_forced(pond: Pond, cell: Cell) -> Bool {
+pub spec fn is_forced(pond: Pond, cell: Cell) -> Bool {
   water_beside = Int(threshold_at(pond, cell.row - 1, cell.column) != 0)
     + Int(threshold_at(pond, cell.row, cell.column - 1) != 0)
     + Int(threshold_at(pond, cell.row, cell.column + 1) != 0)
@@ -120,7 +120,7 @@ proof fn basin_is_solvable(pond: Pond, basin: Basin) {
   }
 }
 
-proof fn forced_cell_is_a_seed(pond: Pond, seeds: [Cell], round: Int, cell: Cell) {
+pub proof fn forced_cell_is_a_seed(pond: Pond, seeds: [Cell], round: Int, cell: Cell) {
   require is_forced(pond, cell), is_frozen(pond, seeds, round)
   claim seeds.has(cell)
 
