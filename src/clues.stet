@@ -60,8 +60,6 @@ fn clear(edit piece: Piece, reeds: [Cell], edit work_left: Int) -> Bool {
   claim piece.is_settled()
 
   for cell in reeds {
-    invariant piece.is_settled()
-
     cleared = piece.pond.without_reed(cell)
     match puzzle.find(cleared, [cell], piece.seeds.size, edit work_left) {
       :ruled_out => {
@@ -81,16 +79,4 @@ proof fn reed_was_spare(pond: Pond, cleared: Pond, seeds: [Cell], reed: Cell) {
   require cleared.rows == pond.rows,
     every cell in pond.reeds { cell == reed or cleared.reeds.has(cell) }
   claim has_no_other(cleared, seeds)
-
-  prove every others: List<Cell> {
-    every round: Size {
-      if is_solution(cleared, others, round) and others.size <= seeds.size {
-        has_all(others, seeds)
-      }
-    }
-  } by {
-    game.reeds_leave_the_ice(pond, cleared, others, round)
-    prove not has_all(others, [reed])
-    prove is_solution(pond, others, round)
-  }
 }

@@ -116,7 +116,6 @@ fn Search.back_up(edit self, basin: Basin, count: Int) {
     @levels[@seeds.size].allowed.retain(spot => failed.water.has(spot))
     proof retreat_keeps_rival(basin, @floor, before.levels, @levels[@seeds.size])
   } else if failed.allowed == basin.plain_spots() {
-    proof plain_spots_let_rival(basin, failed)
     @floor = count
   } else {
     // The spots were only ruled out for this size, so the count says nothing about larger ones.

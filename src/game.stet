@@ -87,41 +87,6 @@ pub spec fn is_only_solution(pond: Pond, seeds: [Cell]) -> Bool {
   }
 }
 
-// Reeds only say where seeds may go.
-pub proof fn reeds_leave_the_ice(pond: Pond, other: Pond, seeds: [Cell], round: Int) {
-  require pond.rows == other.rows
-  claim is_frozen(pond, seeds, round) == is_frozen(other, seeds, round)
-
-  prove every row in 0..pond.rows.size {
-    every column in 0..pond.rows[row].size {
-      is_ice(pond, seeds, round, row, column) == is_ice(other, seeds, round, row, column)
-    }
-  } by {
-    reeds_leave_a_cell(pond, other, seeds, round, row, column)
-  }
-}
-
-proof fn reeds_leave_a_cell(
-  pond: Pond,
-  other: Pond,
-  seeds: [Cell],
-  round: Int,
-  row: Int,
-  column: Int,
-) {
-  require pond.rows == other.rows
-  claim is_ice(pond, seeds, round, row, column) == is_ice(other, seeds, round, row, column)
-  decreases max(round, 0)
-
-  if round > 0 {
-    reeds_leave_a_cell(pond, other, seeds, round - 1, row, column)
-    reeds_leave_a_cell(pond, other, seeds, round - 1, row - 1, column)
-    reeds_leave_a_cell(pond, other, seeds, round - 1, row + 1, column)
-    reeds_leave_a_cell(pond, other, seeds, round - 1, row, column - 1)
-    reeds_leave_a_cell(pond, other, seeds, round - 1, row, column + 1)
-  }
-}
-
 // Adding seeds never leaves less ice, in any round.
 pub proof fn more_seeds_keep_ice(
   pond: Pond,

@@ -133,11 +133,9 @@ pub fn first_stuck(pond: Pond) -> Cell? {
       }
     } by {
       game.more_seeds_keep_ice(pond, seeds, plain, round, cell.row, cell.column)
-      prove not times.shows_ice(round, cell.row, cell.column)
     }
   } else {
     full_map_is_frozen(times, pond, plain)
-    prove is_solution(pond, plain, forever)
   }
 
   stuck
@@ -147,7 +145,7 @@ pub fn first_stuck(pond: Pond) -> Cell? {
 pub const forever: Size = Size.largest()
 
 // If the map of some seeds has a time for all of the water, they freeze the pond.
-pub proof fn full_map_is_frozen(times: Times, pond: Pond, seeds: [Cell]) {
+proof fn full_map_is_frozen(times: Times, pond: Pond, seeds: [Cell]) {
   require every cell: Cell {
     times.shows_ice(forever, cell.row, cell.column)
       == is_ice(pond, seeds, forever, cell.row, cell.column)
@@ -160,13 +158,6 @@ pub proof fn full_map_is_frozen(times: Times, pond: Pond, seeds: [Cell]) {
   }
 
   claim is_frozen(pond, seeds, forever)
-
-  prove every row in 0..pond.rows.size {
-    every column in 0..pond.rows[row].size {
-      cell = Cell { row, column }
-      pond.rows[row][column] == 0 or is_ice(pond, seeds, forever, cell.row, cell.column)
-    }
-  }
 }
 
 // Whatever a map shows as ice, the map with more seeds does too, and no later.

@@ -59,6 +59,7 @@ pub fn add_up(pond: Pond, seeds: [Cell], forced: [Cell], pieces: [Piece]) -> Boo
   proof forced_seeds_are_settled(pond, forced)
   var cells = copy forced, found = copy forced
   for piece in pieces {
+    // Any solution has the seeds that have been found, or else has more among these cells.
     invariant is_settled_in(pond, cells, found)
 
     inner = piece.pond.water()
@@ -67,7 +68,6 @@ pub fn add_up(pond: Pond, seeds: [Cell], forced: [Cell], pieces: [Piece]) -> Boo
     (outer, outer_seeds) =
       (inner.map(cell => piece.outer(cell)), piece.seeds.map(cell => piece.outer(cell)))
     proof piece_is_settled(piece, pond, inner, outer, outer_seeds)
-    proof settled_parts_add_up(pond, cells, found, outer, outer_seeds)
     cells.extend(outer)
     found.extend(outer_seeds)
   }

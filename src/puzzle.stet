@@ -199,7 +199,6 @@ pub fn play_out(pond: Pond, seeds: [Cell]) -> Times? {
   if seeds.any(seed => pond.is_reed(seed)) { return none }
   times = growth.grow(pond, seeds)
   if not times.covers(pond) or times.tally(pond).seed_count != seeds.size { return none }
-  proof growth.full_map_is_frozen(times, pond, seeds)
   times
 }
 

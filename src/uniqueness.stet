@@ -81,6 +81,7 @@ pub fn find_another(pond: Pond, seeds: [Cell], edit work_left: Int) -> Finding {
 
   // The last seeds are tried first, since the others leave little to search.
   for at, seed in reverse seeds {
+    // No other solution has all of the seeds that are still to be tried.
     invariant has_no_other_after(pond, seeds, seeds[..at])
 
     reedy = pond.with_reed(seed)
@@ -111,18 +112,4 @@ proof fn seed_cant_be_left_out(pond: Pond, reedy: Pond, seeds: [Cell], at: Int) 
     every cell in reedy.reeds { cell == seeds[at] or pond.reeds.has(cell) }
   require takes_at_least_with(reedy, seeds[..at], seeds.size + 1)
   claim has_no_other_after(pond, seeds, seeds[..at])
-
-  prove every others: List<Cell> {
-    every round: Size {
-      if is_solution(pond, others, round)
-          and others.size <= seeds.size
-          and has_all(others, seeds[..at]) {
-        has_all(others, seeds)
-      }
-    }
-  } by {
-    game.reeds_leave_the_ice(pond, reedy, others, round)
-    prove not is_solution(reedy, others, round)
-    prove has_all(others, seeds[..at + 1])
-  }
 }

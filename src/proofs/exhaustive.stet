@@ -50,12 +50,6 @@ proof fn needs_are_at_most(basin: Basin, level: Level, most: Int) {
     <= most * level.rival_count(basin)
 }
 
-proof fn plain_spots_let_rival(basin: Basin, level: Level) {
-  require is_solvable(basin)
-  require every spot in 0..basin.cells.size { basin.is_reed[spot] or has_spot(level.allowed, spot) }
-  claim lets_rival(basin, level.water, level.allowed)
-}
-
 proof fn descent_keeps_rival(basin: Basin, floor: Int, levels: [Level], next: Level) {
   require levels.size > 0, are_sound(basin, floor, levels)
 

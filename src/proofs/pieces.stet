@@ -96,7 +96,6 @@ proof fn piece_is_solved(
     }
   } by {
     piece_keeps_up(piece, whole, inner, outer, seeds, round, row, column)
-    if piece.pond.rows[row][column] != 0 { prove inner.has(Cell { row, column }) }
   }
 }
 
@@ -150,22 +149,8 @@ proof fn piece_is_settled(piece: Piece, whole: Pond, inner: [Cell], outer: [Cell
     if within.size <= found.size {
       prove has_all(within, piece.seeds)
       pigeonhole(piece.seeds, cell => cell, within)
-      prove every at in 0..found.size { seeds.has(found[at]) } by {
-        prove within.has(piece.seeds[at])
-      }
     }
   }
-}
-
-proof fn settled_parts_add_up(
-  whole: Pond,
-  cells: [Cell],
-  found: [Cell],
-  more_cells: [Cell],
-  more_found: [Cell],
-) {
-  require is_settled_in(whole, cells, found), is_settled_in(whole, more_cells, more_found)
-  claim is_settled_in(whole, cells + more_cells, found + more_found)
 }
 
 proof fn whole_is_settled(whole: Pond, cells: [Cell], found: [Cell], solution: [Cell]) {
@@ -179,7 +164,6 @@ proof fn whole_is_settled(whole: Pond, cells: [Cell], found: [Cell], solution: [
     }
   } by {
     pigeonhole(cells.filter(cell => seeds.has(cell)), cell => cell, seeds)
-    prove has_all(seeds, solution)
     pigeonhole(solution, cell => cell, seeds)
   }
 }
