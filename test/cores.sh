@@ -37,3 +37,27 @@ done
 # In a book, the ponds share the cores too.
 "$PROGRAM" set square long wide chain --effort 2 > book
 { cat square.out; echo; cat long.out; echo; cat wide.out; echo; cat chain.out; } | cmp - book
+
+# Prints all that a command does on this many cores.
+outcome() {
+  cores=$1
+  shift
+  STET_CORES=$cores "$PROGRAM" "$@" 2>&1 || echo "exit $?"
+}
+
+# Here check gives each of its answers, and clue both finishes and stops partway through its reeds.
+draw 11 11 '1......~~,,,' 4 | sed 's/^,/./; s/,$/./; 1s/,/./g; $s/,/./g' > reeds
+tr , . < reeds > plain
+outcome 1 check reeds plain wide --effort 2 > checked
+grep -q '^reeds: par 10, one solution' checked
+grep -q '^plain: .* more than one solution' checked
+grep -q '^wide: not settled' checked
+outcome 1 clue wide --effort 1 > clued
+grep -q 'some of the reeds may be spare' clued
+outcome 1 clue plain > finished
+[ "$(wc -l < finished)" -eq 11 ]
+for count in 2 3 8; do
+  outcome "$count" check reeds plain wide --effort 2 | cmp - checked
+  outcome "$count" clue wide --effort 1 | cmp - clued
+  outcome "$count" clue plain | cmp - finished
+done

@@ -1,5 +1,5 @@
 #!/bin/sh
-# Runs both commands on ponds of a million cells, and plays a printed solution back.
+# Runs each command on ponds of a million cells, and plays a printed solution back.
 set -eu
 
 # Prints a drawing with the given number of rows and columns, from a mix of symbols.
@@ -33,6 +33,25 @@ tail -n 1 out | grep -q '^Each needs a seed of its own'
 { draw 10 50000 '~'; draw 10 50000 1; } > shore
 "$PROGRAM" set shore --effort 0 > out
 tail -n 1 out | grep -q '^The whole pond is frozen'
+
+# These run out of effort, and mustn't take long to.
+for command in check clue; do
+  code=0
+  "$PROGRAM" "$command" marsh --effort 1 > out 2> err || code=$?
+  [ "$code" = 4 ]
+done
+
+# Each of these pools has two solutions, until it's given reeds.
+awk 'BEGIN {
+  for (pool = 0; pool < 333; pool++) row = row "..#"
+  for (pool = 0; pool < 333; pool++) print row "\n" row "\n"
+}' > pools
+code=0
+"$PROGRAM" check pools > out || code=$?
+[ "$code" = 1 ]
+"$PROGRAM" clue pools --effort 100 > clued
+"$PROGRAM" check clued --effort 100 > out
+[ "$(head -n 1 out)" = 'clued: par 221778, one solution' ]
 
 # The two searches run on separate cores, and that mustn't change the answer.
 draw 40 40 '.......~~#' > lake

@@ -36,3 +36,4 @@ fi
 
 expect_exit 0 --help
 expect_text out usage
+expect_text out '! , = and $ are reeds'
