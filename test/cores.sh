@@ -1,5 +1,5 @@
 #!/bin/sh
-# Checks that the number of cores doesn't change a puzzle whose effort runs out, when each search
+# Checks that the number of cores doesn't change an answer whose effort runs out, when each search
 # is stopped partway and any difference in their turns would show.
 set -eu
 
@@ -61,3 +61,11 @@ for count in 2 3 8; do
   outcome "$count" clue wide --effort 1 | cmp - clued
   outcome "$count" clue plain | cmp - finished
 done
+
+# With so little effort, set's solution has seeds that it doesn't need, which clue drops.
+draw 60 60 '1.....~~' 1 > rushed
+seeds=$("$PROGRAM" set rushed --effort 3 | sed -n 's/^Solution: //p')
+outcome 1 clue rushed $seeds | grep -q "isn't needed"
+outcome 1 clue rushed --effort 3 > dropped
+grep -q 'some of the reeds may be spare' dropped
+outcome 3 clue rushed --effort 3 | cmp - dropped
