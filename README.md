@@ -2,14 +2,20 @@
 
 A puzzle setter. A water cell freezes once enough of the four cells beside it have frozen, and the
 puzzle is to freeze a whole pond from the fewest seeds. You draw the pond, and `pond` prints it with
-its par, a solution and a map of freezing times.
+its par, a solution and a map of freezing times. It can also check that a puzzle has only one
+solution, and add reeds until it does.
 
 | Draw | For | Frozen neighbors needed |
 |-|-|-|
 | `.` | still water | 2 |
 | `~` | a current | 3 |
 | `1` to `4` | any other water | that many |
+| `!` `,` `=` `$` | reeds | 1, 2, 3 and 4 |
 | `#` or a space | land | never freezes |
+
+Reeds freeze and help their neighbors like any water, but no seed may go on them. So solutions, par,
+"minimal" and "at least" only count seeds that are off the reeds. A drawing is refused if seeding all
+of its plain water doesn't freeze it.
 
 ## Running it
 
@@ -54,8 +60,43 @@ of cells that can never freeze from outside. With no seeds, it shows pockets of 
 
     Each needs a seed of its own, so it takes at least 2 more seeds.
 
-The exit code is 0 for success, 1 if `play` leaves water, 2 for a bad drawing, seed or option,
-3 if output was lost, and 141 if its reader went away, as `head` does.
+`check` takes drawings and `--effort` as `set` does, and says whether each has only one solution at
+par. If it has more, it shows two. It says `not settled` if the effort runs out first.
+
+    $ out/pond check ponds/brook.txt
+    ponds/brook.txt: par 7, more than one solution
+    Solution: D1 C2 F2 A3 F3 D4 C5
+    Solution: D1 C2 F2 F3 A4 D4 C5
+
+`clue FILE [SEEDS...]` turns plain water into reeds until those seeds are the only solution at par,
+and prints the new drawing. The seeds have to freeze the pond, and each has to be needed. If they
+outnumber the old par, it rises. With no seeds, it takes the solution that `set` prints, less any
+seeds that it doesn't need. Clearing any reed that it adds would let in another solution.
+
+    $ out/pond clue ponds/brook.txt | tee out/clued.txt
+    #,..##
+    ,,~.,.
+    ,,==,.
+    ...~,,
+    ##..,#
+    $ out/pond check out/clued.txt
+    out/clued.txt: par 7, one solution
+    Solution: D1 C2 F2 F3 A4 D4 C5
+
+If `clue`'s effort runs out, it says so. It then prints a drawing that has one solution but may have
+spare reeds, or nothing if it has none yet. With no seeds, it may spend the effort twice: once as
+`set` would, and once on the reeds.
+
+| Exit code | Means |
+|-|-|
+| 0 | success |
+| 1 | `play` left water, or `check` found a pond with more than one solution |
+| 2 | a bad drawing, seed or option |
+| 3 | output was lost |
+| 4 | the effort of `clue` ran out, or that of `check` did and no pond had more than one solution |
+| 141 | the reader went away, as `head` does |
+
+## How large a pond can be
 
 A lake of up to about 12 by 12 is usually settled within a millisecond, and the book of 60 in
 test/book.txt takes about 3 ms and 4 MB on four cores. With scattered currents, one of 15 by 15 takes
@@ -63,6 +104,24 @@ more like 10 ms, and one of 15 by 30 often isn't settled by the default effort. 
 more than 15 across both ways, from about 200 cells. There's no limit on size. A million cells take
 up to about 10 seconds and usually under 200 MB, but unless such a pond is very regular, its par is
 far from its floor.
+
+This is how many random square ponds were finished at the default effort, on four cores. Up to half
+of each was reeds, scattered or in patches, and `clue` was given no seeds. The lakes are still water,
+half with winding currents and islands. In the others, a fifth to a quarter of the cells are scattered
+currents, some among islands or 1s.
+
+| Ponds | Tried | `set` | `check` | `clue` | `clue`'s median time |
+|-|-|-|-|-|-|
+| 10 by 10 lakes | 600 | 600 | 600 | 600 | 5 ms |
+| 10 by 10 others | 600 | 600 | 600 | 600 | 20 ms |
+| 12 by 12 lakes | 180 | 180 | 180 | 180 | 30 ms |
+| 12 by 12 others | 180 | 180 | 180 | 170 | 0.2 s |
+| 15 by 15 lakes | 90 | 88 | 88 | 76 | 1 s |
+| 15 by 15 others | 90 | 70 | 70 | 32 | 4 s |
+
+At 10 by 10, the slowest `set` or `check` took 0.2 s, and the slowest `clue` 0.9 s. Both new commands
+search each separate piece of water by itself, so they also finish a million cells of tiny pools.
+But on one piece of more than about 100 by 100, `clue` usually has no drawing when its effort ends.
 
 ## How it works
 
@@ -81,15 +140,27 @@ far from its floor.
 | planter.stet | Lowers par, by replanting a few seeds at a time |
 | exhaustive.stet, demands.stet | Raise the floor, by searching the seeds that touch every pocket |
 | puzzle.stet | Runs the sweeps, then all of the searches until they meet, and checks the answer |
+| uniqueness.stet | Looks for a second solution, by putting reeds on each seed in turn |
+| clues.stet | Fills the water with reeds, and clears each one that lets in no other solution |
+| pieces.stet | Makes each basin a pond of its own for those two, and checks that the pieces add up |
+| needed.stet | Finds the seeds that a solution can't do without |
 
 ## What's proved
-The proofs start from a pond that has been read, and end at the text that src/report.stet returns.
+The proofs start from a pond that has been read. For `set` and `play` they end at the text that
+src/report.stet returns, and for `check` and `clue` at the seeds and the pond that are to be printed.
 They cover every run that prints an answer, and don't show that a run ends or never panics.
 
-- **Nobody beats a "minimal" or an "at least" of `set`,** on any pond and at any effort. That covers
-  the sweep, with its counts, pruning, blame, dead ends and pockets, the exhaustive search and its
-  floor, adding up the basins, and the words in the heading. It leans on the three checks of the
-  search that are listed below. It doesn't say that a floor is close, or that a par is low.
+- **Nobody who keeps off the reeds beats a "minimal" or an "at least" of `set`,** on any pond and at
+  any effort. That covers the sweep, with its counts, pruning, blame, dead ends and pockets, the
+  exhaustive search and its floor, adding up the basins, and the words in the heading. It leans on
+  the three checks of the search that are listed below. It doesn't say that a floor is close, or
+  that a par is low.
+- **When `check` finds one solution, or `clue` makes a drawing, no other set of as many seeds or
+  fewer freezes that pond from off the reeds,** even if `clue`'s effort ran out. This leans on the
+  same checks, and on that of the pieces. It doesn't say that either command ever finishes.
+- When `check` finds more than one solution, no solution has fewer seeds than those two.
+- `clue` changes no threshold, and keeps the designer's reeds.
+- If a pond is refused because a cell never freezes, no seeds off the reeds freeze that cell.
 - Each cell's time is the first round when its threshold was met, and a cell with no time never
   freezes.
 - A map is, byte for byte, the grid of those times, with each in its own row and column.
@@ -107,11 +178,14 @@ search ever rejects it. They start in src/plans.stet, and their lemmas are in sr
 If one of these checks failed, the program would stop with a panic before it printed that answer.
 Each is proved to let nothing wrong through, apart from the count of different seeds.
 - A solution is played out by the proved growth. It has to freeze the whole pond, with par different
-  seeds, and par can't be below the floor.
+  seeds that are all off the reeds, and par can't be below the floor. A second solution has to be
+  as large as the first, and differ from it.
+- The pieces of `check` and `clue` can't overlap, or be harder than the pond is there. Their seeds
+  and the forced ones have to make up the solution.
 - The pockets that `play` marks have to be pockets, hold no seed and share no cell.
 - Three parts of the search are checked, and not proved:
   - Each forced seed has to be needed, the basins can't overlap, and no cell of one can need more
-    than it does in the pond.
+    than it does in the pond, or have reeds that it doesn't have there.
   - A sweep's route has to pass each cell of its basin once, and keep track of every link.
   - A pocket that a search learns can't be empty.
 
@@ -121,11 +195,15 @@ Each is proved to let nothing wrong through, apart from the count of different s
   best that replanting finds on ponds of up to 56. Sweeps from different sides are compared on ponds
   up to 15 across and up to 458 long. Some learn up to 26 pockets, or overfill their table of dead
   ends. The book's 60 pars are compared with those that replanting found.
+- That no reed of a finished `clue` is spare, and that `check` and `clue` finish. Both are compared
+  with trying every set on ponds of up to 25 cells, and with each other on lakes of 10 by 10.
+- Which seeds `clue` refuses or drops, and that the cell named in a refusal is the first.
 - That `play` finds a pocket whenever water is left.
-- That the first solution takes work in proportion to the pond, and that the planter and the
-  exhaustive search keep to the effort.
-- That the same drawing gives the same puzzle, on one core or several, even if the effort runs out.
+- That the first solution takes work in proportion to the pond, and that the planter, the exhaustive
+  search, `check` and `clue` keep to the effort.
+- That the same drawing gives the same output, on one core or several, even if the effort runs out.
   The compiler does check that the search uses no clock, outside random numbers or other input.
 - Reading drawings and seeds, and how src/main.stet passes the answers on and prints them.
 - The rest of the text: the drawing of the bare pond, the seeds' names, the letters on the pockets,
   the counts of seeds and rounds around a map, and the line below it that says whether water is left.
+  So is all that `check` and `clue` print, and the order of two solutions.
