@@ -121,7 +121,7 @@ currents, some among islands or 1s.
 
 At 10 by 10, the slowest `set` or `check` took 0.2 s, and the slowest `clue` 0.9 s. Both new commands
 search each separate piece of water by itself, so they also finish a million cells of tiny pools.
-But on one piece of more than about 100 by 100, `clue` usually has no drawing when its effort ends.
+But on one piece of 100 by 100 or more, `clue` often has no drawing when its effort ends.
 
 ## How it works
 
@@ -199,8 +199,8 @@ Each is proved to let nothing wrong through, apart from the count of different s
   with trying every set on ponds of up to 25 cells, and with each other on lakes of 10 by 10.
 - Which seeds `clue` refuses or drops, and that the cell named in a refusal is the first.
 - That `play` finds a pocket whenever water is left.
-- That the first solution takes work in proportion to the pond, and that the planter, the exhaustive
-  search, `check` and `clue` keep to the effort.
+- That the first solution takes work in proportion to the pond, that the planter and the exhaustive
+  search keep to the effort, and that `check` and `clue` stop when it runs out.
 - That the same drawing gives the same output, on one core or several, even if the effort runs out.
   The compiler does check that the search uses no clock, outside random numbers or other input.
 - Reading drawings and seeds, and how src/main.stet passes the answers on and prints them.
