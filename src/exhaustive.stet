@@ -156,6 +156,7 @@ fn Search.examine(edit self, basin: Basin, trials_limit: Int) -> Verdict {
   proof narrowing_keeps_rival(basin, @floor, before, @levels[@seeds.size])
   pocket = @demands.tightest_pocket() else panic("a pocket was just learned")
   choices = pocket.filter(spot => bound.allows(spot, seeds_left))
+  prove if was_allowed and @demands.rival_seeds.size <= seeds_left { choices.size > 0 }
   :try_seed(
     choices.max_by(spot => @demands.shares[spot]) else return :takes_at_least(seeds_left + 1)
   )
