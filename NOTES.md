@@ -6,16 +6,19 @@
 - **How many neighbors are enough?** Still water needs 2 and a current needs 3. A designer can give any cell a threshold from 1 to 4.
 - **Does the program invent ponds?** No. "A designer draws the pond", so it sets one puzzle for each drawing that it's given.
 - **Does finding `clue`'s seeds come out of the effort for its reeds?** Taken as no. With no seeds, it spends up to `--effort` on the solution that `set` prints, and then up to as much again on the reeds. Otherwise a pond that `set` can't settle would never get a drawing.
+- **What does the heading say when planted seeds raise the par?** The player isn't told about them and needn't use them, so by rule 4 that par isn't minimal, even if no fewer seeds could be added. It reads `par 5 (best found; it takes at least 4)`, just as when the effort runs out.
+- **Does `clue` have to accept every solution of `set --plant`?** Taken as no. `set` adds the fewest seeds that it can, even if they leave a planted one unneeded, and `clue` refuses such a solution as before. That can't happen when the par is minimal.
 
 ## Rules that must always hold
 1. Adding a seed never leaves less ice at the end.
 2. Every printed solution freezes the whole pond, with as many seeds as its par, and none of them on reeds.
 3. Each cell's time is the first round when its threshold was met.
-4. Par is called minimal only when every smaller set of seeds off the reeds has been ruled out. Nobody who keeps off the reeds ever beats a "minimal" or an "at least".
+4. Par is called minimal only when every smaller set of seeds off the reeds has been ruled out. Nobody who keeps off the reeds ever beats a "minimal" or an "at least", whether or not they use the planted seeds.
 5. A pocket never freezes from outside: it stays water unless a seed is put in it. The pockets that `play` marks share no cell, so it takes at least as many more seeds as it says.
 6. The same drawing and options always give the same output, on any number of cores.
 7. `check` says "one solution", and `clue` prints a drawing, only when every other set of as many seeds or fewer has been ruled out.
 8. `clue` only turns plain water into reeds of the same threshold. Unless its effort runs out, clearing any reed that it added would let in another solution, as small or smaller.
+9. Every planted seed is in the printed solution, at any effort.
 
 ## Other rules that a user would notice
 - Seeds have time 0, and all cells freeze at once in each round, so new ice only counts in the next.
@@ -28,7 +31,8 @@
 - Effort doesn't count reading a pond, finding that first solution or printing it, which take time in proportion to the pond's size. After that, each search can go over the effort by about one step, and a step may pass over the whole pond.
 - A puzzle may have other solutions with the same par. `set` prints one, and `check` at most two.
 - `check` has one effort for each pond, which it spends first on the par and then on looking for a second solution.
-- `play` and `clue` take seeds in either case, count a repeated one once, and refuse one that's on reeds or isn't on water.
+- `set --plant` has one effort too, which it spends first on the seeds to add and then on the heading's floor.
+- `play`, `clue` and `--plant` take seeds in either case, count a repeated one once, and refuse one that's on reeds or isn't on water.
 - `clue` refuses seeds that leave water, and then seeds that aren't all needed, at any effort. From `set`'s solution, it drops those that aren't needed in reading order, which counts toward the effort for the reeds.
 - `clue` keeps short rows and blank lines as they are, so that every cell keeps its name. Its reeds needn't be the fewest possible.
 - `play` looks for small pockets for a second or two. In a very large pond, it then marks the rest of the water as large ones, so its "at least" is true but low.
