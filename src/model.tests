@@ -116,10 +116,12 @@ fn subsets(cells: [Cell], count: Int) -> List<List<Cell>> {
   found
 }
 
-pub fn fewest_seeds(pond: Pond) -> Int {
-  var count = 0
-  while not can_freeze(pond, [], plain_water(pond), count) { count += 1 }
-  count
+// The planted seeds are counted too.
+pub fn fewest_seeds(pond: Pond, planted: [Cell] = []) -> Int {
+  others = plain_water(pond).filter(cell => not planted.has(cell))
+  var more = 0
+  while not can_freeze(pond, planted, others, more) { more += 1 }
+  planted.size + more
 }
 
 // Tries to drop each of a solution's seeds in turn.

@@ -2,7 +2,9 @@
 import parallel
 import ./basin { Basin, Spot }
 import ./exhaustive { Search }
-import ./game { can_freeze, is_ice, is_solution, takes_at_least, takes_at_least_with, threshold_at }
+import ./game {
+  can_freeze, has_all, is_ice, is_solution, takes_at_least, takes_at_least_with, threshold_at,
+}
 import ./growth { Times, forever }
 import ./plans { fewest_seeds, is_solvable }
 import ./planter { Planter }
@@ -66,6 +68,20 @@ pub fn set(pond: Pond, work: Int) -> Puzzle uses nothing {
   claim result.pond == pond
 
   bounds = search(pond, [], none, work) else panic("the pond can't be frozen")
+  Puzzle.check(pond, bounds) else panic("the search's answer is wrong")
+}
+
+// The same, for a solution that has the planted seeds, which have to be on plain water. A player
+// needn't use them, so the floor comes from a search without them, with the work that's left.
+pub fn set_with(pond: Pond, planted: [Cell], work: Int) -> Puzzle uses nothing {
+  // The planted seeds are there because that's checked.
+  claim result.pond == pond and has_all(result.seeds, planted)
+
+  best = search(pond, planted, none, work) else panic("the pond can't be frozen")
+  chosen = Set.of(best.seeds)
+  if not planted.all(cell => chosen.has(cell)) { panic("a planted seed was lost") }
+  free = search(pond, [], none, max(work - best.work, 0)) else panic("the pond can't be frozen")
+  bounds = Bounds { seeds: best.seeds, floor: free.floor, work: best.work + free.work }
   Puzzle.check(pond, bounds) else panic("the search's answer is wrong")
 }
 

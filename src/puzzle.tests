@@ -53,15 +53,46 @@ test "a solution with the planted seeds is found just when there's a small enoug
 ) {
   pond = model.with_reeds(model.random_pond(mix, 2, 5, seed), tenths, seed)
   planted = model.random_seeds(pond, 4, seed)
-  others = model.plain_water(pond).filter(cell => not planted.has(cell))
-  var more = 0, work_left = 1 << 40
-  while not model.can_freeze(pond, planted, others, more) { more += 1 }
-  most = planted.size + more
+  var work_left = 1 << 40
+  most = model.fewest_seeds(pond, planted)
   expect find(pond, planted, most - 1, edit work_left) is :ruled_out
   expect find(pond, planted, most, edit work_left) is :found(seeds)
     and seeds.size == most
     and planted.all(cell => seeds.has(cell))
     and model.freezes_all(pond, seeds)
+}
+
+test "the fewest seeds are added to the planted ones, and the floor is that of the bare pond" (
+  mix: Mix,
+  tenths: Tenths,
+  seed: Int,
+) {
+  pond = model.with_reeds(model.random_pond(mix, 2, 5, seed), tenths, seed)
+  planted = model.random_seeds(pond, 4, seed)
+  puzzle = set_with(pond, planted, 1 << 40)
+  expect puzzle.par() == model.fewest_seeds(pond, planted)
+    and puzzle.floor == model.fewest_seeds(pond)
+}
+
+test "however little work is done, planted seeds stay, and nobody beats the floor without them" (
+  mix: Mix,
+  tenths: Tenths,
+  seed: Int,
+  work: u8,
+) {
+  pond = model.with_reeds(model.random_pond(mix, 2, 5, seed), tenths, seed)
+  planted = model.random_seeds(pond, each(1, 2, 4), seed)
+  puzzle = set_with(pond, planted + planted, work)
+  expect planted.all(cell => puzzle.seeds.has(cell) and puzzle.times.of(cell) == 0)
+  expect model.freezes_all(pond, puzzle.seeds) and puzzle.floor <= model.fewest_seeds(pond)
+}
+
+test "the seeds and the floor of a planted pond share one effort" {
+  pond = model.random_pond(:mixed, 20, 20, 1)
+  puzzle = set_with(pond, [Cell { row: 9, column: 9 }], 4_000_000)
+
+  // The first solutions are on top of that.
+  expect not puzzle.is_minimal() and 4_000_000 <= puzzle.work < 5_000_000
 }
 
 test "a pond that can't freeze is ruled out, but nothing is without work" {
