@@ -10,7 +10,7 @@ import ./growth
 import ./hints
 import ./needed
 import ./pond { Cell, Pond }
-import ./puzzle
+import ./puzzle { Puzzle }
 import ./report
 import ./uniqueness { Verdict }
 
@@ -48,6 +48,7 @@ const batch_cells = 1 << 14
 data SetOptions {
   effort: Effort = default_effort,  // how long to search each pond, in about tenths of a second
   no_solution: Bool,                // leave out the solution and its map
+  plant: List<Text>,                // start one pond's solution from these seeds, such as D3,E3,C5
 }
 
 data SearchOptions {
@@ -55,7 +56,7 @@ data SearchOptions {
 }
 
 Command is cli.Cli
-SetOptions is cli.Cli
+SetOptions is cli.Cli { plant as "--plant CELLS" }
 SearchOptions is cli.Cli
 
 // What's printed about one of several ponds.
@@ -127,14 +128,32 @@ fn batch_size(ponds: [Pond]) -> Size {
 }
 
 fn set(files: [cli.FileOrDash], options: SetOptions) -> u8 {
-  _ = print_pages(files, (title, pond) => {
-    puzzle = puzzle.set(pond, options.effort * work_per_effort)
-    var text = report.challenge(title, puzzle)
-    if not options.no_solution { text.add("\n{report.solution(puzzle)}\n") }
-    Page { text }
-  })
+  work = options.effort * work_per_effort
+  if options.plant.is_empty() {
+    _ = print_pages(files, (title, pond) => Page {
+      text: puzzle_text(title, puzzle.set(pond, work), options),
+    })
+  } else {
+    [file] = files else fail BadInput { message: "--plant can only be used with one drawing" }
+    pond = read_pond(file)
+    planted = read_planted(pond, options.plant.join(","))
+    io.write_stdout(puzzle_text(title_of(file), puzzle.set_with(pond, planted, work), options))
+  }
 
   0
+}
+
+fn read_planted(pond: Pond, names: Str) -> List<Cell> {
+  names.split(',').map(name => {
+    if name.is_empty() { fail BadInput { message: "--plant has an empty name" } }
+    read_seed(pond, name)
+  })
+}
+
+fn puzzle_text(title: Str, puzzle: Puzzle, options: SetOptions) -> Text {
+  var text = report.challenge(title, puzzle)
+  if not options.no_solution { text.add("\n{report.solution(puzzle)}\n") }
+  text
 }
 
 fn check(files: [cli.FileOrDash], options: SearchOptions) -> u8 {

@@ -10,6 +10,7 @@ fn with_tool(scene: fn()) {
     ("marsh.txt", "!~..\n,..,\n.$=,\n,...\n"),
     ("cove.txt", ".~..\n~,..\n....\n"),
     ("ford.txt", ".,...\n,~,~,\n.....\n"),
+    ("brook.txt", "#...##\n..~...\n..~~..\n...~..\n##...#\n"),
     ("stuck.txt", "..#\n.,,\n#,,\n"),
   ]
   scenarios.run(main, autostart: false, files: files.map(x => (x.0, x.1.bytes)), scene)
@@ -236,6 +237,147 @@ test "clue says when its effort runs out, and prints a drawing if it has one" wi
   })
 }
 
+test "set adds the fewest seeds to the planted ones" with scenarios {
+  expected = """
+    brook.txt: par 7 (minimal)
+        A B C D E F
+      1 # . . . # #
+      2 . . ~ . . .
+      3 . . ~ ~ . .
+      4 . . . ~ . .
+      5 # # . . . #
+
+    Solution: B1 C2 A3 D3 E3 F4 C5
+    Freezing times for 7 seeds (*):
+        A B C D E F
+      1 # * 1 2 # #
+      2 2 1 * 1 2 3
+      3 * 2 3 * * 1
+      4 6 5 4 5 1 *
+      5 # # * 6 7 #
+
+    The whole pond is frozen after 7 rounds.
+
+    """
+  with_tool(() => {
+    plant = each("--plant D3,E3,C5", "--plant D3 --plant E3,C5")
+    expect run_command("set brook.txt {plant}") == CommandResult { stdout: expected }
+  })
+}
+
+test "one planted seed can choose a solution, and so can all of its seeds" with scenarios {
+  page = """
+    par 4 (minimal)
+        A B C D E
+      1 . , . . .
+      2 , ~ , ~ ,
+      3 . . . . .
+
+    Solution: A1 B2 D2 E3
+    Freezing times for 4 seeds (*):
+        A B C D E
+      1 * 1 2 3 4
+      2 1 * 1 * 1
+      3 4 3 2 1 *
+
+    The whole pond is frozen after 4 rounds.
+
+    """
+  with_tool(() => {
+    expect run_command("set ford.txt --plant A1") == CommandResult { stdout: "ford.txt: {page}" }
+    expect run_command("set - --plant E3,D2,B2,A1", input: ".,...\n,~,~,\n.....\n")
+      == CommandResult { stdout: "Pond: {page}" }
+  })
+}
+
+test "planted seeds can be in either case, repeated, forced or in separate pools" with scenarios {
+  expected = """
+    Pond: par 6 (minimal)
+        A B C D E F
+      1 . . # . , .
+      2 . . # , ~ ,
+      3 # # # . . .
+      4 . # # # # #
+
+    Solution: A1 D1 B2 E2 F3 A4
+    Freezing times for 6 seeds (*):
+        A B C D E F
+      1 * 1 # * 1 2
+      2 1 * # 1 * 1
+      3 # # # 2 1 *
+      4 * # # # # #
+
+    The whole pond is frozen after 2 rounds.
+
+    """
+  with_tool(() => {
+    expect run_command("set - --plant f3,A4,a1,F3", input: "..#.,.\n..#,~,\n###...\n.#####\n")
+      == CommandResult { stdout: expected }
+  })
+}
+
+test "the player's part doesn't show the planted seeds" with scenarios {
+  expected = """
+    Pond: par 4 (minimal)
+        A B C D
+      1 . ~ . .
+      2 ~ , . .
+      3 . . . .
+
+    """
+  with_tool(() => {
+    expect run_command("set - --plant C2 --no-solution", input: ".~..\n~,..\n....\n")
+      == CommandResult { stdout: expected }
+  })
+}
+
+test "a par that planted seeds have raised isn't called minimal" with scenarios {
+  expected = """
+    Pond: par 4 (best found; it takes at least 3)
+        A B C D E
+      1 . . . . .
+
+    Solution: A1 B1 D1 E1
+    Freezing times for 4 seeds (*):
+        A B C D E
+      1 * * 1 * *
+
+    The whole pond is frozen after 1 round.
+
+    """
+  with_tool(() => {
+    expect run_command("set - --plant B1,D1", input: ".....") == CommandResult { stdout: expected }
+  })
+}
+
+test "clue takes a planted solution, unless it has a seed that isn't needed" with scenarios {
+  with_tool(() => {
+    expect run_command("clue brook.txt B1 C2 A3 D3 E3 F4 C5").exit_code == 0
+    expect run_command("set - --plant B1", input: "...").stdout.contains("Solution: A1 B1 C1\n")
+    expect run_command("clue - A1 B1 C1", input: "...")
+      == refusal("B1 isn't needed, since the other seeds freeze the pond")
+  })
+}
+
+test "--plant refuses bad names, several drawings and the other commands" with scenarios {
+  with_tool(() => {
+    expect run_command("set ford.txt --plant A1,C2") == refusal("C2 is reeds, where no seed may go")
+    expect run_command("set brook.txt --plant D3,F1") == refusal("F1 isn't water")
+    expect run_command("set brook.txt --plant D3,G9") == refusal("G9 isn't water")
+    expect run_command("set brook.txt --plant 3D") == refusal("3D isn't a cell's name, such as B3")
+    for names in ["", ",", "D3,", ",D3", "D3,,E3", "D3 --plant="] {
+      expect run_command("set brook.txt --plant={names}") == refusal("--plant has an empty name")
+    }
+
+    expect run_command("set ford.txt cove.txt --plant A3")
+      == refusal("--plant can only be used with one drawing")
+    for command in ["play", "check", "clue"] {
+      expect run_command("{command} ford.txt --plant A1")
+        == refusal("unknown option --plant (see --help)")
+    }
+  })
+}
+
 test "a reader that goes away ends the tool with 141" with scenarios {
   with_tool(() => {
     process = start_command("set square")
@@ -266,6 +408,11 @@ fn grid_below(output: Str, heading: Str, pond: Pond) -> List<List<Text>> {
     words = line.words().map(word => "{word}")
     copy words[1..]
   })
+}
+
+fn solution_in(output: Str) -> List<Cell> {
+  names = output.lines().filter_map(line => line.strip_prefix("Solution: "))[0]
+  names.words().map(name => Cell.from_name(name) else panic("a seed has a name"))
 }
 
 fn expect_true_map(output: Str, pond: Pond, seeds: [Cell]) {
@@ -300,10 +447,29 @@ test "a printed solution has par seeds, and its map is the model's" (
   if model.water(pond).is_empty() { return }
   with_tool(() => {
     output = run_command("set - --effort 0", input: drawing_of(pond)).stdout
-    names = output.lines().filter_map(line => line.strip_prefix("Solution: "))[0]
-    seeds = names.words().map(name => Cell.from_name(name) else panic("a seed has a name"))
+    seeds = solution_in(output)
     expect output.starts_with("Pond: par {seeds.size} (") and model.freezes_all(pond, seeds)
     expect seeds.all(cell => not pond.reeds.has(cell))
+    expect_true_map(output, pond, seeds)
+  })
+}
+
+test "a printed solution has the planted seeds, in reading order with the rest" (
+  mix: Mix,
+  height: Side,
+  width: Side,
+  tenths: Tenths,
+  seed: Int,
+) with scenarios {
+  pond = model.with_reeds(model.random_pond(mix, height, width, seed), tenths, seed)
+  planted = model.random_seeds(pond, 6, seed)
+  if planted.is_empty() { return }
+  with_tool(() => {
+    names = planted.reversed().map(cell => cell.name()).join(",")
+    output = run_command("set - --effort 0 --plant {names}", input: drawing_of(pond)).stdout
+    seeds = solution_in(output)
+    expect output.starts_with("Pond: par {seeds.size} (") and model.freezes_all(pond, seeds)
+    expect seeds == model.plain_water(pond).filter(cell => seeds.has(cell) or planted.has(cell))
     expect_true_map(output, pond, seeds)
   })
 }

@@ -37,3 +37,5 @@ fi
 expect_exit 0 --help
 expect_text out usage
 expect_text out '! , = and $ are reeds'
+expect_exit 0 set --help
+expect_text out '--plant CELLS'
