@@ -112,6 +112,33 @@ pub proof fn more_seeds_keep_ice(
   }
 }
 
+// Any solution is still one with the planted seeds added, so each raises the floor by at most one.
+// The count is a u32, as a spot is, so that a list of that many seeds can exist.
+pub proof fn planting_costs_a_seed_each(pond: Pond, planted: [Cell], count: u32) {
+  require takes_at_least_with(pond, planted, count)
+  require every cell in planted { not pond.reeds.has(cell) }
+  claim takes_at_least(pond, count - planted.size)
+
+  prove every seeds: List<Cell> {
+    every round: Size {
+      if is_solution(pond, seeds, round) { seeds.size + planted.size >= count }
+    }
+  } by {
+    if is_solution(pond, seeds, round) and seeds.size + planted.size < count {
+      more: List<Cell> = seeds + planted
+      prove every row in 0..pond.rows.size {
+        every column in 0..pond.rows[row].size {
+          pond.rows[row][column] == 0 or is_ice(pond, more, round, row, column)
+        }
+      } by {
+        more_seeds_keep_ice(pond, seeds, more, round, row, column)
+      }
+
+      prove is_solution(pond, more, round) and has_all(more, planted)
+    }
+  }
+}
+
 // Ice never melts.
 pub proof fn ice_stays(pond: Pond, seeds: [Cell], early: Int, late: Int, row: Int, column: Int) {
   require 0 <= early <= late

@@ -74,6 +74,8 @@ pub fn set(pond: Pond, work: Int) -> Puzzle uses nothing {
 // The same, for a solution that has the planted seeds, which have to be on plain water. A player
 // needn't use them, so the floor comes from a search without them, with the work that's left.
 pub fn set_with(pond: Pond, planted: [Cell], work: Int) -> Puzzle uses nothing {
+  require planted.all(cell => pond.is_water(cell) and not pond.is_reed(cell))
+
   // The planted seeds are there because that's checked.
   claim result.pond == pond and has_all(result.seeds, planted)
 
@@ -81,8 +83,13 @@ pub fn set_with(pond: Pond, planted: [Cell], work: Int) -> Puzzle uses nothing {
   chosen = Set.of(best.seeds)
   if not planted.all(cell => chosen.has(cell)) { panic("a planted seed was lost") }
   free = search(pond, [], none, max(work - best.work, 0)) else panic("the pond can't be frozen")
-  bounds = Bounds { seeds: best.seeds, floor: free.floor, work: best.work + free.work }
-  Puzzle.check(pond, bounds) else panic("the search's answer is wrong")
+
+  // If little work was left, the first search may have shown more.
+  (distinct, planted_floor) = (Set.of(planted).keys(), u32(best.floor))
+  proof game.planting_costs_a_seed_each(pond, distinct, planted_floor)
+  floor = max(free.floor, planted_floor - distinct.size)
+  Puzzle.check(pond, Bounds { seeds: best.seeds, floor, work: best.work + free.work })
+    else panic("the search's answer is wrong")
 }
 
 pub type Finding = found(List<Cell>) | ruled_out | out_of_work

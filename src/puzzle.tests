@@ -95,6 +95,13 @@ test "the seeds and the floor of a planted pond share one effort" {
   expect not puzzle.is_minimal() and 4_000_000 <= puzzle.work < 5_000_000
 }
 
+test "when the seeds take all of the effort, their search still raises the floor" {
+  pond = model.random_pond(:islands, 20, 20, 1)
+  cell = model.water(pond)[150]
+  floor = set_with(pond, [cell], 4_000_000).floor
+  expect floor > set(pond, 0).floor and set_with(pond, [cell, cell], 4_000_000).floor == floor
+}
+
 test "a pond that can't freeze is ruled out, but nothing is without work" {
   var work_left = 1
   expect find(Pond.parse(".,"), [], 2, edit work_left) is :ruled_out
