@@ -19,3 +19,12 @@ done | cmp - out
 # Two books are more than one batch.
 "$PROGRAM" set lake* lake* > twice
 { cat out; echo; cat out; } | cmp - twice
+
+# Planting every other seed of a best solution leaves the par minimal.
+for lake in lake*; do
+  planted=$("$PROGRAM" set "$lake" | awk '/^Solution:/ { for (at = 2; at <= NF; at += 2) print $at }')
+  "$PROGRAM" set "$lake" --plant "$(echo $planted | tr ' ' ,)" > page
+  for seed in $planted; do grep '^Solution:' page | grep -qw "$seed"; done
+  head -n 1 page
+done > headings
+cmp headings expected

@@ -45,6 +45,15 @@ outcome() {
   STET_CORES=$cores "$PROGRAM" "$@" 2>&1 || echo "exit $?"
 }
 
+# Here the search with the planted seeds takes all of the effort, or leaves some for the floor.
+for cells in A1,H8 "$(sed -n 's/^Solution: //p' square.out | tr ' ' ,)"; do
+  outcome 1 set square --plant "$cells" --effort 1 > planted
+  head -n 1 planted | grep -q 'best found'
+  for count in 2 3 8; do
+    outcome "$count" set square --plant "$cells" --effort 1 | cmp - planted
+  done
+done
+
 # Here check gives each of its answers, and clue both finishes and stops partway through its reeds.
 draw 11 11 '1......~~,,,' 4 | sed 's/^,/./; s/,$/./; 1s/,/./g; $s/,/./g' > reeds
 tr , . < reeds > plain

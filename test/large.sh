@@ -19,6 +19,14 @@ draw() {
 draw 1000 1000 . > still
 "$PROGRAM" set still > out
 [ "$(head -n 1 out)" = 'still: par 1000 (minimal)' ]
+"$PROGRAM" set still --plant B500 > out
+[ "$(head -n 1 out)" = 'still: par 1000 (minimal)' ]
+grep '^Solution:' out | grep -qw B500
+
+# A whole column is planted, and the floor is still that of the bare pond.
+"$PROGRAM" set still --plant "$(seq -s , -f 'A%g' 1000)" --effort 1 > out
+head -n 1 out | grep -q '(best found; it takes at least 1000)$'
+[ "$(grep '^Solution:' out | tr ' ' '\n' | grep -c '^A[0-9]')" = 1000 ]
 
 draw 1000 1000 '.......~~#' > marsh
 "$PROGRAM" set marsh --effort 1 > out
