@@ -45,6 +45,22 @@ puzzles. If the search ends before it has ruled out every smaller set, the headi
 `par 24 (best found; it takes at least 23)`. `--effort N` lets it search each pond for about N tenths
 of a second, and the default is 30.
 
+`--plant CELLS` has `set` start from seeds that you pick, and add the fewest more that it can find
+within the effort. It takes one drawing, and names that are joined by commas, in either case. If it's
+given more than once, all of its cells are planted.
+
+    $ out/pond set ponds/brook.txt --plant D3,E3,C5
+    ponds/brook.txt: par 7 (minimal)
+    ...
+    Solution: B1 C2 A3 D3 E3 F4 C5
+    ...
+
+Par counts the planted seeds, but the heading and the bare pond don't mention them. Since a player
+needn't use them, "minimal" and "at least" are still about all solutions. So if your seeds raise the
+par, as B2,B3 do here, the heading is `par 8 (best found; it takes at least 7)` at any effort that
+settles the pond. You can hand the solution to `clue`, so long as each of its seeds is needed, which
+is always so when the par is minimal.
+
 `play` tries your own seeds. If they leave water, it marks pockets that they missed, which are sets
 of cells that can never freeze from outside. With no seeds, it shows pockets of the empty pond.
 
@@ -103,7 +119,7 @@ test/book.txt takes about 3 ms and 4 MB on four cores. With scattered currents, 
 more like 10 ms, and one of 15 by 30 often isn't settled by the default effort. Nor is one that's
 more than 15 across both ways, from about 200 cells. There's no limit on size. A million cells take
 up to about 10 seconds and usually under 200 MB, but unless such a pond is very regular, its par is
-far from its floor.
+far from its floor. `--plant` adds up to about 2 seconds there.
 
 This is how many random square ponds were finished at the default effort, on four cores. Up to half
 of each was reeds, scattered or in patches, and `clue` was given no seeds. The lakes are still water,
@@ -151,10 +167,10 @@ src/report.stet returns, and for `check` and `clue` at the seeds and the pond th
 They cover every run that prints an answer, and don't show that a run ends or never panics.
 
 - **Nobody who keeps off the reeds beats a "minimal" or an "at least" of `set`,** on any pond and at
-  any effort. That covers the sweep, with its counts, pruning, blame, dead ends and pockets, the
-  exhaustive search and its floor, adding up the basins, and the words in the heading. It leans on
-  the three checks of the search that are listed below. It doesn't say that a floor is close, or
-  that a par is low.
+  any effort, whether or not they use the planted seeds. That covers the sweep, with its counts,
+  pruning, blame, dead ends and pockets, the exhaustive search and its floor, adding up the basins,
+  and the words in the heading. It leans on the three checks of the search that are listed below. It
+  doesn't say that a floor is close, or that a par is low.
 - **When `check` finds one solution, or `clue` makes a drawing, no other set of as many seeds or
   fewer freezes that pond from off the reeds,** even if `clue`'s effort ran out. This leans on the
   same checks, and on that of the pieces. It doesn't say that either command ever finishes.
@@ -180,12 +196,13 @@ Each is proved to let nothing wrong through, apart from the count of different s
 - A solution is played out by the proved growth. It has to freeze the whole pond, with par different
   seeds that are all off the reeds, and par can't be below the floor. A second solution has to be
   as large as the first, and differ from it.
+- The solution of `set --plant` has to have every planted seed.
 - The pieces of `check` and `clue` can't overlap, or be harder than the pond is there. Their seeds
   and the forced ones have to make up the solution.
 - The pockets that `play` marks have to be pockets, hold no seed and share no cell.
 - Three parts of the search are checked, and not proved:
-  - Each forced seed has to be needed, the basins can't overlap, and no cell of one can need more
-    than it does in the pond, or have reeds that it doesn't have there.
+  - Each forced seed has to be needed or planted, the basins can't overlap, and no cell of one can
+    need more than it does in the pond, or have reeds that it doesn't have there.
   - A sweep's route has to pass each cell of its basin once, and keep track of every link.
   - A pocket that a search learns can't be empty.
 
@@ -197,6 +214,8 @@ Each is proved to let nothing wrong through, apart from the count of different s
   ends. The book's 60 pars are compared with those that replanting found.
 - That no reed of a finished `clue` is spare, and that `check` and `clue` finish. Both are compared
   with trying every set on ponds of up to 25 cells, and with each other on lakes of 10 by 10.
+- That `--plant` adds the fewest seeds, and spends the effort only once. It's compared with trying
+  every set on ponds of 10 cells, and has to keep the book's pars with half of each solution planted.
 - Which seeds `clue` refuses or drops, and that the cell named in a refusal is the first.
 - That `play` finds a pocket whenever water is left.
 - That the first solution takes work in proportion to the pond, that the planter and the exhaustive
