@@ -134,6 +134,7 @@ pub proof fn planting_costs_a_seed_each(pond: Pond, planted: [Cell], count: u32)
         more_seeds_keep_ice(pond, seeds, more, round, row, column)
       }
 
+      // So the floor for solutions with the planted seeds applies to these.
       prove is_solution(pond, more, round) and has_all(more, planted)
     }
   }
