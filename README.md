@@ -162,49 +162,52 @@ But on one piece of 100 by 100 or more, `clue` often has no drawing when its eff
 | needed.stet | Finds the seeds that a solution can't do without |
 
 ## What's proved
-The proofs start from a pond that has been read. For `set` and `play` they end at the text that
-src/report.stet returns, and for `check` and `clue` at the seeds and the pond that are to be printed.
-They cover every run that prints an answer, and don't show that a run ends or never panics.
+These hold on any pond and at any effort. Here a solution is a set of seeds, all off the reeds, that
+freezes the whole pond.
 
-- **Nobody who keeps off the reeds beats a "minimal" or an "at least" of `set`,** on any pond and at
-  any effort, whether or not they use the planted seeds. That covers the sweep, with its counts,
-  pruning, blame, dead ends and pockets, the exhaustive search and its floor, adding up the basins,
-  and the words in the heading. It leans on the three checks of the search that are listed below. It
-  doesn't say that a floor is close, or that a par is low.
-- **When `check` finds one solution, or `clue` makes a drawing, no other set of as many seeds or
-  fewer freezes that pond from off the reeds,** even if `clue`'s effort ran out. This leans on the
-  same checks, and on that of the pieces. It doesn't say that either command ever finishes.
-- When `check` finds more than one solution, no solution has fewer seeds than those two.
+- **No solution beats a "minimal" or an "at least" in the heading of `set`,** whether or not it uses
+  the planted seeds. It isn't proved that an "at least" is close, or that a "best found" is low.
+- **When `check` finds one solution, or `clue` makes a drawing, that pond has no other solution with
+  as many seeds or fewer,** even if `clue`'s effort ran out.
+- When `check` finds more than one solution, no solution has fewer seeds than the two that it shows.
 - `clue` changes no threshold, and keeps the designer's reeds.
 - If a pond is refused because a cell never freezes, no seeds off the reeds freeze that cell.
 - Each cell's time is the first round when its threshold was met, and a cell with no time never
   freezes.
-- A map is, byte for byte, the grid of those times, with each in its own row and column.
+- A map of freezing times shows each of those times in its own row and column.
 - Adding a seed never leaves less ice, and never makes a cell freeze later.
 - No cell of a pocket ever freezes unless a seed is in that pocket.
-- A pond takes at least as many more seeds as `play` says, given the check of its pockets. It may
-  take far more: on 100 by 100 still water, which takes 100, `play` says 25.
-- The bit-sliced count of four neighbors is right in all 64 trials. The rest of a trial is only
-  tested, and no floor depends on it.
+- Finishing a pond takes at least as many more seeds as `play` says. It may take far more: on 100 by
+  100 still water, which takes 100, `play` says 25.
+- The search counts a cell's frozen neighbors correctly in all 64 of the trials that it runs at once.
+  The rest of a trial is only tested, but no rule above depends on it.
 
-The proofs of the floors follow one best solution of each basin, called the rival, and show that no
-search ever rejects it. They start in src/plans.stet, and their lemmas are in src/proofs/.
+The proofs have three limits.
+- They don't show that a run ends, how long it takes or that it never panics. Several rules rely on
+  the checks in the next section, which panic rather than let a wrong answer through.
+- They start from a pond and seeds that have already been read. Reading them is only tested.
+- Of the printed text, they cover the heading of `set`, the maps of freezing times and the last line
+  under `play`'s pockets. The rest is only tested, including the `Solution:` line and `clue`'s
+  drawing.
+
+The proofs about "minimal" and "at least" follow one best solution, called the rival, and show that
+no search ever rejects it. They start in src/plans.stet, and their lemmas are in src/proofs/.
 
 ## What's checked on every run
 If one of these checks failed, the program would stop with a panic before it printed that answer.
 Each is proved to let nothing wrong through, apart from the count of different seeds.
-- A solution is played out by the proved growth. It has to freeze the whole pond, with par different
-  seeds that are all off the reeds, and par can't be below the floor. A second solution has to be
-  as large as the first, and differ from it.
+- A solution is played out by the proved rules. It has to freeze the whole pond, with par different
+  seeds that are all off the reeds, and par can't be below the "at least". A second solution has to
+  be as large as the first, and differ from it.
 - The solution of `set --plant` has to have every planted seed.
-- The pieces of `check` and `clue` can't overlap, or be harder than the pond is there. Their seeds
-  and the forced ones have to make up the solution.
 - The pockets that `play` marks have to be pockets, hold no seed and share no cell.
-- Three parts of the search are checked, and not proved:
-  - Each forced seed has to be needed or planted, the basins can't overlap, and no cell of one can
-    need more than it does in the pond, or have reeds that it doesn't have there.
-  - A sweep's route has to pass each cell of its basin once, and keep track of every link.
-  - A pocket that a search learns can't be empty.
+- The search first places the seeds that are forced or planted, and cuts the water that's left into
+  separate pieces, called basins. A forced seed has to have too few neighbors to freeze. The basins
+  can't overlap, and no cell can be harder to freeze or seed in its basin than in the pond.
+- For `check` and `clue`, the basins' seeds and the forced ones have to make up the solution.
+- A sweep, which searches a narrow basin a line at a time, has to pass each cell once and keep track
+  of all of its neighbors.
+- A pocket that a search learns can't be empty.
 
 ## What's only tested
 - That those checks pass, and that the searches find a best solution. The sweep and the exhaustive
