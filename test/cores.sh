@@ -3,18 +3,7 @@
 # is stopped partway and any difference in their turns would show.
 set -eu
 
-# Prints a drawing with the given number of rows and columns, from a mix of symbols.
-draw() {
-  awk -v rows="$1" -v columns="$2" -v mix="$3" -v state="$4" 'BEGIN {
-    for (row = 0; row < rows; row++) {
-      for (column = 0; column < columns; column++) {
-        state = state * 16807 % 2147483647
-        printf "%s", substr(mix, 1 + state % length(mix), 1)
-      }
-      print ""
-    }
-  }'
-}
+. "$(dirname "$0")/draw.sh"
 
 # Beside the planter and the exhaustive search, these have two sweeps, one and none.
 draw 15 15 '1.....~~~~' 1 > square

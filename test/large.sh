@@ -2,19 +2,7 @@
 # Runs each command on ponds of a million cells, and plays a printed solution back.
 set -eu
 
-# Prints a drawing with the given number of rows and columns, from a mix of symbols.
-draw() {
-  awk -v rows="$1" -v columns="$2" -v mix="$3" 'BEGIN {
-    state = 1
-    for (row = 0; row < rows; row++) {
-      for (column = 0; column < columns; column++) {
-        state = state * 16807 % 2147483647
-        printf "%s", substr(mix, 1 + state % length(mix), 1)
-      }
-      print ""
-    }
-  }'
-}
+. "$(dirname "$0")/draw.sh"
 
 draw 1000 1000 . > still
 "$PROGRAM" set still > out
