@@ -28,6 +28,7 @@
 - A drawing may have CR LF line ends and a byte-order mark. `2` and `3` are printed back as `.` and `~`, and a space as `#`.
 - `set` and `check` read every drawing before they print any, so one bad drawing means no output. Small ponds are then set side by side, and printed in order, about 16,000 cells at a time.
 - Effort is counted in work and not by the clock, so a slower machine takes longer and gives the same puzzle. A narrow basin's sweep gets a head start on top of that, of at most as much again. `--effort 0` prints the first solution that's found.
+- The pieces of one drawing share its effort, and what an easy piece doesn't need goes to the others. If they need well under the effort when set apart, they're settled together, however many there are.
 - Effort doesn't count reading a pond, finding that first solution or printing it, which take time in proportion to the pond's size. After that, each search can go over the effort by about one step, and a step may pass over the whole pond.
 - A puzzle may have other solutions with the same par. `set` prints one, and `check` at most two.
 - `check` has one effort for each pond, which it spends first on the par and then on looking for a second solution.

@@ -17,7 +17,7 @@ import ./sweeps { Sweeps }
 const head_start = 200
 const longest_head_start = 400_000
 
-// The sweeps of one pond hold about this many bytes at most. Other basins do without.
+// The basins are searched in groups, whose sweeps hold about this many bytes at most.
 const sweep_room = 16 << 20
 
 // Taking a pond apart and playing it out are about this much work for each cell of water.
@@ -128,9 +128,10 @@ fn search(pond: Pond, planted: [Cell], most: Int?, work: Int) -> Bounds? {
     invariant floor + fewest_in(parts.basins, attempts)
       <= parts.forced_seeds.size + parts.basins[..at].sum(done => fewest_seeds(done))
 
-    share = parts.share_of(work, basin)
-    var sweeps = Sweeps.new(basin, share, room)
-    if edit sweeps is some(started) {
+    var sweeps = Sweeps.new(basin, work, sweep_room)
+    var share = parts.share_of(work, basin)
+    if edit sweeps is some(new) { share = new.set_up(basin, share) }
+    if share > 0 and edit sweeps is some(started) {
       alone = min(head_start * started.floor().pow(2), longest_head_start)
       goal = if most is some(count) { count + 1 - floor } else { Int.max_value() }
       started.advance(basin, goal, min(share, alone))
@@ -142,13 +143,14 @@ fn search(pond: Pond, planted: [Cell], most: Int?, work: Int) -> Bounds? {
       }
 
       room -= started.room
+      if room < 0 { started.put_away() }
     }
 
     attempts.push(Attempt.new(basin, at, sweeps))
   }
 
   work_done += attempts.sum(attempt => attempt.planter.work() + attempt.search.work())
-  work_done += take_turns(parts.basins, edit attempts, work, most.map(count => count - floor))
+  work_done += search_groups(parts.basins, edit attempts, work, most.map(count => count - floor))
   for at, attempt in attempts {
     invariant floor + fewest_in(parts.basins, attempts[at..])
       <= parts.forced_seeds.size + parts.basins.sum(each => fewest_seeds(each))
@@ -162,12 +164,51 @@ fn search(pond: Pond, planted: [Cell], most: Int?, work: Int) -> Bounds? {
   Bounds { seeds, floor, work: work_done }
 }
 
-// Returns the work that was given out.
+// Searches as many basins at a time as there's room for. Each group may take its share of the work
+// that's left, by size, and those that are still open then go around again with what the others
+// didn't need. Returns the work that was given out.
+fn search_groups(basins: [Basin], edit attempts: [Attempt], work: Int, most: Int?) -> Int {
+  proved require every attempt in attempts { attempt.is_sound_in(basins) }
+  claim every attempt in attempts { attempt.is_sound_in(basins) }
+  claim fewest_in(basins, attempts) == fewest_in(basins, old attempts)
+
+  var work_left = work, total = Gap.of(attempts)
+  while work_left > 0 and not total.is_decided(most) {
+    var first: Size = 0, size_left = open_size(attempts)
+    while work_left > 0 and size_left > 0 {
+      end = first + group_size(attempts[first..])
+      edit group = attempts[first..end]
+      (size, others) = (open_size(group), total.minus(Gap.of(group)))
+      share = min(work_left.ceil_div(size_left) * size, work_left)
+      work_left -= take_turns(basins, edit group, share, most, others)
+      for edit attempt in group { attempt.put_away() }
+      (first, size_left, total) = (end, size_left - size, others.plus(Gap.of(group)))
+    }
+  }
+
+  work - work_left
+}
+
+// Returns how many of the first attempts have room for their sweeps, which is at least one.
+fn group_size(attempts: [Attempt]) -> Size {
+  var room = sweep_room
+  for at, attempt in attempts {
+    if attempt.open_size() > 0 { room -= attempt.sweeps?.room else 0 }
+    if room < 0 { return at }
+  }
+
+  attempts.size
+}
+
+fn open_size(attempts: [Attempt]) -> Int { attempts.sum(attempt => attempt.open_size()) }
+
+// Searches one group. `most` is for the other groups too. Returns the work that was given out.
 fn take_turns(
   basins: [Basin],
   edit attempts: [Attempt],
   work: Int,
   most: Int? = none,
+  others: Gap = Gap {},
 ) -> ignorable Int {
   proved require every attempt in attempts { attempt.is_sound_in(basins) }
   claim every attempt in attempts { attempt.is_sound_in(basins) }
@@ -175,27 +216,44 @@ fn take_turns(
 
   var work_left = work, turn = first_turn
   while work_left > 0 {
-    open_size = attempts.sum(attempt => attempt.open_size())
-    if open_size == 0 or (most is some(count) and is_decided(attempts, count)) { break }
+    size = open_size(attempts)
+    if size == 0 or others.plus(Gap.of(attempts)).is_decided(most) { break }
 
     // The basins that are still open share each turn by their sizes. The turns grow, so an easy
     // pond is done in the first few.
-    work_per_spot = min(turn, work_left).ceil_div(open_size)
+    work_per_spot = min(turn, work_left).ceil_div(size)
     attempts.parallel_each((_, edit attempt) => {
       attempt.advance(basins[attempt.basin_at], work_per_spot * attempt.open_size())
     })
 
-    work_left -= work_per_spot * open_size
+    work_left -= work_per_spot * size
     turn = min(2 * turn, longest_turn)
   }
 
   work - work_left
 }
 
-// Whether it's known if this many seeds are enough for all of these basins.
-fn is_decided(attempts: [Attempt], count: Int) -> Bool {
-  attempts.sum(attempt => attempt.floor()) > count
-    or attempts.sum(attempt => attempt.best().size) <= count
+// The fewest seeds that some basins might take in all, and the fewest that are known to do.
+type Gap { floor: Int = 0, best: Int = 0 }
+
+fn Gap.of(attempts: [Attempt]) -> Gap {
+  Gap {
+    floor: attempts.sum(attempt => attempt.floor()),
+    best: attempts.sum(attempt => attempt.best().size),
+  }
+}
+
+fn Gap.plus(self, other: Gap) -> Gap {
+  Gap { floor: @floor + other.floor, best: @best + other.best }
+}
+
+fn Gap.minus(self, other: Gap) -> Gap {
+  Gap { floor: @floor - other.floor, best: @best - other.best }
+}
+
+// Whether the par is known, or else whether `most` seeds are enough.
+fn Gap.is_decided(self, most: Int?) -> Bool {
+  @floor >= @best or (most is some(count) and (@floor > count or @best <= count))
 }
 
 fn Puzzle.check(pond: Pond, bounds: Bounds) -> Puzzle? {
@@ -271,6 +329,10 @@ fn Attempt.floor(self) -> Int { max(@search.floor, @sweeps?.floor() else 0) }
 // Returns the basin's size, or 0 once the two sides have met.
 fn Attempt.open_size(self) -> Int {
   if @floor() < @best().size { @size } else { 0 }
+}
+
+fn Attempt.put_away(edit self) {
+  if edit @sweeps is some(sweeps) { sweeps.put_away() }
 }
 
 // Each search does this much work, on its own core.

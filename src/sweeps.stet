@@ -14,16 +14,24 @@ const solo_work = 25_000
 const shortest_turn = 1000
 
 pub type Sweeps {
-  running: List<Sweep>,
-  second_route: Route?,
-  // About the most bytes that the sweeps will hold.
+  // The likelier one is first.
+  routes: List<Route>,
+  // There are none until the sweeps have been set up, or after they've been put away.
+  running: List<Sweep> = [],
+  // About the most bytes that the sweeps will hold while they run.
   pub readonly room: Int,
   setup_work: Int,
+  work_saved: Int = 0,
   work_done: Int = 0,
+  // What the sweeps had shown when they were last put away.
+  kept_floor: Int = 0,
+  kept_solution: List<Spot>? = none,
 }
 
 pub spec fn Sweeps.are_sound(self, basin: Basin) -> Bool {
-  is_solvable(basin) and every sweep in @running { sweep.is_sound(basin) }
+  is_solvable(basin)
+    and @kept_floor <= fewest_seeds(basin)
+    and every sweep in @running { sweep.is_sound(basin) }
 }
 
 // Returns none if the basin is too wide, or if a sweep would take more than this work or room to
@@ -39,14 +47,33 @@ pub fn Sweeps.new(basin: Basin, work: Int, room: Int) -> Sweeps? {
     fits
   })
 
+  if routes.is_empty() { return none }
   setup_work = routes.sum(route => route.breadth / breadth_per_work)
-  second_route = if routes.size == 2 { routes.pop() } else { none }
-  Sweeps {
-    running: [Sweep.new(basin, try routes.pop())],
-    second_route,
-    room: room_taken,
-    setup_work,
+  Sweeps { routes, room: room_taken, setup_work }
+}
+
+// Saves this work toward setting the sweeps up, and does that once there's enough. Returns the work
+// that's left for them to search with.
+pub fn Sweeps.set_up(edit self, basin: Basin, work: Int) -> Int {
+  proved require @are_sound(basin)
+  claim @are_sound(basin)
+
+  if not @running.is_empty() { return work }
+  @work_saved += work
+  if @work_saved <= @setup_work { return 0 }
+  @running.push(Sweep.new(basin, @routes[0]))
+  @work_saved - @setup_work
+}
+
+// Frees the sweeps' room. They keep their floor and any solution, but have to be set up again.
+pub fn Sweeps.put_away(edit self) {
+  claim every basin: Basin {
+    if (old self).are_sound(basin) { @are_sound(basin) }
   }
+
+  @kept_floor = @floor()
+  @kept_solution = @solution().map(solution => copy solution)
+  (@running, @work_saved, @work_done) = ([], 0, 0)
 }
 
 pub fn Sweeps.work(self) -> Int { @setup_work + @work_done }
@@ -57,7 +84,9 @@ pub fn Sweeps.floor(self) -> Int {
     if @are_sound(basin) { result <= fewest_seeds(basin) }
   }
 
-  max(@running[0].floor(), @running[@running.size - 1].floor())
+  var floor = @kept_floor
+  for sweep in @running { floor = max(floor, sweep.floor()) }
+  floor
 }
 
 // Returns a solution with just that many, once one has been found.
@@ -66,7 +95,7 @@ pub fn Sweeps.solution(self) -> [Spot]? {
     if sweep.solution is some(solution) { return solution }
   }
 
-  none
+  try @kept_solution
 }
 
 // Searches until each sweep has done this much more work, or one has found a solution or raised the
@@ -75,11 +104,12 @@ pub fn Sweeps.advance(edit self, basin: Basin, goal: Int, work: Int) {
   proved require @are_sound(basin)
   claim @are_sound(basin)
 
-  work_limit = @work_done + work
+  work_to_search = @set_up(basin, work)
+  work_limit = @work_done + work_to_search
   while @solution() is none and @floor() < goal and @work_done < work_limit {
     invariant @are_sound(basin)
 
-    if @work_done >= solo_work and @second_route.take() is some(route) {
+    if @work_done >= solo_work and @routes.get(@running.size) is some(route) {
       @running.push(Sweep.new(basin, route))
     }
 

@@ -30,3 +30,31 @@ test "two sweeps that share a floor need as few seeds as one does" (
     expect seeds.size == both.floor() == alone.floor() and Water.after(basin, seeds).is_gone()
   }
 }
+
+test "sweeps wait until they've been given the work to set up" {
+  basin = still(12, 12)
+  var sweeps = Sweeps.new(basin, no_limit, no_limit) else panic("the basin is narrow")
+  expect sweeps.set_up(basin, sweeps.setup_work - 1) == 0 and sweeps.floor() == 0
+  expect sweeps.set_up(basin, 10) == 9 and sweeps.floor() == 12
+}
+
+test "sweeps that are put away keep what they've shown, and can go on" (
+  mix: Mix,
+  seed: Int,
+  work: u8,
+) {
+  for basin in basin.split(model.random_pond(mix, 6, 7, seed)).basins {
+    var sweeps = Sweeps.new(basin, no_limit, no_limit) else panic("the basin is narrow")
+    for turn in [Int(work), no_limit] {
+      sweeps.advance(basin, no_limit, turn)
+      before = copy sweeps
+      sweeps.put_away()
+      expect sweeps.running.is_empty()
+      expect sweeps.floor() == before.floor() and sweeps.solution() == before.solution()
+    }
+
+    expect sweeps.solution() is some(seeds)
+      and seeds.size == sweeps.floor()
+      and Water.after(basin, seeds).is_gone()
+  }
+}
