@@ -18,3 +18,25 @@ expect_heading 'chain: par 450, more than one solution'
 for state in $(seq 20); do draw 14 14 '....~' "$state"; echo; done > twenty
 "$PROGRAM" set twenty --no-solution > out
 expect_heading 'twenty: par 477 (minimal)'
+
+# Passes if clue finds that each seed of the solution in the file out is needed.
+expect_all_needed() {
+  "$PROGRAM" clue "$1" --effort 0 $(sed -n 's/^Solution: //p' out) 2> err || true
+  grep -q 'before there was a drawing' err || { cat err; exit 1; }
+}
+
+# The search's own solutions of these have seeds to spare.
+draw 200 200 '.........~' > lake
+"$PROGRAM" set lake > out
+expect_heading 'lake: par 2181 (best found; it takes at least 1479)'
+expect_all_needed lake
+
+draw 100 100 '.......~~#' > marsh
+"$PROGRAM" set marsh --plant E5 > out
+grep '^Solution:' out | grep -qw E5
+expect_all_needed marsh
+
+# The default effort drops them all at this size.
+draw 300 300 '.......~' 4 > largest
+"$PROGRAM" set largest > out
+expect_all_needed largest
