@@ -124,10 +124,10 @@ pub fn fewest_seeds(pond: Pond, planted: [Cell] = []) -> Int {
   planted.size + more
 }
 
-// Tries to drop each of a solution's seeds in turn.
-pub fn without_spare_seeds(pond: Pond, solution: [Cell]) -> List<Cell> {
+// Tries to drop each of a solution's seeds in turn, apart from the planted ones.
+pub fn without_spare_seeds(pond: Pond, solution: [Cell], planted: [Cell] = []) -> List<Cell> {
   var kept = copy solution
-  for seed in solution {
+  for seed in solution.filter(cell => not planted.has(cell)) {
     others = kept.filter(cell => cell != seed)
     if freezes_all(pond, others) { kept = others }
   }

@@ -87,6 +87,15 @@ test "however little work is done, planted seeds stay, and nobody beats the floo
   expect model.freezes_all(pond, puzzle.seeds) and puzzle.floor <= model.fewest_seeds(pond)
 }
 
+// This is too little work to improve much on the first solution, but enough to drop seeds.
+test "no seed that the search chose can be left out" (mix: Mix, tenths: Tenths, seed: Int) {
+  set_time_limit(120s)
+  pond = model.with_reeds(model.random_pond(mix, 9, 12, seed), tenths / 3, seed)
+  planted = if each(true, false) { model.random_seeds(pond, 30, seed) } else { [] }
+  puzzle = if planted.is_empty() { set(pond, 2000) } else { set_with(pond, planted, 2000) }
+  expect model.without_spare_seeds(pond, puzzle.seeds, planted) == puzzle.seeds
+}
+
 test "the seeds and the floor of a planted pond share one effort" {
   pond = model.random_pond(:mixed, 20, 20, 1)
   puzzle = set_with(pond, [Cell { row: 9, column: 9 }], 4_000_000)
