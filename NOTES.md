@@ -19,6 +19,7 @@
 7. `check` says "one solution", and `clue` prints a drawing, only when every other set of as many seeds or fewer has been ruled out.
 8. `clue` only turns plain water into reeds of the same threshold. Unless its effort runs out, clearing any reed that it added would let in another solution, as small or smaller.
 9. Every planted seed is in the printed solution, at any effort.
+10. No seed that `set` chose can be left out of its solution, unless the effort for dropping seeds runs out.
 
 ## Other rules that a user would notice
 - Seeds have time 0, and all cells freeze at once in each round, so new ice only counts in the next.
@@ -30,10 +31,11 @@
 - Effort is counted in work and not by the clock, so a slower machine takes longer and gives the same puzzle. A narrow basin's sweep gets a head start on top of that, of at most as much again. `--effort 0` prints the first solution that's found.
 - The pieces of one drawing share its effort, and what an easy piece doesn't need goes to the others. If they need well under the effort when set apart, they're settled together, however many there are.
 - Effort doesn't count reading a pond, finding that first solution or printing it, which take time in proportion to the pond's size. After that, each search can go over the effort by about one step, and a step may pass over the whole pond.
+- After its search, `set` drops its spare seeds in reading order, a basin at a time. That has an effort of its own, as large as the search's, so `--effort 0` drops none. `check` doesn't drop any, since it only goes on from a par that the search has settled.
 - A puzzle may have other solutions with the same par. `set` prints one, and `check` at most two.
 - `check` has one effort for each pond, which it spends first on the par and then on looking for a second solution.
 - `set --plant` has one effort too, which it spends first on the seeds to add and then on the heading's floor.
 - `play`, `clue` and `--plant` take seeds in either case, count a repeated one once, and refuse one that's on reeds or isn't on water.
-- `clue` refuses seeds that leave water, and then seeds that aren't all needed, at any effort. From `set`'s solution, it drops those that aren't needed in reading order, which counts toward the effort for the reeds.
+- `clue` refuses seeds that leave water, and then seeds that aren't all needed, at any effort. With no seeds, it drops the same spare ones as `set`, which counts toward the effort for the reeds.
 - `clue` keeps short rows and blank lines as they are, so that every cell keeps its name. Its reeds needn't be the fewest possible.
 - `play` looks for small pockets for a second or two. In a very large pond, it then marks the rest of the water as large ones, so its "at least" is true but low.

@@ -45,6 +45,11 @@ puzzles. If the search ends before it has ruled out every smaller set, the headi
 `par 24 (best found; it takes at least 23)`. `--effort N` lets it search each pond for about N tenths
 of a second, and the default is 30.
 
+`set` then drops each seed of its own choosing that the pond freezes without, so that nobody beats
+par just by leaving one out. It may spend the effort again on that, and keeps what it has dropped if
+that runs out. The default effort is enough for a lake of up to 300 by 300. A larger one can still
+have spare seeds, and `--effort 0` drops none.
+
 `--plant CELLS` has `set` start from seeds that you pick, and add the fewest more that it can find
 within the effort. It takes one drawing, and names that are joined by commas, in either case. If it's
 given more than once, all of its cells are planted.
@@ -86,8 +91,8 @@ par. If it has more, it shows two. It says `not settled` if the effort runs out 
 
 `clue FILE [SEEDS...]` turns plain water into reeds until those seeds are the only solution at par,
 and prints the new drawing. The seeds have to freeze the pond, and each has to be needed. If they
-outnumber the old par, it rises. With no seeds, it takes the solution that `set` prints, less any
-seeds that it doesn't need. Clearing any reed that it adds would let in another solution.
+outnumber the old par, it rises. With no seeds, it takes the solution that `set` prints.
+Clearing any reed that it adds would let in another solution.
 
     $ out/pond clue ponds/brook.txt | tee out/clued.txt
     #,..##

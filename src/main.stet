@@ -185,8 +185,11 @@ fn clue(file: cli.FileOrDash, names: [Text], options: SearchOptions) -> u8 {
   pond = read_pond(file)
   var work_left = options.effort * work_per_effort
   seeds = if names.is_empty() {
-    best = puzzle.set(pond, work_left)
-    needed.seeds(pond, best.seeds, edit work_left) else return report_no_drawing()
+    // These are the seeds that `set` prints, but dropping them counts toward the reeds' effort.
+    draft = puzzle.draft(pond, work_left)
+    kept = needed.drop_spares(pond, draft.seeds, [], edit work_left)
+    if not kept.is_finished { return report_no_drawing() }
+    kept.seeds
   } else {
     read_solution(pond, names)
   }
@@ -211,7 +214,7 @@ fn read_solution(pond: Pond, names: [Text]) -> List<Cell> {
 
   // What's refused doesn't depend on the effort.
   var no_limit = Int.max_value()
-  kept = Set.of(needed.seeds(pond, seeds, edit no_limit) else panic("there's no limit"))
+  kept = Set.of(needed.drop_spares(pond, seeds, [], edit no_limit).seeds)
   if seeds.first_where(cell => not kept.has(cell)) is some(cell) {
     fail BadInput { message: "{cell.name()} isn't needed, since the other seeds freeze the pond" }
   }

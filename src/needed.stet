@@ -2,21 +2,25 @@
 import ./basin { Basin, Spot }
 import ./pond { Cell, Pond, Threshold }
 
+// Freezing and thawing this many spots takes about as long as a unit of work does in Trials.
+const spots_per_work = 2
+
+// If the work ran out, the seeds are still a solution, but some may be spare.
+pub data Kept { seeds: List<Cell>, is_finished: Bool }
+
 // Goes through a solution's seeds in reading order, and drops each one that the pond still freezes
-// without. Returns the rest. So the first that's dropped is the first that isn't needed.
-// Returns none if the work runs out.
-pub fn seeds(pond: Pond, solution: [Cell], edit work_left: Int) -> List<Cell>? {
-  (parts, seeded) = (basin.split(pond), Set.of(solution))
-  var kept = Set.of(parts.forced_seeds)
+// without, unless it's planted. So the first that's dropped is the first that isn't needed.
+pub fn drop_spares(pond: Pond, solution: [Cell], planted: [Cell], edit work_left: Int) -> Kept {
+  (parts, seeded) = (basin.split(pond, Set.of(planted)), Set.of(solution))
+  var kept = Set.of(parts.forced_seeds), is_finished = true
   for basin in parts.basins {
     spots = basin.plain_spots().filter(spot => seeded.has(basin.cells[spot]))
     var water = Thawing { needs: basin.needs, size: basin.size(), work_left }
-    kept_spots = water.keep(basin, spots)
-    work_left = water.work_left
-    for spot in try kept_spots { kept.add(basin.cells[spot]) }
+    for spot in water.keep(basin, spots) { kept.add(basin.cells[spot]) }
+    (work_left, is_finished) = (water.work_left, is_finished and not water.has_run_out)
   }
 
-  solution.filter(cell => kept.has(cell))
+  Kept { seeds: solution.filter(cell => kept.has(cell)), is_finished }
 }
 
 // Like Water, but its ice can be taken back, since a copy for each seed is too slow in a large
@@ -25,27 +29,33 @@ type Thawing {
   needs: List<Threshold>,
   size: Int,
   work_left: Int,
+  has_run_out: Bool = false,
   // Each spot whose need was lowered, and what it had been.
   changes: List<(Spot, Threshold)> = [],
 }
 
 // Returns those that are kept of some seeds that freeze this water. Taking them by halves saves
-// growing all of the others again for each one.
-fn Thawing.keep(edit self, basin: Basin, spots: [Spot]) -> List<Spot>? {
+// growing all of the others again for each one. Any that there's no work left to try are kept.
+fn Thawing.keep(edit self, basin: Basin, spots: [Spot]) -> List<Spot> {
   require @size == 0 or not spots.is_empty()
 
   if @size == 0 { return [] }
   if spots.size == 1 { return spots }
-  if @work_left <= 0 { return none }
   (early, late) = (spots[..spots.size / 2], spots[spots.size / 2..])
-  kept = try @keep_after(basin, late, early)
-  kept + try @keep_after(basin, kept, late)
+  kept = @keep_after(basin, late, early)
+  kept + @keep_after(basin, kept, late)
 }
 
 // Does that once some others have been planted, and then thaws their ice.
-fn Thawing.keep_after(edit self, basin: Basin, planted: [Spot], spots: [Spot]) -> List<Spot>? {
+fn Thawing.keep_after(edit self, basin: Basin, planted: [Spot], spots: [Spot]) -> List<Spot> {
+  if @work_left <= 0 {
+    @has_run_out = true
+    return spots
+  }
+
   (size, first) = (@size, @changes.size)
   for spot in planted { @seed(basin, spot) }
+  @work_left -= (size - @size).ceil_div(spots_per_work)
   kept = @keep(basin, spots)
   for (spot, need) in reverse @changes[first..] { @needs[spot] = need }
   @changes.truncate(first)
@@ -59,7 +69,6 @@ fn Thawing.seed(edit self, basin: Basin, spot: Spot) {
   var fresh_ice: List<Spot> = [spot]
   while fresh_ice.pop() is some(ice) {
     @size -= 1
-    @work_left -= 1
     for other in basin.neighbors[ice] {
       need = @needs[other]
       if need == 0 { continue }

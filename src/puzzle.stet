@@ -6,6 +6,7 @@ import ./game {
   can_freeze, has_all, is_ice, is_solution, takes_at_least, takes_at_least_with, threshold_at,
 }
 import ./growth { Times, forever }
+import ./needed
 import ./plans { fewest_seeds, is_solvable }
 import ./planter { Planter }
 import ./pond { Cell, Pond }
@@ -32,7 +33,7 @@ pub type Puzzle {
   pub readonly times: Times,
   // Every set with fewer seeds than this has been ruled out.
   pub readonly floor: Int,
-  // The work that it took to set.
+  // The work that its search took.
   pub readonly work: Int,
 }
   // The map is the one that these seeds make.
@@ -63,15 +64,25 @@ pub fn Puzzle.is_minimal(self) -> Bool {
 }
 
 // Searches for the fewest seeds that freeze the pond, which has to have a solution. Work is counted
-// in spots looked at, and not in time, so that the answer is the same on every machine.
+// in spots looked at, and not in time, so that the answer is the same on every machine. Dropping
+// the seeds that turn out to be spare may take as much work again.
 pub fn set(pond: Pond, work: Int) -> Puzzle uses nothing {
+  claim result.pond == pond
+
+  bounds = search(pond, [], none, work) else panic("the pond can't be frozen")
+  Puzzle.check(pond, Bounds { ..bounds, seeds: without_spares(pond, [], bounds, work) })
+    else panic("the search's answer is wrong")
+}
+
+// Just the search of `set`. Unless its par is minimal, it may have spare seeds.
+pub fn draft(pond: Pond, work: Int) -> Puzzle uses nothing {
   claim result.pond == pond
 
   bounds = search(pond, [], none, work) else panic("the pond can't be frozen")
   Puzzle.check(pond, bounds) else panic("the search's answer is wrong")
 }
 
-// The same, for a solution that has the planted seeds, which have to be on plain water. A player
+// Like `set`, for a solution that has the planted seeds, which have to be on plain water. A player
 // needn't use them, so the floor comes from a search without them, with the work that's left.
 pub fn set_with(pond: Pond, planted: [Cell], work: Int) -> Puzzle uses nothing {
   require planted.all(cell => pond.is_water(cell) and not pond.is_reed(cell))
@@ -80,7 +91,8 @@ pub fn set_with(pond: Pond, planted: [Cell], work: Int) -> Puzzle uses nothing {
   claim result.pond == pond and has_all(result.seeds, planted)
 
   best = search(pond, planted, none, work) else panic("the pond can't be frozen")
-  chosen = Set.of(best.seeds)
+  seeds = without_spares(pond, planted, best, work)
+  chosen = Set.of(seeds)
   if not planted.all(cell => chosen.has(cell)) { panic("a planted seed was lost") }
   free = search(pond, [], none, max(work - best.work, 0)) else panic("the pond can't be frozen")
 
@@ -88,8 +100,15 @@ pub fn set_with(pond: Pond, planted: [Cell], work: Int) -> Puzzle uses nothing {
   (distinct, planted_floor) = (Set.of(planted).keys(), u32(best.floor))
   proof game.planting_costs_a_seed_each(pond, distinct, planted_floor)
   floor = max(free.floor, planted_floor - distinct.size)
-  Puzzle.check(pond, Bounds { seeds: best.seeds, floor, work: best.work + free.work })
+  Puzzle.check(pond, Bounds { seeds, floor, work: best.work + free.work })
     else panic("the search's answer is wrong")
+}
+
+// A solution that's as small as its floor has none.
+fn without_spares(pond: Pond, planted: [Cell], bounds: Bounds, work: Int) -> List<Cell> {
+  if work == 0 or bounds.seeds.size == bounds.floor { return bounds.seeds }
+  var work_left = work
+  needed.drop_spares(pond, bounds.seeds, planted, edit work_left).seeds
 }
 
 pub type Finding = found(List<Cell>) | ruled_out | out_of_work

@@ -25,7 +25,7 @@ pub fn check(pond: Pond, work: Int) -> Verdict uses nothing {
 
   claim if result is :several(first, second) { are_two_at_par(pond, first, second) }
 
-  best = puzzle.set(pond, work)
+  best = puzzle.draft(pond, work)
   if not best.is_minimal() { return :not_settled }
   (parts, solution) = (basin.split(pond), Set.of(best.seeds))
   var work_left = work - best.work, settled = List<Piece>()

@@ -32,7 +32,7 @@ fn random_pond(seed: Int, height: Size, width: Size) -> Pond {
 fn some_solution(pond: Pond, is_best: Bool) -> List<Cell> {
   if is_best { return puzzle.set(pond, default_work).seeds }
   var work_left = default_work
-  needed.seeds(pond, pond.plain_water(), edit work_left) else panic("the pond is small")
+  needed.drop_spares(pond, pond.plain_water(), [], edit work_left).seeds
 }
 
 // The brute force shares no code with the search. It has a bit for each cell, and 8 for each row.

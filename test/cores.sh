@@ -60,10 +60,19 @@ for count in 2 3 8; do
   outcome "$count" clue plain | cmp - finished
 done
 
-# With so little effort, set's solution has seeds that it doesn't need, which clue drops.
+# With so little effort, the search's solution has seeds that it doesn't need. set drops them unless
+# it has no effort at all, and clue drops the same ones.
 draw 60 60 '1.....~~' 1 > rushed
-seeds=$("$PROGRAM" set rushed --effort 3 | sed -n 's/^Solution: //p')
+seeds=$("$PROGRAM" set rushed --effort 0 | sed -n 's/^Solution: //p')
 outcome 1 clue rushed $seeds | grep -q "isn't needed"
+seeds=$("$PROGRAM" set rushed --effort 3 | sed -n 's/^Solution: //p')
 outcome 1 clue rushed --effort 3 > dropped
 grep -q 'some of the reeds may be spare' dropped
 outcome 3 clue rushed --effort 3 | cmp - dropped
+sed '/^pond: /,$d' dropped | "$PROGRAM" play - $seeds > played
+
+# Here the effort for dropping seeds runs out too.
+draw 200 200 '.........~' 1 > loose
+outcome 1 set loose --effort 1 > partly
+outcome 3 set loose --effort 1 | cmp - partly
+outcome 1 clue loose --effort 0 $(sed -n 's/^Solution: //p' partly) | grep -q "isn't needed"
