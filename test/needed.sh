@@ -4,13 +4,15 @@ set -eu
 
 . "$(dirname "$0")/draw.sh"
 
-# Runs clue, which has to print no drawing, and to end with this exit code and message. It should
-# take a few seconds, and the time limit allows for a slow and busy machine.
+# This limits processor time, so that a busy machine doesn't fail the test.
+seconds=20
+
+# Runs clue, which has to print no drawing, and to end with this exit code and message.
 expect_clue() {
   expected_code=$1 message=$2
   shift 2
   code=0
-  timeout 60 "$PROGRAM" clue "$@" > out 2> err || code=$?
+  (ulimit -t "$seconds" && exec "$PROGRAM" clue "$@") > out 2> err || code=$?
   if [ "$code" != "$expected_code" ] || [ -s out ] || ! grep -q "$message" err; then
     echo "clue $1: expected exit code $expected_code and '$message', but got $code: $(cat err)"
     exit 1
@@ -21,3 +23,34 @@ first_solution() { "$PROGRAM" set "$@" --effort 0 | sed -n 's/^Solution: //p'; }
 
 draw 1000 1000 '.........~' > lake
 expect_clue 2 "G1 isn't needed" lake --effort 1 $(first_solution lake --plant E5)
+
+# On other lakes too, it soon names a seed that play can do without.
+for mix in '...............................~' '...............................#' '1.....~~'; do
+  draw 1000 1000 "$mix" > lake
+  first_solution lake | tr ' ' '\n' > seeds
+  expect_clue 2 "isn't needed" lake --effort 0 $(cat seeds)
+  "$PROGRAM" play lake $(grep -vx "$(cut -d ' ' -f 2 err)" seeds) > played
+done
+
+# Prints a still lake with this many rows and columns, which freezes from a shore of 1s on its left.
+shore() { draw "$1" "$(($2 - 1))" . | sed 's/^/1/'; }
+
+# Prints a seed for every other column, each in a random row. All of them are needed, and it's slow
+# to tell, since each one holds back all of the lake to its right.
+gates() {
+  awk -v rows="$1" -v columns="$2" 'BEGIN {
+    state = 1
+    for (column = 1; column <= columns; column += 2) {
+      name = ""
+      for (n = column; n > 0; n = int((n - 1) / 26)) name = sprintf("%c", 65 + (n - 1) % 26) name
+      state = state * 16807 % 2147483647
+      print name (1 + state % rows)
+    }
+  }'
+}
+
+# Here the only spare seeds are the last two, and it takes some of the effort to get that far.
+{ shore 1000 1501; echo; echo 11; } > gated
+seconds=60
+expect_clue 4 'which seeds are needed' gated --effort 0 $(gates 1000 1501) A1002 B1002
+expect_clue 2 "A1002 isn't needed" gated --effort 100 $(gates 1000 1501) A1002 B1002
