@@ -36,6 +36,6 @@
 - `check` has one effort for each pond, which it spends first on the par and then on looking for a second solution.
 - `set --plant` has one effort too, which it spends first on the seeds to add and then on the heading's floor.
 - `play`, `clue` and `--plant` take seeds in either case, count a repeated one once, and refuse one that's on reeds or isn't on water.
-- `clue` refuses seeds that leave water, and then seeds that aren't all needed, at any effort. With no seeds, it drops the same spare ones as `set`, which counts toward the effort for the reeds.
+- `clue` refuses seeds that leave water at any effort, and then seeds that aren't all needed. Finding the first of those gets 30 of effort for free, and the rest comes out of the effort for the reeds. With no seeds, it drops the same spare ones as `set`, which counts toward the effort for the reeds.
 - `clue` keeps short rows and blank lines as they are, so that every cell keeps its name. Its reeds needn't be the fewest possible.
 - `play` looks for small pockets for a second or two. In a very large pond, it then marks the rest of the water as large ones, so its "at least" is true but low.

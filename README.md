@@ -106,7 +106,8 @@ Clearing any reed that it adds would let in another solution.
 
 If `clue`'s effort runs out, it says so. It then prints a drawing that has one solution but may have
 spare reeds, or nothing if it has none yet. With no seeds, it may spend the effort twice: once as
-`set` would, and once on the reeds.
+`set` would, and once on the reeds. With seeds, finding whether they're needed may take a few seconds
+at any effort, and beyond that it counts toward the effort.
 
 | Exit code | Means |
 |-|-|

@@ -42,7 +42,7 @@ pub fn split(pond: Pond, planted: Set<Cell> = Set()) -> Parts {
 pub fn Parts.share_of(self, work: Int, basin: Basin) -> Int { work / @spot_count * basin.size() }
 
 // Numbers all of a pond's water, whether or not it's connected.
-fn Basin.of_all_water(pond: Pond) -> Basin {
+pub fn Basin.of_all_water(pond: Pond) -> Basin {
   size = pond.water_count()
   outside = Spot(size)
   var cells = List.filled(size, Cell { row: 0, column: 0 })

@@ -38,6 +38,10 @@ type Effort = Int where 0 <= it <= 1_000_000_000
 const default_effort = 30
 const work_per_effort = 4_000_000
 
+// At any effort, `clue` may spend this much on whether its seeds are needed, which is a few
+// seconds.
+const free_checking_work = 30 * work_per_effort
+
 // The exit code when a search ends without its answer.
 const out_of_effort: u8 = 4
 
@@ -191,7 +195,8 @@ fn clue(file: cli.FileOrDash, names: [Text], options: SearchOptions) -> u8 {
     if not kept.is_finished { return report_no_drawing() }
     kept.seeds
   } else {
-    read_solution(pond, names)
+    read_solution(pond, names, edit work_left)
+      else return report_no_drawing(", while finding which seeds are needed")
   }
 
   clued = clues.add(pond, seeds, work_left) else return report_no_drawing()
@@ -200,26 +205,29 @@ fn clue(file: cli.FileOrDash, names: [Text], options: SearchOptions) -> u8 {
   io.report(out_of_effort, "pond: the effort ran out, so some of the reeds may be spare")
 }
 
-fn report_no_drawing() -> u8 {
-  io.report(out_of_effort, "pond: the effort ran out before there was a drawing")
+fn report_no_drawing(detail: LogLine = "") -> u8 {
+  io.report(out_of_effort, "pond: the effort ran out before there was a drawing{detail}")
 }
 
-// Reads seeds that freeze the pond and are all needed, and returns them in reading order.
-fn read_solution(pond: Pond, names: [Text]) -> List<Cell> {
+// Reads seeds that freeze the pond and are all needed, and returns them in reading order. Returns
+// none if the work runs out before it's known whether they're needed.
+fn read_solution(pond: Pond, names: [Text], edit work_left: Int) -> List<Cell>? {
   named = Set.of(names.map(name => read_seed(pond, name)))
   seeds = named.keys().sorted_by(cell => (cell.row, cell.column))
   if growth.grow(pond, seeds).first_left(pond) is some(cell) {
     fail BadInput { message: "the seeds leave water, starting at {cell.name()}" }
   }
 
-  // What's refused doesn't depend on the effort.
-  var no_limit = Int.max_value()
-  kept = Set.of(needed.drop_spares(pond, seeds, [], edit no_limit).seeds)
-  if seeds.first_where(cell => not kept.has(cell)) is some(cell) {
-    fail BadInput { message: "{cell.name()} isn't needed, since the other seeds freeze the pond" }
+  var work = free_checking_work + work_left
+  finding = needed.first_spare(pond, seeds, edit work)
+  work_left = min(work_left, work)
+  match finding {
+    :all_needed => seeds
+    :out_of_work => none
+    :spare(cell) => fail BadInput {
+      message: "{cell.name()} isn't needed, since the other seeds freeze the pond",
+    }
   }
-
-  seeds
 }
 
 fn run(command: Command) -> u8 {

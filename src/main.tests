@@ -218,6 +218,8 @@ test "clue refuses seeds that leave water, lie on reeds or aren't needed" with s
     expect run_command("clue cove.txt A1 B2") == refusal("B2 is reeds, where no seed may go")
     expect run_command("clue cove.txt C3 D2 A3 B1 A2 --effort {each(0, 30)}")
       == refusal("A3 isn't needed, since the other seeds freeze the pond")
+    expect run_command("clue - --effort 0 E1 D1 C1 B1 A1", input: ".....\n")
+      == refusal("B1 isn't needed, since the other seeds freeze the pond")
   })
 }
 

@@ -9,7 +9,7 @@ const spots_per_work = 2
 pub data Kept { seeds: List<Cell>, is_finished: Bool }
 
 // Goes through a solution's seeds in reading order, and drops each one that the pond still freezes
-// without, unless it's planted. So the first that's dropped is the first that isn't needed.
+// without, unless it's planted.
 pub fn drop_spares(pond: Pond, solution: [Cell], planted: [Cell], edit work_left: Int) -> Kept {
   (parts, seeded) = (basin.split(pond, Set.of(planted)), Set.of(solution))
   var kept = Set.of(parts.forced_seeds), is_finished = true
@@ -23,6 +23,20 @@ pub fn drop_spares(pond: Pond, solution: [Cell], planted: [Cell], edit work_left
   Kept { seeds: solution.filter(cell => kept.has(cell)), is_finished }
 }
 
+pub type Finding = spare(Cell) | all_needed | out_of_work
+
+// Looks for the first seed in reading order that the pond still freezes without. It takes the pond
+// whole, so that no work goes on a later seed, whichever basin that's in.
+pub fn first_spare(pond: Pond, solution: [Cell], edit work_left: Int) -> Finding {
+  (whole, seeded) = (Basin.of_all_water(pond), Set.of(solution))
+  spots = whole.plain_spots().filter(spot => seeded.has(whole.cells[spot]))
+  var water = Thawing { needs: whole.needs, size: whole.size(), work_left, stops_at_spare: true }
+  _ = water.keep(whole, spots)
+  work_left = water.work_left
+  if water.first_spare is some(spot) { return :spare(whole.cells[spot]) }
+  if water.has_run_out { :out_of_work } else { :all_needed }
+}
+
 // Like Water, but its ice can be taken back, since a copy for each seed is too slow in a large
 // basin.
 type Thawing {
@@ -30,6 +44,9 @@ type Thawing {
   size: Int,
   work_left: Int,
   has_run_out: Bool = false,
+  stops_at_spare: Bool = false,
+  // If it does, this is the seed that it stopped at.
+  first_spare: Spot? = none,
   // Each spot whose need was lowered, and what it had been.
   changes: List<(Spot, Threshold)> = [],
 }
@@ -39,7 +56,11 @@ type Thawing {
 fn Thawing.keep(edit self, basin: Basin, spots: [Spot]) -> List<Spot> {
   require @size == 0 or not spots.is_empty()
 
-  if @size == 0 { return [] }
+  if @size == 0 {
+    if @stops_at_spare { @first_spare = spots.first() }
+    return []
+  }
+
   if spots.size == 1 { return spots }
   (early, late) = (spots[..spots.size / 2], spots[spots.size / 2..])
   kept = @keep_after(basin, late, early)
@@ -48,6 +69,7 @@ fn Thawing.keep(edit self, basin: Basin, spots: [Spot]) -> List<Spot> {
 
 // Does that once some others have been planted, and then thaws their ice.
 fn Thawing.keep_after(edit self, basin: Basin, planted: [Spot], spots: [Spot]) -> List<Spot> {
+  if @first_spare is not none { return spots }
   if @work_left <= 0 {
     @has_run_out = true
     return spots

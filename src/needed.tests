@@ -50,3 +50,25 @@ test "it keeps what it has dropped when the work runs out" {
   kept = drop_spares(pond, pond.water(), [], edit work_left)
   expect not kept.is_finished and kept.seeds.size < 900 and model.freezes_all(pond, kept.seeds)
 }
+
+test "the first spare seed is the first that the others can do without, however soon it stops" (
+  mix: Mix,
+  tenths: Tenths,
+  seed: Int,
+  work: u8,
+) {
+  pond = model.with_reeds(model.random_pond(mix, 5, 6, seed), tenths, seed)
+  loose = loose_solution(pond, seed)
+  lean = model.without_spare_seeds(pond, loose)
+
+  // The extra seeds start at some row, or nowhere.
+  solution = loose.filter(cell => lean.has(cell) or cell.row >= seed.floor_mod(6))
+  if solution.is_empty() { return }
+  first = solution.first_where(cell => model.freezes_all(pond, solution.filter(x => x != cell)))
+  var work_left = each(Int(work) / 4, 1 << 40)
+  match first_spare(pond, solution, edit work_left) {
+    :spare(cell) => expect first == cell
+    :all_needed => expect first is none
+    :out_of_work => expect -30 <= work_left <= 0
+  }
+}

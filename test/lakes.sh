@@ -22,7 +22,7 @@ expect_heading 'twenty: par 477 (minimal)'
 # Passes if clue finds that each seed of the solution in the file out is needed.
 expect_all_needed() {
   "$PROGRAM" clue "$1" --effort 0 $(sed -n 's/^Solution: //p' out) 2> err || true
-  grep -q 'before there was a drawing' err || { cat err; exit 1; }
+  grep -q 'before there was a drawing$' err || { cat err; exit 1; }
 }
 
 # The search's own solutions of these have seeds to spare.
