@@ -192,6 +192,28 @@ test "check exits with 4 if a pond isn't settled, unless another has several sol
   })
 }
 
+test "check finds a pool's second solution behind a hard piece" with scenarios {
+  set_time_limit(120s)
+  row = ".".repeat(3001)
+  (drawing, par, below) =
+    each(("{row}\n\n..\n..\n", 1503, ""), ("{row}\n\n..\n..\n\n{row}\n", 3004, row_seeds(5)))
+  expected = """
+    Pond: par {par}, more than one solution
+    Solution:{row_seeds(0)} A3 B4{below}
+    Solution:{row_seeds(0)} B3 A4{below}
+
+    """
+  with_tool(() => {
+    expect run_command("check -", input: drawing)
+      == CommandResult { exit_code: 1, stdout: expected }
+  })
+}
+
+// The names of every other cell in a row of 3,001.
+fn row_seeds(row: Int) -> Text {
+  List.filled_by(1501, at => " {Cell { row, column: 2 * at }.name()}").join("")
+}
+
 test "clue adds reeds until the seeds are the only solution" with scenarios {
   with_tool(() => {
     expect run_command("clue cove.txt a3 B1 A2 D2 B1")
