@@ -42,3 +42,32 @@ test "each of many pools takes only its own work, and any one can have a second 
     and first[..1800] == second[..1800]
     and second[1800..].map(cell => cell.name()) == ["B91", "A92"]
 }
+
+type Count = Int where 0 <= it <= 12
+
+// Each row has one solution, and showing that would take more than all of the work.
+test "hard pieces don't hide an easy one's second solution, wherever it lies" (
+  mix: Mix,
+  seed: Int,
+  above: Count,
+  below: Count,
+) {
+  set_time_limit(120s)
+  easy = model.random_pond(mix, 3, 3, seed)
+  if model.solutions(easy, model.fewest_seeds(easy)).size == 1 { return }
+  hard = "{".".repeat(401)}\n\n"
+  pond = Pond.parse("{hard.repeat(above)}{easy.drawing()}\n{hard.repeat(below)}")
+  expect check(pond, 200_000) is :several(_, _)
+}
+
+test "nor does a piece whose par took all of the work" {
+  set_time_limit(120s)
+  pond = Pond.parse("{".".repeat(60)}\n".repeat(60) + "\n..\n..")
+  expect puzzle.draft(pond, 20_000).work > 20_000 and check(pond, 20_000) is :several(_, _)
+}
+
+test "pieces that take several turns are each settled in full" {
+  set_time_limit(120s)
+  rows = "{".".repeat(601)}\n\n".repeat(2)
+  expect check(Pond.parse(rows), no_limit) is :one(seeds) and seeds.size == 602
+}
