@@ -33,7 +33,7 @@
 - Effort doesn't count reading a pond, finding that first solution or printing it, which take time in proportion to the pond's size. After that, each search can go over the effort by about one step, and a step may pass over the whole pond.
 - After its search, `set` drops its spare seeds in reading order, a basin at a time. That has an effort of its own, as large as the search's, so `--effort 0` drops none. `check` doesn't drop any, since it only goes on from a par that the search has settled.
 - A puzzle may have other solutions with the same par. `set` prints one, and `check` at most two.
-- `check` has one effort for each pond, which it spends first on the par and then on looking for a second solution.
+- `check` has one effort for each pond, which it spends first on the par and then on looking for a second solution. Once the par is settled, it has at least a tenth of the effort for that, and the pieces take equal turns, so a hard one doesn't hide an easy one's second solution. If there are too many for a turn each, the smallest go first.
 - `set --plant` has one effort too, which it spends first on the seeds to add and then on the heading's floor.
 - `play`, `clue` and `--plant` take seeds in either case, count a repeated one once, and refuse one that's on reeds or isn't on water.
 - `clue` refuses seeds that leave water at any effort, and then seeds that aren't all needed. Finding the first of those gets 30 of effort for free, and the rest comes out of the effort for the reeds. With no seeds, it drops the same spare ones as `set`, which counts toward the effort for the reeds.

@@ -82,7 +82,8 @@ of cells that can never freeze from outside. With no seeds, it shows pockets of 
     Each needs a seed of its own, so it takes at least 2 more seeds.
 
 `check` takes drawings and `--effort` as `set` does, and says whether each has only one solution at
-par. If it has more, it shows two. It says `not settled` if the effort runs out first.
+par. If it has more, it shows two. It says `not settled` if the effort runs out first. Once par is
+settled, the pieces of a drawing take turns, so a hard one doesn't hide an easy one's second solution.
 
     $ out/pond check ponds/brook.txt
     ponds/brook.txt: par 7, more than one solution

@@ -2,7 +2,7 @@
 //
 // Any other that's no larger has to leave out one of its seeds. So for each seed, the searches are
 // asked for a solution that has all of the seeds before it, on a pond where it's reeds.
-import ./basin
+import ./basin { Basin }
 import ./game {
   has_all, has_no_other, is_only_solution, is_solution, takes_at_least, takes_at_least_with,
 }
@@ -10,6 +10,15 @@ import ./growth { forever }
 import ./pieces { Piece }
 import ./pond { Cell, Pond }
 import ./puzzle { Finding }
+
+// However much work the par took, one part in this many is left to look for a second solution.
+const reserve_parts = 10
+
+// The pieces take turns. The shortest is enough for a pool, and the first for most lakes. A search
+// that's cut short has to start again, so the turns grow quickly.
+const shortest_turn = 10_000
+const first_turn = 1_000_000
+const turn_growth = 4
 
 // The seeds of each solution are in reading order.
 pub type Verdict =
@@ -28,16 +37,37 @@ pub fn check(pond: Pond, work: Int) -> Verdict uses nothing {
   best = puzzle.draft(pond, work)
   if not best.is_minimal() { return :not_settled }
   (parts, solution) = (basin.split(pond), Set.of(best.seeds))
-  var work_left = work - best.work, settled = List<Piece>()
-  for basin in parts.basins {
+  var open = List.filled_by(parts.basins.size, basin_at => OpenPiece { basin_at })
+  var work_left = max(work - best.work, work / reserve_parts)
+  var settled = List<Piece>(), longest_turn = first_turn
+  while not open.is_empty() {
     invariant every piece in settled { piece.is_settled() }
+    invariant every each in open { each.is_sound(parts.basins, solution) }
 
-    piece = Piece.of(basin, solution)
-    match find_another(piece.pond, piece.seeds, edit work_left) {
-      :ruled_out => settled.push(piece)
-      :found(others) => return both(pond, best.seeds, piece.replant(best.seeds, others))
-      :out_of_work => return :not_settled
+    // The pieces get equal turns. If there isn't enough for all, the smallest go first.
+    share = work_left / open.size
+    turn = if open.size == 1 { share } else { share.clamp(shortest_turn, longest_turn) }
+    if share < turn { open.sort_by_int(each => parts.basins[each.basin_at].size()) }
+    var round_left = work_left, still_open = List<OpenPiece>()
+    for each in open {
+      invariant every piece in settled { piece.is_settled() }
+      invariant every later in still_open { later.is_sound(parts.basins, solution) }
+
+      if round_left <= 0 { return :not_settled }
+      piece = Piece.of(parts.basins[each.basin_at], solution)
+      var tried_count = each.tried_count, turn_left = turn
+      match find_another(piece.pond, piece.seeds, edit tried_count, edit turn_left) {
+        :ruled_out => settled.push(piece)
+        :found(others) => return both(pond, best.seeds, piece.replant(best.seeds, others))
+        :out_of_work => still_open.push(OpenPiece { ..each, tried_count })
+      }
+
+      // One step in a large piece can overrun its turn, which mustn't cost the next piece its own.
+      round_left -= turn - max(turn_left, 0)
+      work_left -= turn - turn_left
     }
+
+    (open, longest_turn) = (still_open, max(turn_growth * turn, first_turn))
   }
 
   if not pieces.add_up(pond, best.seeds, parts.forced_seeds, settled) {
@@ -45,6 +75,17 @@ pub fn check(pond: Pond, work: Int) -> Verdict uses nothing {
   }
 
   :one(best.seeds)
+}
+
+// A piece that's waiting for its turn. It's made again each time, since a thin one that bends can
+// take far more memory than its basin.
+type OpenPiece { basin_at: Size, tried_count: Size = 0 }
+
+spec fn OpenPiece.is_sound(self, basins: [Basin], solution: Set<Cell>) -> Bool {
+  @basin_at < basins.size
+    and if Piece.of(basins[@basin_at], solution) returns piece {
+      has_tried(piece.pond, piece.seeds, @tried_count)
+    }
 }
 
 spec fn are_two_at_par(pond: Pond, first: [Cell], second: [Cell]) -> Bool {
@@ -75,22 +116,36 @@ fn comes_before(seeds: [Cell], others: [Cell]) -> Bool {
   seeds.map(cell => (cell.row, cell.column)) < others.map(cell => (cell.row, cell.column))
 }
 
-// Looks for another solution with as many seeds or fewer.
-pub fn find_another(pond: Pond, seeds: [Cell], edit work_left: Int) -> Finding {
+// Looks for another solution with as many seeds or fewer. `tried_count` starts at 0, and lets a
+// later call go on from where the work ran out.
+pub fn find_another(
+  pond: Pond,
+  seeds: [Cell],
+  edit tried_count: Size,
+  edit work_left: Int,
+) -> Finding {
+  proved require has_tried(pond, seeds, tried_count)
+  claim has_tried(pond, seeds, tried_count)
   claim if result is :ruled_out { has_no_other(pond, seeds) }
 
   // The last seeds are tried first, since the others leave little to search.
-  for at, seed in reverse seeds {
-    // No other solution has all of the seeds that are still to be tried.
-    invariant has_no_other_after(pond, seeds, seeds[..at])
+  while tried_count < seeds.size {
+    invariant has_tried(pond, seeds, tried_count)
 
-    reedy = pond.with_reed(seed)
+    at = seeds.size - 1 - tried_count
+    reedy = pond.with_reed(seeds[at])
     finding = puzzle.find(reedy, seeds[..at], seeds.size, edit work_left)
     if finding is not :ruled_out { return finding }
     proof seed_cant_be_left_out(pond, reedy, seeds, at)
+    tried_count += 1
   }
 
   :ruled_out
+}
+
+// No other solution has all of the seeds that are still to be tried.
+pub spec fn has_tried(pond: Pond, seeds: [Cell], count: Size) -> Bool {
+  count <= seeds.size and has_no_other_after(pond, seeds, seeds[..seeds.size - count])
 }
 
 // Whether every solution with as many seeds or fewer has all of them, if it has the first few.

@@ -42,9 +42,11 @@ awk 'BEGIN {
   for (pool = 0; pool < 333; pool++) row = row "..#"
   for (pool = 0; pool < 333; pool++) print row "\n" row "\n"
 }' > pools
-code=0
-"$PROGRAM" check pools > out || code=$?
-[ "$code" = 1 ]
+for effort in 1 30; do
+  code=0
+  "$PROGRAM" check pools --effort "$effort" > out || code=$?
+  [ "$code" = 1 ]
+done
 "$PROGRAM" clue pools --effort 100 > clued
 "$PROGRAM" check clued --effort 100 > out
 [ "$(head -n 1 out)" = 'clued: par 221778, one solution' ]
