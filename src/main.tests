@@ -121,6 +121,15 @@ test "bad input is refused, with the reason" with scenarios {
   })
 }
 
+const stdin_twice = "standard input can only be given once"
+
+test "standard input can't be named twice" with scenarios {
+  with_tool(() => {
+    command = each("set - -", "check - ford.txt -")
+    expect run_command(command, input: ".,...\n,~,~,\n.....\n") == refusal(stdin_twice)
+  })
+}
+
 test "set shows the reeds, and keeps its solution off them" with scenarios {
   expected = """
     marsh.txt: par 5 (minimal)
