@@ -130,6 +130,19 @@ test "standard input can't be named twice" with scenarios {
   })
 }
 
+test "a list of good drawings is refused just when it repeats standard input" with scenarios {
+  command = each("set", "check")
+  names = [each("-", "ford.txt"), each("-", "ford.txt"), each("-", "ford.txt", "")]
+  with_tool(() => {
+    run = run_command("{command} {names.join(" ")}".trim(), input: "..\n..")
+    if names.count(name => name == "-") > 1 {
+      expect run == refusal(stdin_twice)
+    } else {
+      expect run.stderr == "" and run.stdout.count(": par ") == names.count(name => name != "")
+    }
+  })
+}
+
 test "set shows the reeds, and keeps its solution off them" with scenarios {
   expected = """
     marsh.txt: par 5 (minimal)
