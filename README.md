@@ -40,10 +40,10 @@ of its plain water doesn't freeze it.
 
     The whole pond is frozen after 8 rounds.
 
-`set` takes any number of drawings, or `-` for standard input. `--no-solution` prints just the
-puzzles. If the search ends before it has ruled out every smaller set, the heading says so, as in
-`par 24 (best found; it takes at least 23)`. `--effort N` lets it search each pond for about N tenths
-of a second, and the default is 30.
+`set` takes any number of drawings, and one of them can be `-` for standard input. `--no-solution`
+prints just the puzzles. If the search ends before it has ruled out every smaller set, the heading
+says so, as in `par 24 (best found; it takes at least 23)`. `--effort N` lets it search each pond for
+about N tenths of a second, and the default is 30.
 
 `set` then drops each seed of its own choosing that the pond freezes without, so that nobody beats
 par just by leaving one out. It may spend the effort again on that, and keeps what it has dropped if

@@ -231,6 +231,10 @@ fn read_solution(pond: Pond, names: [Text], edit work_left: Int) -> List<Cell>? 
 }
 
 fn run(command: Command) -> u8 {
+  if command is :set(files, _) | :check(files, _) and files.count(file => file.file() is none) > 1 {
+    fail BadInput { message: "standard input can only be given once" }
+  }
+
   match command {
     :set(files, options) => set(files, options)
     :play(file, seeds) => play(file, seeds)
