@@ -23,6 +23,12 @@ for effort in 1 2; do
   done
 done
 
+# These are searched in several groups, since there isn't room for all of their sweeps at once.
+for state in $(seq 20); do draw 14 14 '....~' "$state"; echo; done > many
+STET_CORES=1 "$PROGRAM" set many --effort 1 > many.out
+head -n 1 many.out | grep -q 'best found'
+STET_CORES=3 "$PROGRAM" set many --effort 1 | cmp - many.out
+
 # In a book, the ponds share the cores too.
 "$PROGRAM" set square long wide chain --effort 2 > book
 { cat square.out; echo; cat long.out; echo; cat wide.out; echo; cat chain.out; } | cmp - book
