@@ -48,7 +48,7 @@ about N tenths of a second, and the default is 30.
 `set` then drops each seed of its own choosing that the pond freezes without, so that nobody beats
 par just by leaving one out. It may spend the effort again on that, and keeps what it has dropped if
 that runs out. The default effort is enough for a lake of up to 300 by 300. A larger one can still
-have spare seeds, and `--effort 0` drops none.
+have spare seeds, and `--effort 0` drops none. Planted seeds are never dropped.
 
 `--plant CELLS` has `set` start from seeds that you pick, and add the fewest more that it can find
 within the effort. It takes one drawing, and names that are joined by commas, in either case. If it's
@@ -125,8 +125,18 @@ A lake of up to about 12 by 12 is usually settled within a millisecond, and the 
 test/book.txt takes about 3 ms and 4 MB on four cores. With scattered currents, one of 15 by 15 takes
 more like 10 ms, and one of 15 by 30 often isn't settled by the default effort. Nor is one that's
 more than 15 across both ways, from about 200 cells. There's no limit on size. A million cells take
-up to about 10 seconds and usually under 200 MB, but unless such a pond is very regular, its par is
+up to about 12 seconds and usually under 200 MB, but unless such a pond is very regular, its par is
 far from its floor. `--plant` adds up to about 2 seconds there.
+
+A drawing can have any number of separate lakes. If they need well under the effort in all when
+they're set apart, they're settled together in about that time. 100 lakes of 30 by 12 that take 10 ms
+each take about 1.3 seconds.
+
+Large ponds have two more limits.
+- `play`'s "at least" is true but low, and it falls as a pond grows. With no seeds on 200 by 200
+  currents, it says 32, where `set --effort 0` shows that it takes at least 13,467.
+- A planted seed can cost a large still lake an extra seed, and so its "minimal". On 300 by 300,
+  `--plant GY295` gives par 301, though 300 seeds with that one would do. More effort may not help.
 
 This is how many random square ponds were finished at the default effort, on four cores. Up to half
 of each was reeds, scattered or in patches, and `clue` was given no seeds. The lakes are still water,
@@ -162,11 +172,11 @@ But on one piece of 100 by 100 or more, `clue` often has no drawing when its eff
 | frames.stet, dead_ends.stet | Search a sweep's moves, and remember why they failed |
 | planter.stet | Lowers par, by replanting a few seeds at a time |
 | exhaustive.stet, demands.stet | Raise the floor, by searching the seeds that touch every pocket |
-| puzzle.stet | Runs the sweeps, then all of the searches until they meet, and checks the answer |
+| puzzle.stet | Runs the sweeps, then all of the searches on a group of basins at a time, and checks the answer |
 | uniqueness.stet | Looks for a second solution, by putting reeds on each seed in turn |
 | clues.stet | Fills the water with reeds, and clears each one that lets in no other solution |
 | pieces.stet | Makes each basin a pond of its own for those two, and checks that the pieces add up |
-| needed.stet | Finds the seeds that a solution can't do without |
+| needed.stet | Drops the seeds that a solution can do without, or finds the first of them |
 
 ## What's proved
 These hold on any pond and at any effort. Here a solution is a set of seeds, all off the reeds, that
@@ -224,9 +234,15 @@ Each is proved to let nothing wrong through, apart from the count of different s
   ends. The book's 60 pars are compared with those that replanting found.
 - That no reed of a finished `clue` is spare, and that `check` and `clue` finish. Both are compared
   with trying every set on ponds of up to 25 cells, and with each other on lakes of 10 by 10.
-- That `--plant` adds the fewest seeds, and spends the effort only once. It's compared with trying
-  every set on ponds of 10 cells, and has to keep the book's pars with half of each solution planted.
-- Which seeds `clue` refuses or drops, and that the cell named in a refusal is the first.
+- That `--plant` adds the fewest seeds, and that its searches share one effort. It's compared with
+  trying every set on ponds of 10 cells, and has to keep the book's pars with half of each solution
+  planted.
+- That easy lakes take at most three times the work together that they take apart, on drawings of up
+  to 142 lakes, and that hard pieces don't hide an easy one's second solution from `check`.
+- That no seed that `set` chose can be left out. Each is tried on ponds of 9 by 12, and `clue` has to
+  find none to spare on lakes of up to 300 by 300.
+- Which seeds `clue` refuses or drops, that the cell named in a refusal is the first, and that it
+  comes within seconds on lakes of a million cells.
 - That `play` finds a pocket whenever water is left.
 - That the first solution takes work in proportion to the pond, that the planter and the exhaustive
   search keep to the effort, and that `check` and `clue` stop when it runs out.
