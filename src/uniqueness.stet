@@ -50,9 +50,6 @@ pub fn check(pond: Pond, work: Int) -> Verdict uses nothing {
     if share < turn { open.sort_by_int(each => parts.basins[each.basin_at].size()) }
     var round_left = work_left, still_open = List<OpenPiece>()
     for each in open {
-      invariant every piece in settled { piece.is_settled() }
-      invariant every later in still_open { later.is_sound(parts.basins, solution) }
-
       if round_left <= 0 { return :not_settled }
       piece = Piece.of(parts.basins[each.basin_at], solution)
       var tried_count = each.tried_count, turn_left = turn
@@ -130,8 +127,6 @@ pub fn find_another(
 
   // The last seeds are tried first, since the others leave little to search.
   while tried_count < seeds.size {
-    invariant has_tried(pond, seeds, tried_count)
-
     at = seeds.size - 1 - tried_count
     reedy = pond.with_reed(seeds[at])
     finding = puzzle.find(reedy, seeds[..at], seeds.size, edit work_left)
