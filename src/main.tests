@@ -2,6 +2,9 @@
 import server/scenarios { CommandResult, run_command, start_command }
 import ./model { Mix, Side, Tenths }
 
+// This takes more than an effort of 1 to settle.
+const wide_lake = "{"..~..~.".repeat(3)}\n".repeat(20)
+
 fn with_tool(scene: fn()) {
   files = [
     ("square", "...\n...\n...\n"),
@@ -12,6 +15,11 @@ fn with_tool(scene: fn()) {
     ("ford.txt", ".,...\n,~,~,\n.....\n"),
     ("brook.txt", "#...##\n..~...\n..~~..\n...~..\n##...#\n"),
     ("stuck.txt", "..#\n.,,\n#,,\n"),
+    ("eddy.txt", "....#.\n.~=.\n.~~.\n....\n"),
+    ("odd.txt", "\u{feff}232\r\n 2\r\n\r\n22222\r\n"),
+    ("wide.txt", wide_lake),
+    ("pool.txt", "..\n..\n"),
+    ("bad.txt", "...\n..5\n"),
   ]
   scenarios.run(main, autostart: false, files: files.map(x => (x.0, x.1.bytes)), scene)
 }
@@ -58,6 +66,31 @@ test "set can print several puzzles, and keep their solutions back" with scenari
   })
 }
 
+test "set takes a file twice, and prints an oddly written drawing plainly" with scenarios {
+  page = """
+    odd.txt: par 6 (minimal)
+        A B C D E
+      1 . ~ .
+      2 # .
+      3
+      4 . . . . .
+
+    Solution: A1 C1 B2 A4 C4 E4
+    Freezing times for 6 seeds (*):
+        A B C D E
+      1 * 1 *
+      2 # *
+      3
+      4 * 1 * 1 *
+
+    The whole pond is frozen after 1 round.
+
+    """
+  with_tool(() => {
+    expect run_command("set odd.txt odd.txt") == CommandResult { stdout: "{page}\n{page}" }
+  })
+}
+
 test "par isn't called minimal until the search has finished" with scenarios {
   currents = "~~~~~~~~\n".repeat(8)
   with_tool(() => {
@@ -83,6 +116,23 @@ test "play shows when each cell freezes" with scenarios {
   })
 }
 
+test "play widens its map for times of two digits" with scenarios {
+  expected = """
+    Freezing times for 1 seed (*):
+         A  B  C  D  E  F
+      1  *  1  2  3  4  5
+      2  #  #  #  #  #  6
+      3 12 11 10  9  8  7
+
+    The whole pond is frozen after 12 rounds.
+
+    """
+  with_tool(() => {
+    expect run_command("play - a1 A1", input: "111111\n#####1\n111111\n")
+      == CommandResult { stdout: expected }
+  })
+}
+
 test "play shows the missed pockets, and exits with 1, if water is left" with scenarios {
   expected = """
     Freezing times for 2 seeds (*):
@@ -105,6 +155,33 @@ test "play shows the missed pockets, and exits with 1, if water is left" with sc
   })
 }
 
+test "play letters the pockets in reading order, even one that's a single cell" with scenarios {
+  expected = """
+    Freezing times for 6 seeds (*):
+        A B C D E F
+      1 * 1 * 1 # -
+      2 1 - - *
+      3 * - - 1
+      4 1 * 1 *
+
+    The ice stops with 5 cells of water left (-).
+
+    Pockets that can't freeze from outside:
+        A B C D E F
+      1 . . . . # a
+      2 . b b .
+      3 . b b .
+      4 . . . .
+
+    Each needs a seed of its own, so it takes at least 2 more seeds.
+
+    """
+  with_tool(() => {
+    expect run_command("play eddy.txt A1 C1 D2 A3 B4 D4")
+      == CommandResult { exit_code: 1, stdout: expected }
+  })
+}
+
 test "bad input is refused, with the reason" with scenarios {
   with_tool(() => {
     expect run_command("play x") == refusal("\"x\": no such file or folder")
@@ -116,6 +193,9 @@ test "bad input is refused, with the reason" with scenarios {
     expect run_command("play brook D1") == refusal("D1 isn't water")
     expect run_command("play brook A3") == refusal("A3 isn't water")
     expect run_command("set square x") == refusal("\"x\": no such file or folder")
+    expect run_command("check pool.txt bad.txt") == refusal(
+      "bad.txt: line 2, column 3: expected . ~ # 1 2 3 4 or a space, or ! , = $ for reeds"
+    )
     expect run_command("set").exit_code == 2
     expect run_command("thaw").exit_code == 2
   })
@@ -127,6 +207,15 @@ test "standard input can't be named twice" with scenarios {
   with_tool(() => {
     command = each("set - -", "check - ford.txt -")
     expect run_command(command, input: ".,...\n,~,~,\n.....\n") == refusal(stdin_twice)
+  })
+}
+
+test "a bad list of drawings is refused before any is read" with scenarios {
+  with_tool(() => {
+    expect run_command(each("set - - --plant A1", "check x - -"), input: "..\n..\n")
+      == refusal(stdin_twice)
+    expect run_command("set x bad --plant A1")
+      == refusal("--plant can only be used with one drawing")
   })
 }
 
@@ -214,6 +303,14 @@ test "check exits with 4 if a pond isn't settled, unless another has several sol
   })
 }
 
+test "check goes on to the next pond after one that isn't settled" with scenarios {
+  expected = "wide.txt: not settled\n\nPond: par 2, one solution\nSolution: A1 C1\n"
+  with_tool(() => {
+    expect run_command("check wide.txt - --effort 0", input: "...\n")
+      == CommandResult { exit_code: 4, stdout: expected }
+  })
+}
+
 test "check finds a pool's second solution behind a hard piece" with scenarios {
   set_time_limit(120s)
   row = ".".repeat(3001)
@@ -247,6 +344,13 @@ test "clue adds reeds until the seeds are the only solution" with scenarios {
   })
 }
 
+test "clue keeps blank lines, so that each cell keeps its name" with scenarios {
+  with_tool(() => {
+    expect run_command("clue - C2 A4 C4", input: "\r\n 111\r\n\r\n222\r\n")
+      == CommandResult { stdout: "\n#!1!\n\n...\n" }
+  })
+}
+
 test "with no seeds, clue keeps the solution that set prints" with scenarios {
   with_tool(() => {
     name = each("square", "brook", "ford.txt")
@@ -269,17 +373,17 @@ test "clue refuses seeds that leave water, lie on reeds or aren't needed" with s
 
 test "clue says when its effort runs out, and prints a drawing if it has one" with scenarios {
   set_time_limit(120s)
-  wide = "{"..~..~.".repeat(3)}\n".repeat(20)
   with_tool(() => {
     expect run_command("clue square --effort 0") == CommandResult {
       exit_code: 4,
       stderr: "pond: the effort ran out before there was a drawing\n",
     }
 
-    clued = run_command("clue - --effort 1", input: wide)
+    clued = run_command("clue - --effort 1", input: wide_lake)
     expect clued.exit_code == 4
     expect clued.stderr == "pond: the effort ran out, so some of the reeds may be spare\n"
-    expect clued.stdout.contains(",") and clued.stdout.replace(",", ".").replace("=", "~") == wide
+    expect clued.stdout.contains(",")
+      and clued.stdout.replace(",", ".").replace("=", "~") == wide_lake
   })
 }
 
