@@ -52,7 +52,7 @@ fn find_pockets(pond: Pond, seeds: Set<Cell>) -> List<List<Cell>> {
     }
   }
 
-  found.sort_by(pocket => (pocket[0].row, pocket[0].column))
+  found.sort_by(pocket => pocket[0])
   found
 }
 

@@ -213,7 +213,7 @@ fn report_no_drawing(detail: LogLine = "") -> u8 {
 // none if the work runs out before it's known whether they're needed.
 fn read_solution(pond: Pond, names: [Text], edit work_left: Int) -> List<Cell>? {
   named = Set.of(names.map(name => read_seed(pond, name)))
-  seeds = named.keys().sorted_by(cell => (cell.row, cell.column))
+  seeds = named.keys().sorted()
   if growth.grow(pond, seeds).first_left(pond) is some(cell) {
     fail BadInput { message: "the seeds leave water, starting at {cell.name()}" }
   }

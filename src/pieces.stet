@@ -45,7 +45,7 @@ pub fn Piece.outer(self, cell: Cell) -> Cell {
 pub fn Piece.replant(self, solution: [Cell], others: [Cell]) -> List<Cell> {
   pulled = Set.of(@seeds.map(cell => @outer(cell)))
   seeds = solution.filter(cell => not pulled.has(cell)) + others.map(cell => @outer(cell))
-  seeds.sorted_by(cell => (cell.row, cell.column))
+  seeds.sorted()
 }
 
 pub spec fn Piece.is_settled(self) -> Bool { has_no_other(@pond, @seeds) }

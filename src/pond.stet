@@ -8,6 +8,9 @@ pub const land: Threshold = 0
 // Rows and columns count from 0, at the top left.
 pub data Cell { row: Int, column: Int }
 
+// This is reading order: by row, and then by column.
+Cell is Ordered
+
 // Rows can differ in length. Everything outside them is land. Reeds are water that takes no seed.
 pub data Pond { rows: List<List<Threshold>>, reeds: Set<Cell> = Set() }
 
@@ -120,6 +123,12 @@ pub fn Pond.plain_water(self) -> List<Cell> {
   }
 
   @water().filter(cell => not @is_reed(cell))
+}
+
+// Puts some of the pond's cells in reading order. On a long list, this is quicker than `sort`.
+pub fn Pond.sort_cells(self, edit cells: [Cell]) {
+  width = @width()
+  cells.sort_by_int(cell => cell.row * width + cell.column)
 }
 
 // Returns the cells above, to the left, to the right and below, whether or not they're water.

@@ -35,6 +35,14 @@ test "a pond's drawing keeps each cell where it was" {
   expect Pond.parse(pond.drawing()) == pond
 }
 
+test "cells sort in reading order" {
+  pond = Pond.parse("#..\n.\n..#.")
+  var cells = pond.water().reversed()
+  expect cells.sorted().map(cell => cell.name()) == ["B1", "C1", "A2", "A3", "B3", "D3"]
+  pond.sort_cells(edit cells)
+  expect cells == pond.water()
+}
+
 test "columns are named as in a spreadsheet" {
   expect [0, 25, 26, 51, 701, 702].map(column_name) == ["A", "Z", "AA", "AZ", "ZZ", "AAA"]
 }

@@ -178,8 +178,7 @@ fn search(pond: Pond, planted: [Cell], most: Int?, work: Int) -> Bounds? {
     for spot in attempt.best() { seeds.push(parts.basins[attempt.basin_at].cells[spot]) }
   }
 
-  width = pond.width()
-  seeds.sort_by_int(cell => cell.row * width + cell.column)
+  pond.sort_cells(edit seeds)
   Bounds { seeds, floor, work: work_done }
 }
 

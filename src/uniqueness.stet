@@ -106,11 +106,7 @@ fn both(pond: Pond, seeds: [Cell], others: [Cell]) -> Verdict {
     panic("the second solution is wrong")
   }
 
-  if comes_before(seeds, others) { :several(seeds, others) } else { :several(others, seeds) }
-}
-
-fn comes_before(seeds: [Cell], others: [Cell]) -> Bool {
-  seeds.map(cell => (cell.row, cell.column)) < others.map(cell => (cell.row, cell.column))
+  if seeds < others { :several(seeds, others) } else { :several(others, seeds) }
 }
 
 // Looks for another solution with as many seeds or fewer. `tried_count` starts at 0, and lets a
