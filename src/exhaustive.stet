@@ -43,8 +43,8 @@ pub type Search {
   work_limit: Int = 0,
 }
 
-// What looking at a position shows.
-type Verdict =
+// What to do next, after looking at a position.
+type Advice =
   | try_seed(Spot)
   | look_again
   | takes_at_least(Int)  // This is more seeds than are left.
@@ -123,7 +123,7 @@ fn Search.back_up(edit self, basin: Basin, count: Int) {
   }
 }
 
-fn Search.examine(edit self, basin: Basin, trials_limit: Int) -> Verdict {
+fn Search.examine(edit self, basin: Basin, trials_limit: Int) -> Advice {
   proved require @is_sound(basin), @is_under_way()
   claim @is_sound(basin) and @is_under_way()
   claim if result is :takes_at_least(count) { @is_shown(basin, count) }

@@ -219,9 +219,9 @@ fn read_solution(pond: Pond, names: [Text], edit work_left: Int) -> List<Cell>? 
   }
 
   var work = free_checking_work + work_left
-  finding = needed.first_spare(pond, seeds, edit work)
+  spare_check = needed.first_spare(pond, seeds, edit work)
   work_left = min(work_left, work)
-  match finding {
+  match spare_check {
     :all_needed => seeds
     :out_of_work => none
     :spare(cell) => fail BadInput {

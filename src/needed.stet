@@ -23,11 +23,11 @@ pub fn drop_spares(pond: Pond, solution: [Cell], planted: [Cell], edit work_left
   Kept { seeds: solution.filter(cell => kept.has(cell)), is_finished }
 }
 
-pub type Finding = spare(Cell) | all_needed | out_of_work
+pub type SpareCheck = spare(Cell) | all_needed | out_of_work
 
 // Looks for the first seed in reading order that the pond still freezes without. It takes the pond
 // whole, so that no work goes on a later seed, whichever basin that's in.
-pub fn first_spare(pond: Pond, solution: [Cell], edit work_left: Int) -> Finding {
+pub fn first_spare(pond: Pond, solution: [Cell], edit work_left: Int) -> SpareCheck {
   (whole, seeded) = (Basin.of_all_water(pond), Set.of(solution))
   spots = whole.plain_spots().filter(spot => seeded.has(whole.cells[spot]))
   var water = Thawing { needs: whole.needs, size: whole.size(), work_left, stops_at_spare: true }
