@@ -1,15 +1,13 @@
 // A pond with its par, and a solution that has been played out by the rules.
-import parallel
-import ./basin { Basin, Spot }
-import ./exhaustive { Search }
+import ./attempt { Attempt, fewest_in }
 import ./game {
   can_freeze, has_all, is_ice, is_solution, takes_at_least, takes_at_least_with, threshold_at,
 }
 import ./growth { Times, forever }
 import ./needed
-import ./plans { fewest_seeds, is_solvable }
-import ./planter { Planter }
+import ./plans { fewest_seeds }
 import ./pond { Cell, Pond }
+import ./schedule { Room, sweep_room }
 import ./split_check
 import ./sweeps { Sweeps }
 
@@ -18,14 +16,8 @@ import ./sweeps { Sweeps }
 const head_start = 200
 const longest_head_start = 400_000
 
-// The basins are searched in groups, whose sweeps hold about this many bytes at most.
-const sweep_room = 16 << 20
-
 // Taking a pond apart and playing it out are about this much work for each cell of water.
 const work_per_cell = 8
-
-const first_turn = 10_000
-const longest_turn = 2_000_000
 
 pub type Puzzle {
   pub readonly pond: Pond,
@@ -141,7 +133,7 @@ fn search(pond: Pond, planted: [Cell], most: Int?, work: Int) -> Bounds? {
   }
 
   parts = try split_check.split(pond, planted)
-  var seeds = copy parts.forced_seeds, attempts = List<Attempt>(), room = sweep_room
+  var seeds = copy parts.forced_seeds, attempts = List<Attempt>(), room = Room {}
   var floor = parts.forced_seeds.size, work_done = 0
   for at, basin in parts.basins {
     invariant floor + fewest_in(parts.basins, attempts)
@@ -161,15 +153,19 @@ fn search(pond: Pond, planted: [Cell], most: Int?, work: Int) -> Bounds? {
         continue
       }
 
-      room -= started.room
-      if room < 0 { started.put_away() }
+      if not room.reserve(started.room) { started.put_away() }
     }
 
     attempts.push(Attempt.new(basin, at, sweeps))
   }
 
-  work_done += attempts.sum(attempt => attempt.planter.work() + attempt.search.work())
-  work_done += search_groups(parts.basins, edit attempts, work, most.map(count => count - floor))
+  work_done += attempts.sum(attempt => attempt.work())
+  work_done += schedule.search_groups(
+    parts.basins,
+    edit attempts,
+    work,
+    most.map(count => count - floor),
+  )
   for at, attempt in attempts {
     invariant floor + fewest_in(parts.basins, attempts[at..])
       <= parts.forced_seeds.size + parts.basins.sum(each => fewest_seeds(each))
@@ -180,98 +176,6 @@ fn search(pond: Pond, planted: [Cell], most: Int?, work: Int) -> Bounds? {
 
   pond.sort_cells(edit seeds)
   Bounds { seeds, floor, work: work_done }
-}
-
-// Searches as many basins at a time as there's room for. Each group may take its share of the work
-// that's left, by size, and those that are still open then go around again with what the others
-// didn't need. Returns the work that was given out.
-fn search_groups(basins: [Basin], edit attempts: [Attempt], work: Int, most: Int?) -> Int {
-  proved require every attempt in attempts { attempt.is_sound_in(basins) }
-  claim every attempt in attempts { attempt.is_sound_in(basins) }
-  claim fewest_in(basins, attempts) == fewest_in(basins, old attempts)
-
-  var work_left = work, total = Gap.of(attempts)
-  while work_left > 0 and not total.is_decided(most) {
-    var first: Size = 0, size_left = open_size(attempts)
-    while work_left > 0 and size_left > 0 {
-      end = first + group_size(attempts[first..])
-      edit group = attempts[first..end]
-      (size, others) = (open_size(group), total.minus(Gap.of(group)))
-      share = min(work_left.ceil_div(size_left) * size, work_left)
-      work_left -= take_turns(basins, edit group, share, most, others)
-      for edit attempt in group { attempt.put_away() }
-      (first, size_left, total) = (end, size_left - size, others.plus(Gap.of(group)))
-    }
-  }
-
-  work - work_left
-}
-
-// Returns how many of the first attempts have room for their sweeps, which is at least one.
-fn group_size(attempts: [Attempt]) -> Size {
-  var room = sweep_room
-  for at, attempt in attempts {
-    if attempt.open_size() > 0 { room -= attempt.sweeps?.room else 0 }
-    if room < 0 { return at }
-  }
-
-  attempts.size
-}
-
-fn open_size(attempts: [Attempt]) -> Int { attempts.sum(attempt => attempt.open_size()) }
-
-// Searches one group. `most` is for the other groups too. Returns the work that was given out.
-fn take_turns(
-  basins: [Basin],
-  edit attempts: [Attempt],
-  work: Int,
-  most: Int? = none,
-  others: Gap = Gap {},
-) -> ignorable Int {
-  proved require every attempt in attempts { attempt.is_sound_in(basins) }
-  claim every attempt in attempts { attempt.is_sound_in(basins) }
-  claim fewest_in(basins, attempts) == fewest_in(basins, old attempts)
-
-  var work_left = work, turn = first_turn
-  while work_left > 0 {
-    size = open_size(attempts)
-    if size == 0 or others.plus(Gap.of(attempts)).is_decided(most) { break }
-
-    // The basins that are still open share each turn by their sizes. The turns grow, so an easy
-    // pond is done in the first few.
-    work_per_spot = min(turn, work_left).ceil_div(size)
-    attempts.parallel_each((_, edit attempt) => {
-      attempt.advance(basins[attempt.basin_at], work_per_spot * attempt.open_size())
-    })
-
-    work_left -= work_per_spot * size
-    turn = min(2 * turn, longest_turn)
-  }
-
-  work - work_left
-}
-
-// The fewest seeds that some basins might take in all, and the fewest that are known to do.
-type Gap { floor: Int = 0, best: Int = 0 }
-
-fn Gap.of(attempts: [Attempt]) -> Gap {
-  Gap {
-    floor: attempts.sum(attempt => attempt.floor()),
-    best: attempts.sum(attempt => attempt.best().size),
-  }
-}
-
-fn Gap.plus(self, other: Gap) -> Gap {
-  Gap { floor: @floor + other.floor, best: @best + other.best }
-}
-
-fn Gap.minus(self, other: Gap) -> Gap {
-  Gap { floor: @floor - other.floor, best: @best - other.best }
-}
-
-// Whether the par is known, or else whether `most` seeds are enough.
-fn Gap.is_decided(self, most: Int?) -> Bool {
-  @floor >= @best or (most is some(count) and (@floor > count or @best <= count))
 }
 
 fn Puzzle.check(pond: Pond, bounds: Bounds) -> Puzzle? {
@@ -299,72 +203,4 @@ pub fn play_out(pond: Pond, seeds: [Cell]) -> Times? {
   times = growth.grow(pond, seeds)
   if not times.covers(pond) or times.tally(pond).seed_count != seeds.size { return none }
   times
-}
-
-// The planter closes in on a basin's par from above, and the search and any sweeps from below.
-type Attempt { planter: Planter, search: Search, sweeps: Sweeps?, basin_at: Size, size: Size }
-
-spec fn Attempt.is_sound(self, basin: Basin) -> Bool {
-  @search.is_sound(basin) and if @sweeps is some(sweeps) { sweeps.are_sound(basin) }
-}
-
-spec fn Attempt.is_sound_in(self, basins: [Basin]) -> Bool {
-  @basin_at < basins.size and @is_sound(basins[@basin_at])
-}
-
-spec fn fewest_in(basins: [Basin], attempts: [Attempt]) -> Int {
-  attempts.sum(attempt => if attempt.basin_at < basins.size {
-    fewest_seeds(basins[attempt.basin_at])
-  } else {
-    0
-  })
-}
-
-fn Attempt.new(basin: Basin, basin_at: Size, take sweeps: Sweeps?) -> Attempt {
-  proved require is_solvable(basin), if sweeps is some(started) { started.are_sound(basin) }
-  claim result.is_sound(basin) and result.basin_at == basin_at
-
-  var attempt = Attempt {
-    planter: Planter.new(basin),
-    search: Search.new(basin),
-    sweeps,
-    basin_at,
-    size: basin.size(),
-  }
-
-  // Even with no effort, take the one step that finds the first floor.
-  attempt.search.advance(basin, attempt.planter.best.size, 1)
-  attempt
-}
-
-fn Attempt.best(self) -> [Spot] {
-  if @sweeps is some(sweeps) and sweeps.solution() is some(solution) { return solution }
-  if @search.solution is some(solution) { solution } else { @planter.best }
-}
-
-fn Attempt.floor(self) -> Int { max(@search.floor, @sweeps?.floor() else 0) }
-
-// Returns the basin's size, or 0 once the two sides have met.
-fn Attempt.open_size(self) -> Int {
-  if @floor() < @best().size { @size } else { 0 }
-}
-
-fn Attempt.put_away(edit self) {
-  if edit @sweeps is some(sweeps) { sweeps.put_away() }
-}
-
-// Each search does this much work, on its own core.
-fn Attempt.advance(edit self, basin: Basin, work: Int) {
-  proved require @is_sound(basin)
-  claim @is_sound(basin)
-
-  if work == 0 { return }
-  (floor, ceiling) = (@floor(), @planter.best.size)
-  _ = parallel.both_complete(
-    () => if edit @sweeps is some(sweeps) { sweeps.advance(basin, ceiling, work) },
-    () => parallel.both_complete(
-      () => @planter.improve(basin, floor, work),
-      () => @search.advance(basin, ceiling, work),
-    ),
-  )
 }
