@@ -7,7 +7,7 @@ import ./basin
 import ./game { has_all, has_no_other, is_only_solution, is_solution, takes_at_least_with }
 import ./pieces { Piece }
 import ./pond { Cell, Pond }
-import ./puzzle
+import ./solver
 import ./uniqueness
 
 // If the work ran out, some of the added reeds may be spare.
@@ -62,7 +62,7 @@ fn clear(edit piece: Piece, reeds: [Cell], edit work_left: Int) -> Bool {
 
   for cell in reeds {
     cleared = piece.pond.without_reed(cell)
-    match puzzle.find(cleared, [cell], piece.seeds.size, edit work_left) {
+    match solver.find(cleared, [cell], piece.seeds.size, edit work_left) {
       :ruled_out => {
         proof reed_was_spare(piece.pond, cleared, piece.seeds, cell)
         piece.pond = cleared

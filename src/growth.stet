@@ -269,3 +269,21 @@ fn Times.was_ice(self, round: Size, row: Int, column: Int) -> Bool {
 
   @of(Cell { row, column }) is some(time) and time <= round
 }
+
+// Only the searches' floors are proved, so their seeds are played out again here. Each has to be a
+// different cell of plain water.
+pub fn play_out(pond: Pond, seeds: [Cell]) -> Times? {
+  claim if result is some(times) {
+    is_solution(pond, seeds, forever) and times.covers(pond) and every round: Size {
+      every cell: Cell {
+        times.shows_ice(round, cell.row, cell.column)
+          == is_ice(pond, seeds, round, cell.row, cell.column)
+      }
+    }
+  }
+
+  if seeds.any(seed => pond.is_reed(seed)) { return none }
+  times = grow(pond, seeds)
+  if not times.covers(pond) or times.tally(pond).seed_count != seeds.size { return none }
+  times
+}

@@ -4,8 +4,8 @@ part proofs/pieces
 
 import ./basin { Basin }
 import ./game { has_all, has_no_other, is_ice, is_only_solution, is_solution, threshold_at }
+import ./growth
 import ./pond { Cell, Pond, Threshold, land }
-import ./puzzle
 import ./split_check { check_distinct, check_forced }
 
 // The ice around the basin is land here, and the thresholds beside it are lower to match.
@@ -76,7 +76,7 @@ pub fn add_up(pond: Pond, seeds: [Cell], forced: [Cell], pieces: [Piece]) -> Boo
   if found.size != seeds.size or not seeds.all(cell => found_set.has(cell)) { return false }
   if not check_distinct(pond, cells) or not check_distinct(pond, seeds) { return false }
   proof whole_is_settled(pond, cells, found, seeds)
-  puzzle.play_out(pond, seeds) is not none
+  growth.play_out(pond, seeds) is not none
 }
 
 // No cell can need more than the ice around the piece leaves, or have reeds that the pond doesn't.

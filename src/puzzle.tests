@@ -45,22 +45,6 @@ test "with enough work, a small pond's par is minimal, and the same each time" (
   expect puzzle.is_minimal() and set(pond, 1 << 40).seeds == puzzle.seeds
 }
 
-test "a solution with the planted seeds is found just when there's a small enough one" (
-  mix: Mix,
-  tenths: Tenths,
-  seed: Int,
-) {
-  pond = model.with_reeds(model.random_pond(mix, 2, 5, seed), tenths, seed)
-  planted = model.random_seeds(pond, 4, seed)
-  var work_left = 1 << 40
-  most = model.fewest_seeds(pond, planted)
-  expect find(pond, planted, most - 1, edit work_left) is :ruled_out
-  expect find(pond, planted, most, edit work_left) is :found(seeds)
-    and seeds.size == most
-    and planted.all(cell => seeds.has(cell))
-    and model.freezes_all(pond, seeds)
-}
-
 test "the fewest seeds are added to the planted ones, and the floor is that of the bare pond" (
   mix: Mix,
   tenths: Tenths,
@@ -108,12 +92,6 @@ test "when the seeds take all of the effort, their search still raises the floor
   cell = model.water(pond)[150]
   floor = set_with(pond, [cell], 4_000_000).floor
   expect floor > set(pond, 0).floor and set_with(pond, [cell, cell], 4_000_000).floor == floor
-}
-
-test "a pond that can't freeze is ruled out, but nothing is without work" {
-  var work_left = 1
-  expect find(Pond.parse(".,"), [], 2, edit work_left) is :ruled_out
-  expect find(Pond.parse(".,"), [], 2, edit work_left) is :out_of_work
 }
 
 const sample_ponds = embed "../ponds/"

@@ -9,7 +9,8 @@ import ./game {
 import ./growth { forever }
 import ./pieces { Piece }
 import ./pond { Cell, Pond }
-import ./puzzle { Finding }
+import ./puzzle
+import ./solver { Finding }
 
 // However much work the par took, one part in this many is left to look for a second solution.
 const reserve_parts = 10
@@ -100,7 +101,7 @@ fn both(pond: Pond, seeds: [Cell], others: [Cell]) -> Verdict {
   claim result is :several(first, second) and are_two_at_par(pond, first, second)
 
   known = Set.of(seeds)
-  if puzzle.play_out(pond, others) is none
+  if growth.play_out(pond, others) is none
       or others.size != seeds.size
       or others.all(cell => known.has(cell)) {
     panic("the second solution is wrong")
@@ -125,7 +126,7 @@ pub fn find_another(
   while tried_count < seeds.size {
     at = seeds.size - 1 - tried_count
     reedy = pond.with_reed(seeds[at])
-    finding = puzzle.find(reedy, seeds[..at], seeds.size, edit work_left)
+    finding = solver.find(reedy, seeds[..at], seeds.size, edit work_left)
     if finding is not :ruled_out { return finding }
     proof seed_cant_be_left_out(pond, reedy, seeds, at)
     tried_count += 1
