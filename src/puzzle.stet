@@ -1,5 +1,5 @@
 // A pond with its par, and a solution that has been played out by the rules.
-import ./game { has_all, is_ice, is_solution, takes_at_least, threshold_at }
+import ./game { has_all, is_ice, is_solution, takes_at_least, takes_at_least_with, threshold_at }
 import ./growth { Times, forever }
 import ./needed
 import ./pond { Cell, Pond }
@@ -28,7 +28,7 @@ pub type Puzzle {
         and is_ice(@pond, @seeds, time, cell.row, cell.column)
     }
   }
-  // None of them is on reeds, which is checked too.
+  // They're a solution: they freeze the pond, and none is on reeds. That's checked too.
   claim is_solution(@pond, @seeds, forever)
   // Nobody beats the floor.
   claim takes_at_least(@pond, @floor)
@@ -47,17 +47,14 @@ pub fn Puzzle.is_minimal(self) -> Bool {
 pub fn set(pond: Pond, work: Int) -> Puzzle uses nothing {
   claim result.pond == pond
 
-  bounds = solver.search(pond, [], none, work) else panic("the pond can't be frozen")
-  Puzzle.check(pond, Bounds { ..bounds, seeds: without_spares(pond, [], bounds, work) })
-    else panic("the search's answer is wrong")
+  Puzzle.of(pond, without_spares(pond, [], search(pond, [], work), work))
 }
 
 // Just the search of `set`. Unless its par is minimal, it may have spare seeds.
 pub fn draft(pond: Pond, work: Int) -> Puzzle uses nothing {
   claim result.pond == pond
 
-  bounds = solver.search(pond, [], none, work) else panic("the pond can't be frozen")
-  Puzzle.check(pond, bounds) else panic("the search's answer is wrong")
+  Puzzle.of(pond, search(pond, [], work))
 }
 
 // Like `set`, for a solution that has the planted seeds, which have to be on plain water. A player
@@ -68,26 +65,37 @@ pub fn set_with(pond: Pond, planted: [Cell], work: Int) -> Puzzle uses nothing {
   // The planted seeds are there because that's checked.
   claim result.pond == pond and has_all(result.seeds, planted)
 
-  best = solver.search(pond, planted, none, work) else panic("the pond can't be frozen")
-  seeds = without_spares(pond, planted, best, work)
-  chosen = Set.of(seeds)
+  best = without_spares(pond, planted, search(pond, planted, work), work)
+  chosen = Set.of(best.seeds)
   if not planted.all(cell => chosen.has(cell)) { panic("a planted seed was lost") }
-  free =
-    solver.search(pond, [], none, max(work - best.work, 0)) else panic("the pond can't be frozen")
+  free = search(pond, [], max(work - best.work, 0))
 
   // If little work was left, the first search may have shown more.
   (distinct, planted_floor) = (Set.of(planted).keys(), u32(best.floor))
   proof game.planting_costs_a_seed_each(pond, distinct, planted_floor)
   floor = max(free.floor, planted_floor - distinct.size)
-  Puzzle.check(pond, Bounds { seeds, floor, work: best.work + free.work })
-    else panic("the search's answer is wrong")
+  Puzzle.of(pond, Bounds { seeds: best.seeds, floor, work: best.work + free.work })
 }
 
-// A solution that's as small as its floor has none.
-fn without_spares(pond: Pond, planted: [Cell], bounds: Bounds, work: Int) -> List<Cell> {
-  if work == 0 or bounds.seeds.size == bounds.floor { return bounds.seeds }
+fn search(pond: Pond, planted: [Cell], work: Int) -> Bounds {
+  claim takes_at_least_with(pond, planted, result.floor)
+
+  solver.search(pond, planted, none, work) else panic("the pond can't be frozen")
+}
+
+// Drops the seeds that the pond freezes without, apart from the planted ones, as far as the work
+// goes. A solution that's as small as its floor has none to drop.
+fn without_spares(pond: Pond, planted: [Cell], take bounds: Bounds, work: Int) -> Bounds {
+  if work == 0 or bounds.seeds.size == bounds.floor { return bounds }
   var work_left = work
-  needed.drop_spares(pond, bounds.seeds, planted, edit work_left).seeds
+  Bounds { ..bounds, seeds: needed.drop_spares(pond, bounds.seeds, planted, edit work_left).seeds }
+}
+
+fn Puzzle.of(pond: Pond, bounds: Bounds) -> Puzzle {
+  proved require takes_at_least(pond, bounds.floor)
+  claim result.pond == pond
+
+  Puzzle.check(pond, bounds) else panic("the search's answer is wrong")
 }
 
 fn Puzzle.check(pond: Pond, bounds: Bounds) -> Puzzle? {
