@@ -4,14 +4,57 @@
 // that this would let in has a seed on that cell, so one search tells. Clearing others never shuts
 // that solution out again, so a reed that has to stay is never spare.
 import ./basin
+import ./effort
 import ./game { has_all, has_no_other, is_only_solution, is_solution, takes_at_least_with }
+import ./growth
+import ./needed
 import ./pieces { Piece }
 import ./pond { Cell, Pond }
+import ./puzzle
 import ./solver
 import ./uniqueness
 
+// At any effort, this much may be spent on whether the designer's seeds are needed, which is a few
+// seconds.
+const free_checking_work = effort.work_for(30)
+
 // If the work ran out, some of the added reeds may be spare.
 pub data Clued { pond: Pond, is_finished: Bool }
+
+pub type NoDrawing =
+  | leaves_water(Cell)  // The first cell that the designer's seeds don't freeze.
+  | spare_seed(Cell)    // The first of them that isn't needed.
+  | seeds_unchecked     // The work ran out before it was known whether they're all needed.
+  | out_of_work
+
+// Adds reeds for the seeds that the designer chose, which are on plain water and may repeat. If
+// there are none, it takes those of `set`.
+pub fn make(pond: Pond, chosen: [Cell], work: Int) -> Clued uses nothing {
+  var work_left = work
+  seeds = if chosen.is_empty() {
+    puzzle.seeds_of_set(pond, edit work_left) else fail NoDrawing.out_of_work
+  } else {
+    checked_seeds(pond, chosen, edit work_left)
+  }
+
+  add(pond, seeds, work_left) else fail NoDrawing.out_of_work
+}
+
+// Returns each seed once, in reading order, if they freeze the pond and are all needed.
+fn checked_seeds(pond: Pond, chosen: [Cell], edit work_left: Int) -> List<Cell> {
+  seeds = Set.of(chosen).keys().sorted()
+  if growth.grow(pond, seeds).first_left(pond) is some(cell) { fail NoDrawing.leaves_water(cell) }
+
+  // The free work is spent first, and what's left of it doesn't go to the reeds.
+  var checking_work = free_checking_work + work_left
+  spare_check = needed.first_spare(pond, seeds, edit checking_work)
+  work_left = min(work_left, checking_work)
+  match spare_check {
+    :all_needed => seeds
+    :spare(cell) => fail NoDrawing.spare_seed(cell)
+    :out_of_work => fail NoDrawing.seeds_unchecked
+  }
+}
 
 // The seeds have to freeze the pond, and each has to be needed. Returns none if the work ran out
 // before any drawing was known to have no other solution.

@@ -5,10 +5,10 @@ import io
 import parallel
 import printf
 import system
-import ./clues
+import ./clues { NoDrawing }
+import ./effort { Effort, default_effort, work_for }
 import ./growth
 import ./hints
-import ./needed
 import ./pond { Cell, Pond }
 import ./puzzle { Puzzle }
 import ./report
@@ -32,18 +32,14 @@ type Command =
 
 type Files = List<cli.FileOrDash> where it.size > 0
 
-// The limit only keeps the work within an Int.
-type Effort = Int where 0 <= it <= 1_000_000_000
-
-const default_effort = 30
-const work_per_effort = 4_000_000
-
-// At any effort, `clue` may spend this much on whether its seeds are needed, which is a few
-// seconds.
-const free_checking_work = 30 * work_per_effort
-
-// The exit code when a search ends without its answer.
+// The exit codes. Two commands each have their own meaning for 1.
+const success: u8 = 0
+const water_left: u8 = 1
+const several_solutions: u8 = 1
+const bad_input: u8 = 2
+const output_lost: u8 = 3
 const out_of_effort: u8 = 4
+const reader_gone: u8 = 141
 
 // Small ponds are set on all cores, in batches of about this many cells. A large one is set alone,
 // so that memory is only needed for one at a time.
@@ -64,7 +60,7 @@ SetOptions is cli.Cli { plant as "--plant CELLS" }
 SearchOptions is cli.Cli
 
 // What's printed about one of several ponds.
-type Page { text: Text, exit_code: u8 = 0 }
+type Page { text: Text, exit_code: u8 = success }
 
 // A drawing or a seed that can't be used, with the message for the user.
 type BadInput { message: Text }
@@ -132,7 +128,7 @@ fn batch_size(ponds: [Pond]) -> Size {
 }
 
 fn set(files: [cli.FileOrDash], options: SetOptions) -> u8 {
-  work = options.effort * work_per_effort
+  work = work_for(options.effort)
   if options.plant.is_empty() {
     _ = print_pages(files, (title, pond) => Page {
       text: puzzle_text(title, puzzle.set(pond, work), options),
@@ -144,7 +140,7 @@ fn set(files: [cli.FileOrDash], options: SetOptions) -> u8 {
     io.write_stdout(puzzle_text(title_of(file), puzzle.set_with(pond, planted, work), options))
   }
 
-  0
+  success
 }
 
 fn read_planted(pond: Pond, names: Str) -> List<Cell> {
@@ -162,16 +158,17 @@ fn puzzle_text(title: Str, puzzle: Puzzle, options: SetOptions) -> Text {
 
 fn check(files: [cli.FileOrDash], options: SearchOptions) -> u8 {
   exit_codes = print_pages(files, (title, pond) => {
-    verdict = uniqueness.check(pond, options.effort * work_per_effort)
+    verdict = uniqueness.check(pond, work_for(options.effort))
     Page { text: report.check(title, verdict), exit_code: exit_code_of(verdict) }
   })
 
-  if exit_codes.has(1) { 1 } else if exit_codes.has(out_of_effort) { out_of_effort } else { 0 }
+  if exit_codes.has(several_solutions) { return several_solutions }
+  if exit_codes.has(out_of_effort) { out_of_effort } else { success }
 }
 
 table exit_code_of(verdict: Verdict) -> u8 {
-  :one(_)        => 0
-  :several(_, _) => 1
+  :one(_)        => success
+  :several(_, _) => several_solutions
   :not_settled   => out_of_effort
 }
 
@@ -180,54 +177,33 @@ fn play(file: cli.FileOrDash, names: [Text]) -> u8 {
   seeds = names.map(name => read_seed(pond, name))
   times = growth.grow(pond, seeds)
   io.write_stdout("{report.play(pond, times)}\n")
-  if times.covers(pond) { return 0 }
+  if times.covers(pond) { return success }
   io.write_stdout("\n{report.pockets(pond, hints.missed_pockets(pond, seeds))}\n")
-  1
+  water_left
 }
 
 fn clue(file: cli.FileOrDash, names: [Text], options: SearchOptions) -> u8 {
   pond = read_pond(file)
-  var work_left = options.effort * work_per_effort
-  seeds = if names.is_empty() {
-    // These are the seeds that `set` prints, but dropping them counts toward the reeds' effort.
-    draft = puzzle.draft(pond, work_left)
-    kept = needed.drop_spares(pond, draft.seeds, [], edit work_left)
-    if not kept.is_finished { return report_no_drawing() }
-    kept.seeds
-  } else {
-    read_solution(pond, names, edit work_left)
-      else return report_no_drawing(", while finding which seeds are needed")
-  }
-
-  clued = clues.add(pond, seeds, work_left) else return report_no_drawing()
+  seeds = names.map(name => read_seed(pond, name))
+  clued = clues.make(pond, seeds, work_for(options.effort)) catch e { return report_no_drawing(e) }
   io.write_stdout(clued.pond.drawing())
-  if clued.is_finished { return 0 }
+  if clued.is_finished { return success }
   io.report(out_of_effort, "pond: the effort ran out, so some of the reeds may be spare")
 }
 
-fn report_no_drawing(detail: LogLine = "") -> u8 {
-  io.report(out_of_effort, "pond: the effort ran out before there was a drawing{detail}")
+fn report_no_drawing(reason: NoDrawing) -> u8 {
+  ran_out: LogLine = "the effort ran out before there was a drawing"
+  match reason {
+    :leaves_water(cell) => refuse("the seeds leave water, starting at {cell.name()}")
+    :spare_seed(cell) => refuse("{cell.name()} isn't needed, since the other seeds freeze the pond")
+    :seeds_unchecked =>
+      io.report(out_of_effort, "pond: {ran_out}, while finding which seeds are needed")
+    :out_of_work => io.report(out_of_effort, "pond: {ran_out}")
+  }
 }
 
-// Reads seeds that freeze the pond and are all needed, and returns them in reading order. Returns
-// none if the work runs out before it's known whether they're needed.
-fn read_solution(pond: Pond, names: [Text], edit work_left: Int) -> List<Cell>? {
-  named = Set.of(names.map(name => read_seed(pond, name)))
-  seeds = named.keys().sorted()
-  if growth.grow(pond, seeds).first_left(pond) is some(cell) {
-    fail BadInput { message: "the seeds leave water, starting at {cell.name()}" }
-  }
-
-  var work = free_checking_work + work_left
-  spare_check = needed.first_spare(pond, seeds, edit work)
-  work_left = min(work_left, work)
-  match spare_check {
-    :all_needed => seeds
-    :out_of_work => none
-    :spare(cell) => fail BadInput {
-      message: "{cell.name()} isn't needed, since the other seeds freeze the pond",
-    }
-  }
+fn refuse(message: Str) -> u8 {
+  io.report(bad_input, "pond: {system.unquoted_line(message)}")
 }
 
 fn run(command: Command) -> u8 {
@@ -247,11 +223,11 @@ fn main() -> u8 {
   command = cli.read<Command>("pond") catch e { return cli.report(e) }
   run(command) catch e {
     match e {
-      BadInput(bad) => io.report(2, "pond: {system.unquoted_line(bad.message)}")
+      BadInput(bad) => refuse(bad.message)
 
       // A reader such as `head` has gone away, which isn't worth a message.
-      io.Error(lost) if lost.reason is :closed => 141
-      io.Error(lost) => io.report(3, "pond: output was lost: {lost}")
+      io.Error(lost) if lost.reason is :closed => reader_gone
+      io.Error(lost) => io.report(output_lost, "pond: output was lost: {lost}")
     }
   }
 }

@@ -57,6 +57,14 @@ pub fn draft(pond: Pond, work: Int) -> Puzzle uses nothing {
   Puzzle.of(pond, search(pond, [], work))
 }
 
+// Returns the seeds that `set` would choose with the work that's left, or none if that isn't enough
+// to drop all of the spare ones. The search is free, but looking for spares is taken from the work.
+// Unlike `set`, it looks even when par is minimal, so skipping that would change `clue`'s drawings.
+pub fn seeds_of_set(pond: Pond, edit work_left: Int) -> List<Cell>? uses nothing {
+  kept = needed.drop_spares(pond, draft(pond, work_left).seeds, [], edit work_left)
+  if kept.is_finished { kept.seeds } else { none }
+}
+
 // Like `set`, for a solution that has the planted seeds, which have to be on plain water. A player
 // needn't use them, so the floor comes from a search without them, with the work that's left.
 pub fn set_with(pond: Pond, planted: [Cell], work: Int) -> Puzzle uses nothing {
