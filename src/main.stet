@@ -80,6 +80,27 @@ fn read_pond(file: cli.FileOrDash) -> Pond {
   pond
 }
 
+// Reads every drawing, so that a mistake in the last is reported before any time is spent on the
+// first.
+fn read_ponds(files: [cli.FileOrDash]) -> List<Pond> {
+  refuse_repeated_stdin(files)
+  files.map(file => read_pond(file))
+}
+
+// Reads the one drawing that --plant is for.
+fn read_only_pond(files: [cli.FileOrDash]) -> Pond {
+  refuse_repeated_stdin(files)
+  [file] = files else fail BadInput { message: "--plant can only be used with one drawing" }
+  read_pond(file)
+}
+
+// A second read of standard input would get nothing, and look like a drawing with no water.
+fn refuse_repeated_stdin(files: [cli.FileOrDash]) {
+  if files.count(file => file.file() is none) > 1 {
+    fail BadInput { message: "standard input can only be given once" }
+  }
+}
+
 fn read_seed(pond: Pond, name: Str) -> Cell {
   cell = Cell.from_name(name)
     else fail BadInput { message: "{name} isn't a cell's name, such as B3" }
@@ -91,10 +112,16 @@ fn read_seed(pond: Pond, name: Str) -> Cell {
   cell
 }
 
+fn read_planted(pond: Pond, names: Str) -> List<Cell> {
+  names.split(',').map(name => {
+    if name.is_empty() { fail BadInput { message: "--plant has an empty name" } }
+    read_seed(pond, name)
+  })
+}
+
 // Solves each pond and prints its page, with a blank line between. Returns each one's exit code.
 fn print_pages(files: [cli.FileOrDash], page_of: pure fn(Str, Pond) -> Page) -> Set<u8> {
-  // A mistake in the last drawing is reported before any time is spent on the first.
-  ponds = files.map(file => read_pond(file))
+  ponds = read_ponds(files)
   titles = files.map(file => title_of(file))
   var first: Size = 0, exit_codes = Set<u8>()
   while first < ponds.size {
@@ -134,20 +161,12 @@ fn set(files: [cli.FileOrDash], options: SetOptions) -> u8 {
       text: puzzle_text(title, puzzle.set(pond, work), options),
     })
   } else {
-    [file] = files else fail BadInput { message: "--plant can only be used with one drawing" }
-    pond = read_pond(file)
+    pond = read_only_pond(files)
     planted = read_planted(pond, options.plant.join(","))
-    io.write_stdout(puzzle_text(title_of(file), puzzle.set_with(pond, planted, work), options))
+    io.write_stdout(puzzle_text(title_of(files[0]), puzzle.set_with(pond, planted, work), options))
   }
 
   success
-}
-
-fn read_planted(pond: Pond, names: Str) -> List<Cell> {
-  names.split(',').map(name => {
-    if name.is_empty() { fail BadInput { message: "--plant has an empty name" } }
-    read_seed(pond, name)
-  })
 }
 
 fn puzzle_text(title: Str, puzzle: Puzzle, options: SetOptions) -> Text {
@@ -207,10 +226,6 @@ fn refuse(message: Str) -> u8 {
 }
 
 fn run(command: Command) -> u8 {
-  if command is :set(files, _) | :check(files, _) and files.count(file => file.file() is none) > 1 {
-    fail BadInput { message: "standard input can only be given once" }
-  }
-
   match command {
     :set(files, options) => set(files, options)
     :play(file, seeds) => play(file, seeds)
