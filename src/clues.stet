@@ -90,11 +90,10 @@ fn fill(take piece: Piece, edit work_left: Int) -> Piece? {
 
   seeds = Set.of(piece.seeds)
   piece.pond.reeds.extend(piece.pond.water().filter(cell => not seeds.has(cell)))
-  var tried_count: Size = 0
-  match uniqueness.find_another(piece.pond, piece.seeds, edit tried_count, edit work_left) {
+  match uniqueness.find_another(piece.pond, piece.seeds, edit work_left) {
     :ruled_out => piece
     :found(_) => panic("a seed isn't needed")
-    :out_of_work => none
+    :stopped_after(_) => none
   }
 }
 

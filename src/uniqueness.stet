@@ -10,16 +10,11 @@ import ./growth { forever }
 import ./pieces { Piece }
 import ./pond { Cell, Pond }
 import ./puzzle
-import ./solver { Finding }
+import ./solver
+import ./turns { Turns }
 
 // However much work the par took, one part in this many is left to look for a second solution.
 const reserve_parts = 10
-
-// The pieces take turns. The shortest is enough for a pool, and the first for most lakes. A search
-// that's cut short has to start again, so the turns grow quickly.
-const shortest_turn = 10_000
-const first_turn = 1_000_000
-const turn_growth = 4
 
 // The seeds of each solution are in reading order.
 pub type Verdict =
@@ -27,7 +22,7 @@ pub type Verdict =
   | several(List<Cell>, List<Cell>)  // The first has the earlier seed, where they first differ.
   | not_settled
 
-// Says whether a pond has only one solution at par.
+// Says whether a pond has only one solution at par. It has if another is ruled out in every piece.
 pub fn check(pond: Pond, work: Int) -> Verdict uses nothing {
   claim if result is :one(seeds) {
     is_only_solution(pond, seeds) and takes_at_least(pond, seeds.size)
@@ -39,33 +34,31 @@ pub fn check(pond: Pond, work: Int) -> Verdict uses nothing {
   if not best.is_minimal() { return :not_settled }
   (parts, solution) = (basin.split(pond), Set.of(best.seeds))
   var open = List.filled_by(parts.basins.size, basin_at => OpenPiece { basin_at })
-  var work_left = max(work - best.work, work / reserve_parts)
-  var settled = List<Piece>(), longest_turn = first_turn
+  var settled = List<Piece>(), turns = Turns.new(max(work - best.work, work / reserve_parts))
   while not open.is_empty() {
     invariant every piece in settled { piece.is_settled() }
     invariant every each in open { each.is_sound(parts.basins, solution) }
 
-    // The pieces get equal turns. If there isn't enough for all, the smallest go first.
-    share = work_left / open.size
-    turn = if open.size == 1 { share } else { share.clamp(shortest_turn, longest_turn) }
-    if share < turn { open.sort_by_int(each => parts.basins[each.basin_at].size()) }
-    var round_left = work_left, still_open = List<OpenPiece>()
-    for each in open {
-      if round_left <= 0 { return :not_settled }
-      piece = Piece.of(parts.basins[each.basin_at], solution)
-      var tried_count = each.tried_count, turn_left = turn
-      match find_another(piece.pond, piece.seeds, edit tried_count, edit turn_left) {
-        :ruled_out => settled.push(piece)
-        :found(others) => return both(pond, best.seeds, piece.replant(best.seeds, others))
-        :out_of_work => still_open.push(OpenPiece { ..each, tried_count })
-      }
-
-      // One step in a large piece can overrun its turn, which mustn't cost the next piece its own.
-      round_left -= turn - max(turn_left, 0)
-      work_left -= turn - turn_left
+    // If not all of the pieces can have a turn, the smallest go first.
+    if not turns.are_enough_for(open.size) {
+      open.sort_by_int(each => parts.basins[each.basin_at].size())
     }
 
-    (open, longest_turn) = (still_open, max(turn_growth * turn, first_turn))
+    turns.start_lap(open.size)
+    var still_open = List<OpenPiece>()
+    for each in open {
+      var work_left = turns.next() else return :not_settled
+      piece = Piece.of(parts.basins[each.basin_at], solution)
+      match find_another(piece.pond, piece.seeds, edit work_left, each.tried_count) {
+        :ruled_out => settled.push(piece)
+        :found(others) => return both(pond, best.seeds, piece.replant(best.seeds, others))
+        :stopped_after(tried_count) => still_open.push(OpenPiece { ..each, tried_count })
+      }
+
+      turns.end(work_left)
+    }
+
+    open = still_open
   }
 
   if not pieces.add_up(pond, best.seeds, parts.forced_seeds, settled) {
@@ -110,26 +103,36 @@ fn both(pond: Pond, seeds: [Cell], others: [Cell]) -> Verdict {
   if seeds < others { :several(seeds, others) } else { :several(others, seeds) }
 }
 
-// Looks for another solution with as many seeds or fewer. `tried_count` starts at 0, and lets a
-// later call go on from where the work ran out.
+pub type Another =
+  | found(List<Cell>)
+  | ruled_out
+  | stopped_after(Size)  // The work ran out after this many seeds had been tried.
+
+// Looks for another solution with as many seeds or fewer. To go on from where an earlier call
+// stopped, pass the count that it returned.
 pub fn find_another(
   pond: Pond,
   seeds: [Cell],
-  edit tried_count: Size,
   edit work_left: Int,
-) -> Finding {
+  tried_count: Size = 0,
+) -> Another {
   proved require has_tried(pond, seeds, tried_count)
-  claim has_tried(pond, seeds, tried_count)
+  claim if result is :stopped_after(count) { has_tried(pond, seeds, count) }
   claim if result is :ruled_out { has_no_other(pond, seeds) }
 
   // The last seeds are tried first, since the others leave little to search.
-  while tried_count < seeds.size {
-    at = seeds.size - 1 - tried_count
+  for count in tried_count..seeds.size {
+    invariant has_tried(pond, seeds, count)
+
+    at = seeds.size - 1 - count
     reedy = pond.with_reed(seeds[at])
-    finding = solver.find(reedy, seeds[..at], seeds.size, edit work_left)
-    if finding is not :ruled_out { return finding }
-    proof seed_cant_be_left_out(pond, reedy, seeds, at)
-    tried_count += 1
+    match solver.find(reedy, seeds[..at], seeds.size, edit work_left) {
+      :ruled_out => {
+        proof seed_cant_be_left_out(pond, reedy, seeds, at)
+      }
+      :found(others) => return :found(others)
+      :out_of_work => return :stopped_after(count)
+    }
   }
 
   :ruled_out
