@@ -69,6 +69,10 @@ pub fn Attempt.work(self) -> Int { @planter.work() + @search.work() }
 pub fn Attempt.room(self) -> Int { @sweeps?.room else 0 }
 
 pub fn Attempt.put_away(edit self) {
+  claim every basin: Basin {
+    if (old self).is_sound(basin) { @is_sound(basin) }
+  }
+
   if edit @sweeps is some(sweeps) { sweeps.put_away() }
 }
 
