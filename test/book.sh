@@ -3,6 +3,8 @@
 # after the par that the planter and the exhaustive search found for it.
 set -eu
 
+. "$(dirname "$0")/helpers.sh"
+
 book=$(dirname "$0")/book.txt
 awk '/^par/ { close(file); file = sprintf("lake%02d", ++count); print file ": " $0 " (minimal)"; next }
   { print > file }' "$book" > expected
@@ -22,9 +24,9 @@ done | cmp - out
 
 # Planting every other seed of a best solution leaves the par minimal.
 for lake in lake*; do
-  planted=$("$PROGRAM" set "$lake" | awk '/^Solution:/ { for (at = 2; at <= NF; at += 2) print $at }')
-  "$PROGRAM" set "$lake" --plant "$(echo $planted | tr ' ' ,)" > page
-  for seed in $planted; do grep '^Solution:' page | grep -qw "$seed"; done
-  head -n 1 page
+  planted=$("$PROGRAM" set "$lake" | solution_in | awk '{ for (at = 1; at <= NF; at += 2) print $at }')
+  expect_exit 0 set "$lake" --plant "$(echo $planted | tr ' ' ,)"
+  for seed in $planted; do expect_seed "$seed"; done
+  head -n 1 out
 done > headings
 cmp headings expected

@@ -2,17 +2,13 @@
 # Sets lakes that are too large, or too many, for the unit tests.
 set -eu
 
-. "$(dirname "$0")/draw.sh"
-
-expect_heading() {
-  [ "$(head -n 1 out)" = "$1" ] || { echo "expected '$1', but got: $(head -n 1 out)"; exit 1; }
-}
+. "$(dirname "$0")/helpers.sh"
 
 # Each of these lakes is settled at once by itself.
 for _ in $(seq 15); do draw 30 12 '.........~' 33; echo; done > chain
 "$PROGRAM" set chain --no-solution > out
 expect_heading 'chain: par 450 (minimal)'
-"$PROGRAM" check chain > out || [ $? = 1 ]
+expect_exit 1 check chain
 expect_heading 'chain: par 450, more than one solution'
 
 for state in $(seq 20); do draw 14 14 '....~' "$state"; echo; done > twenty
@@ -21,8 +17,8 @@ expect_heading 'twenty: par 477 (minimal)'
 
 # Passes if clue finds that each seed of the solution in the file out is needed.
 expect_all_needed() {
-  "$PROGRAM" clue "$1" --effort 0 $(sed -n 's/^Solution: //p' out) 2> err || true
-  grep -q 'before there was a drawing$' err || { cat err; exit 1; }
+  expect_exit 4 clue "$1" --effort 0 $(solution_in out)
+  expect_text err 'before there was a drawing$'
 }
 
 # The search's own solutions of these have seeds to spare.
@@ -33,7 +29,7 @@ expect_all_needed lake
 
 draw 100 100 '.......~~#' > marsh
 "$PROGRAM" set marsh --plant E5 > out
-grep '^Solution:' out | grep -qw E5
+expect_seed E5
 expect_all_needed marsh
 
 # The default effort drops them all at this size.

@@ -2,33 +2,30 @@
 # Gives clue seeds on ponds of a million cells, where finding the needed ones could take minutes.
 set -eu
 
-. "$(dirname "$0")/draw.sh"
+. "$(dirname "$0")/helpers.sh"
 
 # This limits processor time, so that a busy machine doesn't fail the test.
 seconds=20
 
 # Runs clue, which has to print no drawing, and to end with this exit code and message.
-expect_clue() {
+expect_no_drawing() {
   expected_code=$1 message=$2
   shift 2
-  code=0
-  (ulimit -t "$seconds" && exec "$PROGRAM" clue "$@") > out 2> err || code=$?
-  if [ "$code" != "$expected_code" ] || [ -s out ] || ! grep -q "$message" err; then
-    echo "clue $1: expected exit code $expected_code and '$message', but got $code: $(cat err)"
-    exit 1
-  fi
+  (ulimit -t "$seconds"; expect_exit "$expected_code" clue "$@")
+  [ ! -s out ] || fail "clue $1 printed a drawing"
+  expect_text err "$message"
 }
 
-first_solution() { "$PROGRAM" set "$@" --effort 0 | sed -n 's/^Solution: //p'; }
+first_solution() { "$PROGRAM" set "$@" --effort 0 | solution_in; }
 
 draw 1000 1000 '.........~' > lake
-expect_clue 2 "G1 isn't needed" lake --effort 1 $(first_solution lake --plant E5)
+expect_no_drawing 2 "G1 isn't needed" lake --effort 1 $(first_solution lake --plant E5)
 
 # On other lakes too, it soon names a seed that play can do without.
 for mix in '...............................~' '...............................#' '1.....~~'; do
   draw 1000 1000 "$mix" > lake
   first_solution lake | tr ' ' '\n' > seeds
-  expect_clue 2 "isn't needed" lake --effort 0 $(cat seeds)
+  expect_no_drawing 2 "isn't needed" lake --effort 0 $(cat seeds)
   "$PROGRAM" play lake $(grep -vx "$(cut -d ' ' -f 2 err)" seeds) > played
 done
 
@@ -52,5 +49,5 @@ gates() {
 # Here the only spare seeds are the last two, and it takes some of the effort to get that far.
 { shore 1000 1501; echo; echo 11; } > gated
 seconds=60
-expect_clue 4 'which seeds are needed' gated --effort 0 $(gates 1000 1501) A1002 B1002
-expect_clue 2 "A1002 isn't needed" gated --effort 100 $(gates 1000 1501) A1002 B1002
+expect_no_drawing 4 'which seeds are needed' gated --effort 0 $(gates 1000 1501) A1002 B1002
+expect_no_drawing 2 "A1002 isn't needed" gated --effort 100 $(gates 1000 1501) A1002 B1002
