@@ -21,6 +21,10 @@ for effort in 1 2; do
   done
 done
 
+# A larger marsh gives the same puzzle on every run too.
+draw 40 40 '.......~~#' > marsh
+expect_on_cores '1 4' 0 set marsh --effort 2
+
 # These are searched in several groups, since there isn't room for all of their sweeps at once.
 for state in $(seq 20); do draw 14 14 '....~' "$state"; echo; done > many
 expect_on_cores 3 0 set many --effort 1
@@ -47,18 +51,3 @@ expect_on_cores '2 3 8' 4 clue wide --effort 1
 expect_text err 'some of the reeds may be spare'
 expect_on_cores '2 3 8' 0 clue plain
 [ "$(cat out err | wc -l)" -eq 11 ]
-
-# With so little effort, the search's solution has seeds that it doesn't need. set drops them unless
-# it has no effort at all, and clue drops the same ones.
-draw 60 60 '1.....~~' 1 > rushed
-expect_exit 2 clue rushed $("$PROGRAM" set rushed --effort 0 | solution_in)
-expect_text err "isn't needed"
-expect_on_cores 3 4 clue rushed --effort 3
-expect_text err 'some of the reeds may be spare'
-"$PROGRAM" play - $("$PROGRAM" set rushed --effort 3 | solution_in) < out > played
-
-# Here the effort for dropping seeds runs out too.
-draw 200 200 '.........~' 1 > loose
-expect_on_cores 3 0 set loose --effort 1
-expect_exit 2 clue loose --effort 0 $(solution_in out)
-expect_text err "isn't needed"

@@ -1,5 +1,5 @@
 #!/bin/sh
-# Runs each command on ponds of a million cells, and plays a printed solution back.
+# Runs each command on ponds of a million cells.
 set -eu
 
 . "$(dirname "$0")/helpers.sh"
@@ -40,14 +40,3 @@ for effort in 1 30; do expect_exit 1 check pools --effort "$effort"; done
 "$PROGRAM" clue pools --effort 100 > clued
 "$PROGRAM" check clued --effort 100 > out
 expect_heading 'clued: par 221778, one solution'
-
-# The two searches run on separate cores, and that mustn't change the answer.
-draw 40 40 '.......~~#' > lake
-"$PROGRAM" set lake --effort 2 > first
-"$PROGRAM" set lake --effort 2 > second
-cmp first second
-
-seeds=$(solution_in first)
-head -n 1 first | grep -q "^lake: par $(echo "$seeds" | wc -w | tr -d ' ') "
-"$PROGRAM" play lake $seeds > played
-sed '1,/^Solution: /d' first | cmp - played

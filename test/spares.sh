@@ -1,10 +1,10 @@
 #!/bin/sh
-# Gives clue seeds on ponds of a million cells, where finding the needed ones could take minutes.
+# Tests spare seeds on large ponds: set drops them, and clue drops the same ones or refuses them.
 set -eu
 
 . "$(dirname "$0")/helpers.sh"
 
-# This limits processor time, so that a busy machine doesn't fail the test.
+# This limits clue's processor time, so that a busy machine doesn't fail the test.
 seconds=20
 
 # Runs clue, which has to print no drawing, and to end with this exit code and message.
@@ -16,8 +16,43 @@ expect_no_drawing() {
   expect_text err "$message"
 }
 
+# Checks that clue needs each seed of the solution in out.
+expect_all_needed() {
+  expect_no_drawing 4 'before there was a drawing$' "$1" --effort 0 $(solution_in out)
+}
+
 first_solution() { "$PROGRAM" set "$@" --effort 0 | solution_in; }
 
+# The search's own solutions of these have seeds to spare.
+draw 200 200 '.........~' > lake
+"$PROGRAM" set lake > out
+expect_heading 'lake: par 2181 (best found; it takes at least 1479)'
+expect_all_needed lake
+
+draw 100 100 '.......~~#' > marsh
+"$PROGRAM" set marsh --plant E5 > out
+expect_seed E5
+expect_all_needed marsh
+
+# The default effort drops them all at this size.
+draw 300 300 '.......~' 4 > largest
+"$PROGRAM" set largest > out
+expect_all_needed largest
+
+# With so little effort, the search's solution has seeds that it doesn't need. set drops them unless
+# it has no effort at all, and clue drops the same ones.
+draw 60 60 '1.....~~' 1 > rushed
+expect_no_drawing 2 "isn't needed" rushed $(first_solution rushed)
+expect_on_cores 3 4 clue rushed --effort 3
+expect_text err 'some of the reeds may be spare'
+"$PROGRAM" play - $("$PROGRAM" set rushed --effort 3 | solution_in) < out > played
+
+# Here the effort for dropping seeds runs out too.
+draw 200 200 '.........~' 1 > loose
+expect_on_cores 3 0 set loose --effort 1
+expect_no_drawing 2 "isn't needed" loose --effort 0 $(solution_in out)
+
+# On a million cells, finding the seeds that are needed could take minutes.
 draw 1000 1000 '.........~' > lake
 expect_no_drawing 2 "G1 isn't needed" lake --effort 1 $(first_solution lake --plant E5)
 
