@@ -9,20 +9,12 @@ import /src/needed
 import /src/pond { Cell, Pond }
 import /src/puzzle
 import /src/uniqueness
-
-const default_work = 120_000_000
-const mixes = [".", "~", "...~", "#.....~~", "#1..~~4", "#.......", "1..."]
+import ./helpers { default_work }
 
 // Up to half of the water is reeds, but only where the pond can still freeze.
 fn random_pond(seed: Int, height: Size, width: Size) -> Pond {
-  var rng = random.new(seed), drawing = ""
-  mix = mixes[seed % mixes.size]
-  for _ in 0..height {
-    for _ in 0..width { drawing.push(mix[rng.below(mix.size)]) }
-    drawing.add("\n")
-  }
-
-  var pond = Pond.parse(drawing) catch _ { panic("the drawing has water") }
+  var rng = random.new(seed)
+  var pond = helpers.parse(helpers.draw(edit rng, helpers.mix_for(seed), height, width))
   pond.reeds = Set.of(pond.water().filter(_ => rng.below(10) < seed % 6))
   while growth.first_stuck(pond) is some(cell) { pond.reeds.swap_remove(cell) }
   pond

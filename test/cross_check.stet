@@ -13,19 +13,13 @@ import /src/split_check
 import /src/sweep { Sweep }
 import /src/sweeps { Sweeps }
 import /src/water { Water }
+import ./helpers { mix_count }
 
 const no_limit = 1 << 60
-const mixes = [".", "~", "...~", "#.....~~", "#1..~~4", "#.......", "1..."]
 
 fn random_drawing(seed: Int, height: Size, width: Size) -> Text {
-  var rng = random.new(seed), drawing = ""
-  mix = mixes[seed % mixes.size]
-  for _ in 0..height {
-    for _ in 0..width { drawing.push_char(Char(mix[rng.below(mix.size)])) }
-    drawing.add("\n")
-  }
-
-  drawing
+  var rng = random.new(seed)
+  helpers.draw(edit rng, helpers.mix_for(seed), height, width)
 }
 
 fn split(pond: Pond) -> Parts {
@@ -159,7 +153,7 @@ fn can_freeze(water: [Place], seeds: u64, first: Size, count: Int) -> Bool {
 
 fn main() -> u8 {
   for seed in 0..140 {
-    drawing = random_drawing(seed, 4, 5 + seed / mixes.size % 2)
+    drawing = random_drawing(seed, 4, 5 + seed / mix_count % 2)
     pond = Pond.parse(drawing)
     (water, fewest) = (places(pond), fewest_by_search(pond))
     if not can_freeze(water, 0, 0, fewest) or can_freeze(water, 0, 0, fewest - 1) {
@@ -174,7 +168,7 @@ fn main() -> u8 {
   }
 
   for seed in 0..350 {
-    drawing = random_drawing(seed, 7, 6 + seed / mixes.size % 3)
+    drawing = random_drawing(seed, 7, 6 + seed / mix_count % 3)
     pond = Pond.parse(drawing)
     fewest = fewest_by_search(pond)
     if fewest_by_planting(pond) < fewest {

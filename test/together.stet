@@ -2,8 +2,8 @@
 // many there are and whatever lies beside them.
 import parallel
 import random
-import /src/pond { Pond }
 import /src/puzzle
+import ./helpers { default_work, parse }
 
 // A lake that takes more than this by itself is left out.
 const easy_work = 1_000_000
@@ -11,14 +11,9 @@ const easy_work = 1_000_000
 // The drawing may take this many times the work of its lakes.
 const leeway = 3
 
-const default_work = 120_000_000
 const mixes = [".........~", "....~", "#.......~~", "1.....~~"]
 
 type Lake { drawing: Text, par: Int, work: Int }
-
-fn parse(drawing: Str) -> Pond {
-  Pond.parse(drawing) catch _ { panic("the drawing has water") }
-}
 
 fn settled(drawing: Str) -> Lake? {
   alone = puzzle.set(parse(drawing), easy_work)
@@ -27,14 +22,9 @@ fn settled(drawing: Str) -> Lake? {
 
 // Each is narrow enough for a sweep, one way or both.
 fn random_lake(seed: Int) -> Lake? {
-  var rng = random.new(seed), drawing = ""
+  var rng = random.new(seed)
   (mix, height, width) = (mixes[seed % mixes.size], 8 + rng.below(24), 8 + rng.below(8))
-  for _ in 0..height {
-    for _ in 0..width { drawing.push(mix[rng.below(mix.size)]) }
-    drawing.add("\n")
-  }
-
-  settled(drawing)
+  settled(helpers.draw(edit rng, mix, height, width))
 }
 
 // It's tried with just enough work, and with far more, which it mustn't use.
