@@ -1,4 +1,5 @@
 import random
+import ./helpers { no_limit }
 import ./model { Mix, Tenths }
 
 // Returns a solution whose seeds are all needed, though there may be more of them than par.
@@ -29,7 +30,7 @@ test "the seeds become the only solution, and no reed is spare" (
 ) {
   pond = model.with_reeds(model.random_pond(mix, 3, 3, seed), tenths / 2, seed)
   seeds = random_solution(pond, seed)
-  clued = add(pond, seeds, 1 << 40) else panic("there was enough work")
+  clued = add(pond, seeds, no_limit) else panic("there was enough work")
   expect clued.is_finished
   expect_true(clued, pond, seeds)
 }

@@ -1,12 +1,13 @@
 import random
 import ./basin
+import ./helpers { first_basin, no_limit }
 import ./model { Mix }
 import ./pockets
 import ./pond { Pond }
 import ./trials { Trials }
 
 test "three demands that overlap in a ring take two seeds" {
-  square = basin.split(Pond.parse("..\n..")).basins[0]
+  square = first_basin(Pond.parse("..\n.."))
   var demands = Demands.new(square)
   demands.load(square, Water.new(square), [0, 1, 2])
   demands.debt = 0
@@ -16,7 +17,7 @@ test "three demands that overlap in a ring take two seeds" {
 }
 
 test "a pocket that a seed has touched makes no demand" {
-  square = basin.split(Pond.parse("..\n..")).basins[0]
+  square = first_basin(Pond.parse("..\n.."))
   var demands = Demands.new(square)
   demands.load(square, Water.new(square), [0, 2, 3])
   demands.add_pocket([0, 1])
@@ -39,7 +40,7 @@ test "no solution beats the bound or uses a spot that it rules out" (
     demands.load(basin, water, allowed)
     for _ in 0..6 {
       rng.shuffle(edit order)
-      demands.add_pocket(pockets.shrink(basin, copy water, order, edit trials, 1 << 60).spots())
+      demands.add_pocket(pockets.shrink(basin, copy water, order, edit trials, no_limit).spots())
     }
 
     demands.debt_price = F32(rng.float()) / 2.0

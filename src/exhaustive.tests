@@ -1,8 +1,7 @@
 import ./basin
+import ./helpers { no_limit, sample_basin, still }
 import ./model { Mix, Side, Tenths }
 import ./planter { Planter }
-
-const no_limit = 1 << 60
 
 // The work comes in small pieces, so that the search is often stopped and started again.
 fn solve(basin: Basin, piece: Int) -> List<Spot> {
@@ -42,14 +41,14 @@ test "replanting never beats it" (mix: Mix, side: Side, seed: Int) {
 }
 
 test "the debt alone shows that a square of still water needs a seed for each row" {
-  square = basin.split(model.random_pond(:still, 40, 40, 0)).basins[0]
+  square = still(40, 40)
   var search = Search.new(square)
   search.advance(square, no_limit, 1)
   expect search.floor == 40
 }
 
 test "a step that overruns its work is paid for before the next" {
-  square = basin.split(model.random_pond(:mixed, 20, 20, 0)).basins[0]
+  square = sample_basin(:mixed, 20, 20)
   var search = Search.new(square)
   search.advance(square, no_limit, 1)
   spent = search.work()

@@ -1,3 +1,4 @@
+import ./helpers { no_limit }
 import ./model { Mix, Side, Tenths }
 
 // These seeds are a solution, and usually have a few to spare.
@@ -16,7 +17,7 @@ test "the needed seeds are those that are left after trying to drop each in turn
   pond = model.with_reeds(model.random_pond(mix, height, 5, seed), tenths, seed)
   solution = loose_solution(pond, seed)
   planted = if each(false, true) { solution.filter(cell => cell.row == cell.column) } else { [] }
-  var work_left = 1 << 40
+  var work_left = no_limit
   expect drop_spares(pond, solution, planted, edit work_left)
     == Kept { seeds: model.without_spare_seeds(pond, solution, planted), is_finished: true }
 }
@@ -65,7 +66,7 @@ test "the first spare seed is the first that the others can do without, however 
   solution = loose.filter(cell => lean.has(cell) or cell.row >= seed.floor_mod(6))
   if solution.is_empty() { return }
   first = solution.first_where(cell => model.freezes_all(pond, solution.filter(x => x != cell)))
-  var work_left = each(Int(work) / 4, 1 << 40)
+  var work_left = each(Int(work) / 4, no_limit)
   match first_spare(pond, solution, edit work_left) {
     :spare(cell) => expect first == cell
     :all_needed => expect first is none

@@ -1,4 +1,5 @@
 import ./basin
+import ./helpers { route_of, sample_basin }
 import ./model { Mix, Side }
 import ./route { Heading }
 
@@ -41,13 +42,13 @@ test "the tolls and the floor are those of the plain count" (
   heading: Heading,
 ) {
   for basin in basin.split(model.random_pond(mix, height, width, seed)).basins {
-    expect_plain_counts(Route.new(basin, heading) else panic("the basin is narrow"))
+    expect_plain_counts(route_of(basin, heading))
   }
 }
 
 test "a count may pass 256" {
-  basin = basin.split(model.random_pond(:currents, 300, 3, 0)).basins[0]
-  route = Route.new(basin, :south) else panic("the basin is narrow")
+  basin = sample_basin(:currents, 300, 3)
+  route = route_of(basin, :south)
   expect Outlook.new(route).floor > 256
   expect_plain_counts(route)
 }
@@ -55,9 +56,7 @@ test "a count may pass 256" {
 test "no solution beats the floor" (mix: Mix, seed: Int, heading: Heading) {
   pond = model.random_pond(mix, 3, 3, seed)
   parts = basin.split(pond)
-  floor = parts.basins.sum(basin => {
-    Outlook.new(Route.new(basin, heading) else panic("the basin is narrow")).floor
-  })
+  floor = parts.basins.sum(basin => Outlook.new(route_of(basin, heading)).floor)
 
   expect parts.forced_seeds.size + floor <= model.fewest_seeds(pond)
 }

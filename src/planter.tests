@@ -1,4 +1,5 @@
 import ./basin
+import ./helpers { sample_basin, still }
 import ./model { Mix, Side, Tenths }
 import ./pond { Pond }
 
@@ -15,7 +16,7 @@ test "planting freezes every basin, with no seed twice" (
 }
 
 test "a square of still water takes about a seed for each row" {
-  square = basin.split(model.random_pond(:still, 30, 30, 0)).basins[0]
+  square = still(30, 30)
   expect Planter.new(square).best.size <= 31
 }
 
@@ -61,7 +62,7 @@ test "planting and replanting keep off reeds" (mix: Mix, side: Side, tenths: Ten
 
 // The debt of a square of currents shows that it needs at least (n * n + 2 * n + 4) / 3 seeds.
 test "replanting finds the best solution for 8 by 8 currents" {
-  square = basin.split(model.random_pond(:currents, 8, 8, 0)).basins[0]
+  square = sample_basin(:currents, 8, 8)
   var planter = Planter.new(square)
   corners = 4
   expect planter.best.size + corners > 28
@@ -70,7 +71,7 @@ test "replanting finds the best solution for 8 by 8 currents" {
 }
 
 test "a move that overruns its work is paid for before the next" {
-  square = basin.split(model.random_pond(:mixed, 20, 20, 0)).basins[0]
+  square = sample_basin(:mixed, 20, 20)
   var planter = Planter.new(square)
   planted = planter.work()
   planter.improve(square, 1, 1)

@@ -1,9 +1,8 @@
 import random
 import ./basin
+import ./helpers { first_basin, no_limit }
 import ./model { Mix, Side }
 import ./pond { Pond }
-
-const no_limit = Int.max_value()
 
 // Whether these spots all stay water when every other cell of the pond is a seed.
 fn resists(pond: Pond, basin: Basin, spots: [Spot]) -> Bool {
@@ -13,7 +12,7 @@ fn resists(pond: Pond, basin: Basin, spots: [Spot]) -> Bool {
 }
 
 test "a block of currents is a pocket" {
-  basin = basin.split(Pond.parse("......\n......\n..~~..\n..~~..\n......\n......")).basins[0]
+  basin = first_basin(Pond.parse("......\n......\n..~~..\n..~~..\n......\n......"))
   expect separate(basin, Water.new(basin), no_limit)[0] == [14, 15, 20, 21]
 }
 

@@ -1,3 +1,4 @@
+import ./helpers { no_limit }
 import ./model { Mix, Side, Tenths }
 
 test "the check refuses seeds that leave water, repeat, lie on land or reeds, or beat the floor" {
@@ -41,8 +42,8 @@ test "with enough work, a small pond's par is minimal, and the same each time" (
   seed: Int,
 ) {
   pond = model.random_pond(mix, 5, 5, seed)
-  puzzle = set(pond, 1 << 40)
-  expect puzzle.is_minimal() and set(pond, 1 << 40).seeds == puzzle.seeds
+  puzzle = set(pond, no_limit)
+  expect puzzle.is_minimal() and set(pond, no_limit).seeds == puzzle.seeds
 }
 
 test "the fewest seeds are added to the planted ones, and the floor is that of the bare pond" (
@@ -52,7 +53,7 @@ test "the fewest seeds are added to the planted ones, and the floor is that of t
 ) {
   pond = model.with_reeds(model.random_pond(mix, 2, 5, seed), tenths, seed)
   planted = model.random_seeds(pond, 4, seed)
-  puzzle = set_with(pond, planted, 1 << 40)
+  puzzle = set_with(pond, planted, no_limit)
   expect puzzle.par() == model.fewest_seeds(pond, planted)
     and puzzle.floor == model.fewest_seeds(pond)
 }
@@ -99,7 +100,7 @@ const sample_ponds = embed "../ponds/"
 test "the sample ponds have minimal pars" {
   set_time_limit(120s)
   pars = sample_ponds.map(((name, drawing)) => {
-    puzzle = set(Pond.parse(drawing.utf8_lossy()), 1 << 40)
+    puzzle = set(Pond.parse(drawing.utf8_lossy()), no_limit)
     "{name} {puzzle.floor} {puzzle.par()}"
   })
 

@@ -1,10 +1,7 @@
 import ./basin
+import ./helpers { first_basin, route_of, still }
 import ./model { Mix, Side }
 import ./pond { Pond }
-
-fn still(height: Size, width: Size) -> Basin {
-  basin.split(model.random_pond(:still, height, width, 0)).basins[0]
-}
 
 test "a route crosses a basin the short way, unless that's too long" {
   expect best_first(still(40, 15)).map(route => route.stops[1].spot) == [1]
@@ -14,7 +11,7 @@ test "a route crosses a basin the short way, unless that's too long" {
 }
 
 test "a route starts near the currents" {
-  basin = basin.split(Pond.parse("....\n....\n....\n.~~.")).basins[0]
+  basin = first_basin(Pond.parse("....\n....\n....\n.~~."))
   expect best_first(basin)[0].stops[0].spot == 15
 }
 
@@ -26,7 +23,7 @@ test "each link leaves the front from the slot that it joined in" (
   heading: Heading,
 ) {
   for basin in basin.split(model.random_pond(mix, height, width, seed)).basins {
-    route = Route.new(basin, heading) else panic("the basin is narrow")
+    route = route_of(basin, heading)
     expect route.stops.map(stop => stop.spot).sorted()
       == List.filled_by(basin.size(), at => Spot(at))
     var queue = List<(Slot, Spot)>(), beside: Spot? = none

@@ -1,16 +1,17 @@
 import random
 import ./basin
+import ./helpers { route_of, still }
 import ./model { Mix, Side }
 
 test "every route is right" (mix: Mix, height: Side, width: Side, seed: Int, heading: Heading) {
   for basin in basin.split(model.random_pond(mix, height + 6, width + 6, seed)).basins {
-    expect is_right(basin, Route.new(basin, heading) else panic("the basin is narrow"))
+    expect is_right(basin, route_of(basin, heading))
   }
 }
 
 test "a route is refused if any part of a stop is wrong" (seed: Int, heading: Heading) {
-  basin = basin.split(model.random_pond(:still, 4, 5, 0)).basins[0]
-  var route = Route.new(basin, heading) else panic("the basin is narrow"), rng = random.new(seed)
+  basin = still(4, 5)
+  var route = route_of(basin, heading), rng = random.new(seed)
   edit stop = route.stops[rng.below(route.stops.size)]
   match each(0..10) {
     0 => stop.spot += 1

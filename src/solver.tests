@@ -1,3 +1,4 @@
+import ./helpers { no_limit }
 import ./model { Mix, Tenths }
 
 test "a solution with the planted seeds is found just when there's a small enough one" (
@@ -7,7 +8,7 @@ test "a solution with the planted seeds is found just when there's a small enoug
 ) {
   pond = model.with_reeds(model.random_pond(mix, 2, 5, seed), tenths, seed)
   planted = model.random_seeds(pond, 4, seed)
-  var work_left = 1 << 40
+  var work_left = no_limit
   most = model.fewest_seeds(pond, planted)
   expect find(pond, planted, most - 1, edit work_left) is :ruled_out
   expect find(pond, planted, most, edit work_left) is :found(seeds)

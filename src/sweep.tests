@@ -1,14 +1,11 @@
 import ./basin
 import ./exhaustive { Search }
+import ./helpers { first_basin, no_limit, route_of, still }
 import ./model { Mix, Side, Tenths }
 import ./pond { Pond }
 import ./route { Heading }
 
-const no_limit = 1 << 60
-
-fn sweep_of(basin: Basin, heading: Heading) -> Sweep {
-  Sweep.new(basin, Route.new(basin, heading) else panic("the basin is narrow"))
-}
+fn sweep_of(basin: Basin, heading: Heading) -> Sweep { Sweep.new(basin, route_of(basin, heading)) }
 
 // The work comes in pieces, so that the sweep is often stopped and started again.
 fn seeds_by_sweeping(basin: Basin, heading: Heading, piece: Int = 50) -> Int {
@@ -71,7 +68,7 @@ test "its floor is true however soon the work runs out" (
 }
 
 test "a front may fill every slot" {
-  basin = basin.split(model.random_pond(:still, 3, 15, 0)).basins[0]
+  basin = still(3, 15)
   expect seeds_by_sweeping(basin, each(Heading.all)) == 9
 }
 
@@ -92,7 +89,7 @@ test "a broad front with currents and islands agrees with a narrow one" (
 
 test "a placement that fails its trial leaves a pocket, which the next one touches" {
   pond = Pond.parse(".11\n...\n...\n111\n111")
-  basin = basin.split(pond).basins[0]
+  basin = first_basin(pond)
   var sweep = sweep_of(basin, :south)
   sweep.advance(basin, no_limit, no_limit)
   expect sweep.pocket_count == 1 and sweep.floor() == model.fewest_seeds(pond)

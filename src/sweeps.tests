@@ -1,11 +1,10 @@
 import ./basin
+import ./helpers { no_limit, still }
 import ./model { Mix }
 import ./water { Water }
 
-const no_limit = 1 << 60
-
-fn still(height: Size, width: Size) -> Basin {
-  basin.split(model.random_pond(:still, height, width, 0)).basins[0]
+fn sweeps_of(basin: Basin) -> Sweeps {
+  Sweeps.new(basin, no_limit, no_limit) else panic("the basin is narrow")
 }
 
 test "there's no sweep without the width, the work and the room for one" {
@@ -23,7 +22,7 @@ test "two sweeps that share a floor need as few seeds as one does" (
   for basin in basin.split(model.random_pond(mix, 6, 7, seed)).basins {
     var alone = Sweep.new(basin, route.best_first(basin)[0])
     alone.advance(basin, no_limit, no_limit)
-    var both = Sweeps.new(basin, no_limit, no_limit) else panic("the basin is narrow")
+    var both = sweeps_of(basin)
     both.work_done = solo_work
     while both.solution() is none { both.advance(basin, no_limit, 1 + Int(piece)) }
     seeds = both.solution() else []
@@ -33,7 +32,7 @@ test "two sweeps that share a floor need as few seeds as one does" (
 
 test "sweeps wait until they've been given the work to set up" {
   basin = still(12, 12)
-  var sweeps = Sweeps.new(basin, no_limit, no_limit) else panic("the basin is narrow")
+  var sweeps = sweeps_of(basin)
   expect sweeps.set_up(basin, sweeps.setup_work - 1) == 0 and sweeps.floor() == 0
   expect sweeps.set_up(basin, 10) == 9 and sweeps.floor() == 12
 }
@@ -44,7 +43,7 @@ test "sweeps that are put away keep what they've shown, and can go on" (
   work: u8,
 ) {
   for basin in basin.split(model.random_pond(mix, 6, 7, seed)).basins {
-    var sweeps = Sweeps.new(basin, no_limit, no_limit) else panic("the basin is narrow")
+    var sweeps = sweeps_of(basin)
     for turn in [Int(work), no_limit] {
       sweeps.advance(basin, no_limit, turn)
       before = copy sweeps

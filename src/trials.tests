@@ -1,10 +1,11 @@
 import random
 import ./basin
+import ./helpers { first_basin }
 import ./model { Mix, Side }
 import ./pond { Pond }
 
 test "a ring of still water needs every other cell" {
-  ring = basin.split(Pond.parse("...\n.#.\n...")).basins[0]
+  ring = first_basin(Pond.parse("...\n.#.\n..."))
   var trials = Trials.new(ring)
   expect trials.try_prefixes(ring, Water.new(ring), [0, 2, 5, 7, 1]) == ~Lanes(0b111)
   expect trials.try_each(ring, Water.after(ring, [0, 2, 5]), [4, 6, 7]) == 0b100

@@ -1,6 +1,5 @@
+import ./helpers { no_limit }
 import ./model { Mix, Tenths }
-
-const no_limit = 1 << 40
 
 // Whether the verdict is what trying every set shows.
 fn is_true(verdict: Verdict, pond: Pond) -> Bool {
