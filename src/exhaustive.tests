@@ -13,23 +13,17 @@ fn solve(basin: Basin, piece: Int) -> List<Spot> {
   solution
 }
 
-test "it needs as few seeds as trying every set does" (mix: Mix, seed: Int, piece: u8) {
-  pond = model.random_pond(mix, 3, 3, seed)
-  parts = basin.split(pond)
-  found = parts.basins.sum(basin => solve(basin, 1 + Int(piece)).size)
-  expect parts.forced_seeds.size + found == model.fewest_seeds(pond)
-}
-
-test "among reeds, it needs as few seeds as trying every set does" (
+test "it needs as few seeds as trying every set does" (
   mix: Mix,
   tenths: Tenths,
   seed: Int,
   piece: u8,
 ) {
-  pond = model.with_reeds(model.random_pond(mix, 3, 3, seed), tenths, seed)
-  parts = basin.split(pond)
-  found = parts.basins.sum(basin => solve(basin, 1 + Int(piece)).size)
-  expect parts.forced_seeds.size + found == model.fewest_seeds(pond)
+  for pond in model.without_and_with_reeds(model.random_pond(mix, 3, 3, seed), tenths, seed) {
+    parts = basin.split(pond)
+    found = parts.basins.sum(basin => solve(basin, 1 + Int(piece)).size)
+    expect parts.forced_seeds.size + found == model.fewest_seeds(pond)
+  }
 }
 
 test "replanting never beats it" (mix: Mix, side: Side, seed: Int) {

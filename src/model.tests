@@ -40,6 +40,11 @@ pub fn with_reeds(take pond: Pond, tenths: Tenths, seed: Int) -> Pond {
   }
 }
 
+// Returns the pond as it is, and then with reeds, so that a test tries as many of each kind.
+pub fn without_and_with_reeds(pond: Pond, tenths: Tenths, seed: Int) -> List<Pond> {
+  [pond, with_reeds(pond, tenths, seed)]
+}
+
 pub fn threshold(pond: Pond, cell: Cell) -> Int {
   row = pond.rows.get(cell.row) else return 0
   row.get(cell.column) else 0

@@ -19,22 +19,17 @@ test "a puzzle's solution freezes its pond" (mix: Mix, height: Side, width: Side
   expect model.freezes_all(pond, set(pond, 2000).seeds)
 }
 
-test "nothing beats the floor, however little work is done" (mix: Mix, seed: Int, work: u8) {
-  pond = model.random_pond(mix, 2, 5, seed)
-  puzzle = set(pond, work)
-  expect puzzle.floor <= model.fewest_seeds(pond) <= puzzle.par()
-}
-
-test "a solution keeps off the reeds, and nobody who does beats the floor" (
+test "however little work is done, a solution keeps off any reeds, and nobody beats the floor" (
   mix: Mix,
   tenths: Tenths,
   seed: Int,
   work: u8,
 ) {
-  pond = model.with_reeds(model.random_pond(mix, 2, 5, seed), tenths, seed)
-  puzzle = set(pond, work)
-  expect puzzle.floor <= model.fewest_seeds(pond) <= puzzle.par()
-  expect model.freezes_all(pond, puzzle.seeds) and not pond.reeds.has_any(Set.of(puzzle.seeds))
+  for pond in model.without_and_with_reeds(model.random_pond(mix, 2, 5, seed), tenths, seed) {
+    puzzle = set(pond, work)
+    expect puzzle.floor <= model.fewest_seeds(pond) <= puzzle.par()
+    expect model.freezes_all(pond, puzzle.seeds) and not pond.reeds.has_any(Set.of(puzzle.seeds))
+  }
 }
 
 test "with enough work, a small pond's par is minimal, and the same each time" (

@@ -21,6 +21,12 @@ fn seeds_by_sweeping(basin: Basin, heading: Heading, piece: Int = 50) -> Int {
   seeds.size
 }
 
+fn seeds_by_search(basin: Basin) -> Int {
+  var search = Search.new(basin)
+  search.advance(basin, no_limit, no_limit)
+  search.floor
+}
+
 test "it needs as few seeds as trying every set does" (mix: Mix, seed: Int, heading: Heading) {
   pond = model.random_pond(mix, 3, 3, seed)
   parts = basin.split(pond)
@@ -31,26 +37,14 @@ test "it needs as few seeds as trying every set does" (mix: Mix, seed: Int, head
 test "it agrees with the search for wide basins" (
   mix: Mix,
   side: Side,
-  seed: Int,
-  heading: Heading,
-) {
-  for basin in basin.split(model.random_pond(mix, side, 4, seed)).basins {
-    var search = Search.new(basin)
-    search.advance(basin, no_limit, no_limit)
-    expect seeds_by_sweeping(basin, heading) == search.floor
-  }
-}
-
-test "it agrees with that search among reeds" (
-  mix: Mix,
-  side: Side,
   tenths: Tenths,
   seed: Int,
   heading: Heading,
 ) {
-  pond = model.with_reeds(model.random_pond(mix, side, 4, seed), tenths, seed)
-  for basin in basin.split(pond).basins {
-    expect seeds_by_sweeping(basin, heading) == seeds_by_search(basin)
+  for pond in model.without_and_with_reeds(model.random_pond(mix, side, 4, seed), tenths, seed) {
+    for basin in basin.split(pond).basins {
+      expect seeds_by_sweeping(basin, heading) == seeds_by_search(basin)
+    }
   }
 }
 
@@ -99,12 +93,6 @@ test "a placement that fails its trial leaves a pocket, which the next one touch
   full.pocket_count = most_pockets
   full.advance(basin, no_limit, no_limit)
   expect full.has_given_up and full.solution is none and full.floor() <= sweep.floor()
-}
-
-fn seeds_by_search(basin: Basin) -> Int {
-  var search = Search.new(basin)
-  search.advance(basin, no_limit, no_limit)
-  search.floor
 }
 
 // Returns a drawing's only basin, and a finished sweep down it.
