@@ -32,7 +32,7 @@ type Command =
 
 type Files = List<cli.FileOrDash> where it.size > 0
 
-// The exit codes. Two commands each have their own meaning for 1.
+// The exit codes. `play` and `check` each have their own meaning for 1.
 const success: u8 = 0
 const water_left: u8 = 1
 const several_solutions: u8 = 1

@@ -107,8 +107,8 @@ fn Bounds.add_attempts(edit self, basins: [Basin], attempts: [Attempt]) {
 
 pub type Finding = found(List<Cell>) | ruled_out | out_of_work
 
-// Looks for a solution that has the planted seeds, and at most `most` in all. It's
-// made to be called many times, so all that it does is taken from the work that's left.
+// Looks for a solution that has the planted seeds, and at most `most` in all. It's made to be
+// called many times, so all that it does is taken from the work that's left.
 pub fn find(pond: Pond, planted: [Cell], most: Int, edit work_left: Int) -> Finding uses nothing {
   claim if result is :ruled_out { takes_at_least_with(pond, planted, most + 1) }
 

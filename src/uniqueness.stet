@@ -22,7 +22,7 @@ pub type Verdict =
   | several(List<Cell>, List<Cell>)  // The first has the earlier seed, where they first differ.
   | not_settled
 
-// Says whether a pond has only one solution at par. It has if another is ruled out in every piece.
+// Says whether a pond has only one solution at par, by looking for another in each piece.
 pub fn check(pond: Pond, work: Int) -> Verdict uses nothing {
   claim if result is :one(seeds) {
     is_only_solution(pond, seeds) and takes_at_least(pond, seeds.size)
