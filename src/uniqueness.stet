@@ -122,6 +122,8 @@ pub fn find_another(
 
   // The last seeds are tried first, since the others leave little to search.
   for count in tried_count..seeds.size {
+    // No other solution has all of the seeds that are still to be tried, so at the end there's
+    // none.
     invariant has_tried(pond, seeds, count)
 
     at = seeds.size - 1 - count
